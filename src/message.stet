@@ -1,0 +1,61 @@
+// The messages that boards exchange. Each is one line of JSON in a bundle.
+import json { Json }
+
+// The name of a board or an area. Capitals are ruled out so that a name has only one spelling, or
+// "Attic" in a seen-by list wouldn't keep a message from going back to "attic".
+pub type Name = Text where is_name(it), "must be lower-case letters, digits and . - _ : /"
+
+fn is_name(text: Str) -> Bool {
+  not text.is_empty()
+    and text.bytes.all(byte => byte is 'a'..='z' | '0'..='9' | '.' | '-' | '_' | ':' | '/')
+}
+
+pub type Id = Text where not it.is_empty(), "can't be empty"
+
+// A public message. `origin` is the board where it was written, which chose its `id`.
+pub data Post {
+  area: Name,
+  origin: Name,
+  id: Id,
+  seen_by: List<Name>,
+  author: Text = "",
+  subject: Text = "",
+  body: Text = "",
+}
+
+// What two copies of a post have in common, whichever routes they took.
+pub data PostKey { area: Name, origin: Name, id: Id }
+
+// A neighbor's request about one of its own subscriptions.
+pub data Request { area: Name }
+
+pub type Message = public(Post) | subscribe(Request) | unsubscribe(Request)
+
+pub Message is Json { tag = :member("type") }
+
+pub fn Post.key(self) -> PostKey {
+  claim result.area == @area and result.origin == @origin and result.id == @id
+
+  PostKey { area: @area, origin: @origin, id: @id }
+}
+
+// Notes that the post has come from `sender` to `hub`. They and its origin have all seen it,
+// whether or not the sender said so.
+pub fn Post.stamp(edit self, sender: Name, hub: Name) {
+  claim every board: Name {
+    @seen_by.has(board)
+      == ((old @seen_by).has(board) or board == @origin or board == sender or board == hub)
+  }
+
+  claim self == Post { ..old self, seen_by: @seen_by }
+
+  @seen_by.push_unique(@origin)
+  @seen_by.push_unique(sender)
+  @seen_by.push_unique(hub)
+}
+
+// Returns the post as it's sent in a bundle, with its line ending.
+pub fn Post.line(self) -> Text { json.encode(Message.public(self)) + "\n" }
+
+// An unknown field is an error, since the hub would otherwise forward the message without it.
+pub fn parse(line: [u8]) -> Message { json.decode_strict<Message>(line) }
