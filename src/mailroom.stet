@@ -1,0 +1,135 @@
+// Decides which neighbors each post is queued for, and keeps it until they've all confirmed it.
+// It knows nothing about calls or files.
+import ./message { Name, Post, PostKey }
+
+pub data Subscription { board: Name, area: Name }
+
+// A post that's ready to send. One copy serves all the neighbors that it's queued for.
+data Parcel { line: Text, queued_for: Set<Name> }
+
+pub type Mailroom {
+  pub readonly neighbors: Set<Name> = Set(),
+  pub readonly subscriptions: Set<Subscription> = Set(),
+  // Every post that has ever arrived. None is forgotten, since a board may be off the air for
+  // months and then send what it was holding.
+  pub readonly known: Set<PostKey> = Set(),
+  // These are in the order that they arrived.
+  parcels: Map<PostKey, Parcel> = Map(),
+}
+  claim every key, _ in @parcels { @known.has(key) }
+
+  // Mail only waits for a board while it subscribes to the area.
+  claim every key, parcel in @parcels {
+    every board in parcel.queued_for { @subscriptions.has(Subscription { board, area: key.area }) }
+  }
+
+  claim every method { never_queues_again(old self, self) }
+
+// A post that has arrived is remembered, and is never again added to anybody's queue.
+spec fn never_queues_again(before: Mailroom, after: Mailroom) -> Bool {
+  every key: PostKey, board: Name {
+    if before.known.has(key) {
+      after.known.has(key) and (before.is_queued(key, board) or not after.is_queued(key, board))
+    }
+  }
+}
+
+pub fn Mailroom.new() -> Mailroom { Mailroom {} }
+
+pub fn Mailroom.is_queued(self, key: PostKey, board: Name) -> Bool {
+  is_queued_in(@parcels, key, board)
+}
+
+fn is_queued_in(parcels: Map<PostKey, Parcel>, key: PostKey, board: Name) -> Bool {
+  parcels.get(key) is some(parcel) and parcel.queued_for.has(board)
+}
+
+// Sets the boards that new posts are queued for. One that's left out keeps the mail that it has,
+// so that a slip in the config loses none of it.
+pub fn Mailroom.set_neighbors(edit self, take neighbors: Set<Name>) {
+  claim identical(@parcels, old @parcels)
+
+  @neighbors = neighbors
+}
+
+pub fn Mailroom.subscribe(edit self, subscription: Subscription) {
+  claim @subscriptions.has(subscription) and identical(@parcels, old @parcels)
+
+  @subscriptions.add(subscription)
+}
+
+pub fn Mailroom.unsubscribe(edit self, subscription: Subscription) {
+  claim every key: PostKey, board: Name {
+    @is_queued(key, board)
+      == ((old self).is_queued(key, board)
+        and Subscription { board, area: key.area } != subscription)
+  }
+
+  if not @subscriptions.swap_remove(subscription) { return }
+  for key, edit parcel in @parcels {
+    invariant every other: PostKey, board: Name {
+      is_queued_in(@parcels, other, board)
+        == (is_queued_in(old @parcels, other, board)
+          and (_rest.has(other) or Subscription { board, area: other.area } != subscription))
+    }
+
+    if key.area == subscription.area { parcel.queued_for.swap_remove(subscription.board) }
+  }
+}
+
+// Queues a new post. A second copy isn't queued, but may show that more boards have seen the first.
+pub fn Mailroom.accept(edit self, post: Post) {
+  // A new post waits for exactly the subscribed neighbors that haven't seen it.
+  claim if not (old @known).has(post.key()) {
+    every board: Name {
+      @is_queued(post.key(), board)
+        == (@neighbors.has(board)
+          and @subscriptions.has(Subscription { board, area: post.area })
+          and not post.seen_by.has(board))
+    }
+  }
+
+  // New or not, it's now known, and it doesn't wait for any board that has seen it.
+  claim @known.has(post.key())
+  claim every board in post.seen_by { not @is_queued(post.key(), board) }
+
+  // Nobody loses mail that they haven't seen.
+  claim every key: PostKey, board: Name {
+    if (old self).is_queued(key, board) {
+      @is_queued(key, board) or (key == post.key() and post.seen_by.has(board))
+    }
+  }
+
+  if @known.add(post.key()) {
+    queued_for = @neighbors.filter(board => {
+      @subscriptions.has(Subscription { board, area: post.area }) and not post.seen_by.has(board)
+    })
+
+    if not queued_for.is_empty() {
+      @parcels[post.key()] = Parcel { line: post.line(), queued_for }
+    }
+  } else if edit @parcels.get(post.key()) is some(parcel) {
+    parcel.queued_for.retain(board => not post.seen_by.has(board))
+  }
+}
+
+// Notes that `receiver` has these posts.
+pub fn Mailroom.confirm(edit self, receiver: Name, keys: [PostKey]) {
+  claim every key: PostKey, board: Name {
+    @is_queued(key, board)
+      == ((old self).is_queued(key, board) and not (board == receiver and keys.has(key)))
+  }
+
+  for confirmed in keys {
+    if edit @parcels.get(confirmed) is some(parcel) { parcel.queued_for.swap_remove(receiver) }
+  }
+}
+
+// Frees the posts that nobody is waiting for. It visits them all, so `confirm` doesn't call it.
+pub fn Mailroom.discard_delivered(edit self) {
+  claim every key: PostKey, board: Name {
+    @is_queued(key, board) == (old self).is_queued(key, board)
+  }
+
+  @parcels.retain((_, parcel) => not parcel.queued_for.is_empty())
+}

@@ -1,0 +1,76 @@
+const boards: List<Name> = ["attic", "barn", "cellar"]
+
+// All three boards subscribe to c64.
+fn club() -> Mailroom {
+  var room = Mailroom.new()
+  room.set_neighbors(Set.of(boards))
+  for board in boards { room.subscribe(Subscription { board, area: "c64" }) }
+  room
+}
+
+fn post_seen_by(take seen_by: List<Name>) -> Post {
+  Post { area: "c64", origin: "far", id: "1", seen_by }
+}
+
+fn Mailroom.recipients(self, post: Post) -> Text {
+  boards.filter(board => @is_queued(post.key(), board)).join(" ")
+}
+
+test "a post is queued for the subscribers that haven't seen it" {
+  var room = club()
+  room.subscribe(Subscription { board: "barn", area: "amiga" })
+  post = post_seen_by(["attic"])
+  elsewhere = Post { ..post, area: "amiga" }
+  room.accept(post)
+  room.accept(elsewhere)
+  expect room.recipients(post) == "barn cellar"
+  expect room.recipients(elsewhere) == "barn"
+}
+
+test "a second copy isn't queued, even long after the first was delivered" {
+  var room = club()
+  post = post_seen_by(["attic"])
+  room.accept(post)
+  for board in boards { room.confirm(board, [post.key()]) }
+  room.discard_delivered()
+  expect room.parcels.is_empty()
+
+  room.accept(post_seen_by(["barn"]))
+  expect room.recipients(post) == ""
+}
+
+test "a second copy takes the first out of the queues of the boards that it has passed" {
+  var room = club()
+  post = post_seen_by(["attic"])
+  room.accept(post)
+  room.accept(post_seen_by(["barn"]))
+  expect room.recipients(post) == "cellar"
+}
+
+test "two boards may choose the same id" {
+  var room = club()
+  room.accept(post_seen_by(boards))
+  other = Post { ..post_seen_by([]), origin: "farther" }
+  room.accept(other)
+  expect room.recipients(other) == "attic barn cellar"
+}
+
+test "unsubscribing cancels waiting mail, and subscribing again doesn't bring it back" {
+  var room = club()
+  post = post_seen_by([])
+  room.accept(post)
+  room.unsubscribe(Subscription { board: "barn", area: "c64" })
+  room.subscribe(Subscription { board: "barn", area: "c64" })
+  expect room.recipients(post) == "attic cellar"
+}
+
+test "a board that's no longer a neighbor keeps its mail, and gets no more" {
+  var room = club()
+  early = post_seen_by([])
+  late = Post { ..early, id: "2" }
+  room.accept(early)
+  room.set_neighbors(Set.of(boards[..2]))
+  room.accept(late)
+  expect room.recipients(early) == "attic barn cellar"
+  expect room.recipients(late) == "attic barn"
+}
