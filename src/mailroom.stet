@@ -1,5 +1,6 @@
 // Decides which neighbors each post is queued for, and keeps it until they've all confirmed it.
 // It knows nothing about calls or files.
+import ./bundles { Letter }
 import ./message { Name, Post, PostKey }
 
 pub data Subscription { board: Name, area: Name }
@@ -42,6 +43,20 @@ pub fn Mailroom.is_queued(self, key: PostKey, board: Name) -> Bool {
 
 fn is_queued_in(parcels: Map<PostKey, Parcel>, key: PostKey, board: Name) -> Bool {
   parcels.get(key) is some(parcel) and parcel.queued_for.has(board)
+}
+
+// Returns the mail that's waiting for a board, oldest first.
+pub fn Mailroom.letters_for(self, board: Name) -> List<Letter> {
+  claim every letter in result { @is_queued(letter.key, board) }
+
+  @parcels.filter_map((key, parcel) => {
+    if parcel.queued_for.has(board) { some(Letter { key, line: parcel.line }) } else { none }
+  })
+}
+
+// Returns whether a call to the board would have a bundle to deliver.
+pub fn Mailroom.has_mail_for(self, board: Name, max_bytes: Size) -> Bool {
+  @parcels.any((_, parcel) => parcel.line.size <= max_bytes and parcel.queued_for.has(board))
 }
 
 // Sets the boards that new posts are queued for. One that's left out keeps the mail that it has,

@@ -74,3 +74,71 @@ test "a board that's no longer a neighbor keeps its mail, and gets no more" {
   expect room.recipients(early) == "attic barn cellar"
   expect room.recipients(late) == "attic barn"
 }
+
+test "mail that's over a board's limit isn't a reason to call it" {
+  var room = club()
+  post = post_seen_by(["attic"])
+  room.accept(post)
+  size = post.line().size
+  expect room.has_mail_for("barn", size)
+  expect not room.has_mail_for("barn", size - 1)
+  expect not room.has_mail_for("attic", size)
+}
+
+// There are few of each, so that generated steps often meet.
+type Board = attic | barn | cellar
+type Area = c64 | amiga
+type Number = one | two | three
+
+type Step =
+  | subscribe(Board, Area)
+  | unsubscribe(Board, Area)
+  | arrive(Area, Number, seen_by: List<Board>)
+  | confirm_oldest(Board)
+  | discard
+
+test "the queues match a plain list of deliveries" (steps: List<Step>) {
+  var room = club()
+  var subscribed = Board.all.map(board => (board, Area.c64))
+  var arrived = List<(Area, Number)>(), owed = List<(Board, Area, Number)>()
+  for step in steps {
+    match step {
+      :subscribe(board, area) => {
+        room.subscribe(Subscription { board: board.name, area: area.name })
+        subscribed.push((board, area))
+      }
+      :unsubscribe(board, area) => {
+        room.unsubscribe(Subscription { board: board.name, area: area.name })
+        subscribed.retain(pair => pair != (board, area))
+        owed.retain(((to, of, _)) => (to, of) != (board, area))
+      }
+      :arrive(area, number, seen) => {
+        seen_by = seen.map(board => Name(board.name))
+        room.accept(Post { area: area.name, origin: "far", id: number.name, seen_by })
+        for board in Board.all {
+          if subscribed.has((board, area)) and not arrived.has((area, number)) {
+            owed.push((board, area, number))
+          }
+        }
+
+        for board in seen { owed.retain(delivery => delivery != (board, area, number)) }
+        arrived.push((area, number))
+      }
+      :confirm_oldest(board) => {
+        room.confirm(
+          board.name,
+          room.letters_for(board.name).first_items(1).map(letter => letter.key),
+        )
+        if owed.find_where(delivery => delivery.0 == board) is some(at) { owed.remove(at) }
+      }
+      :discard => room.discard_delivered()
+    }
+
+    for board in Board.all {
+      expected =
+        owed.filter(delivery => delivery.0 == board).map(((_, area, number)) => "{area} {number}")
+      expect room.letters_for(board.name).map(letter => "{letter.key.area} {letter.key.id}")
+        == expected
+    }
+  }
+}
