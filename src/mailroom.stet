@@ -1,5 +1,6 @@
 // Decides which neighbors each post is queued for, and keeps it until they've all confirmed it.
 // It knows nothing about calls or files.
+import bytes { Bytes }
 import ./bundles { Letter }
 import ./message { Name, Post, PostKey }
 
@@ -25,6 +26,8 @@ pub type Mailroom {
   }
 
   claim every method { never_queues_again(old self, self) }
+
+pub Mailroom is Bytes
 
 // A post that has arrived is remembered, and is never again added to anybody's queue.
 spec fn never_queues_again(before: Mailroom, after: Mailroom) -> Bool {

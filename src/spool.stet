@@ -1,0 +1,115 @@
+// Keeps the mailroom on disk. Each change is synced to a log before it's applied, so whatever the
+// hub has acted on survives a power cut.
+import bytes { Bytes }
+import error
+import server/wal
+import ./bundles { Bundle }
+import ./mailroom { Mailroom, Subscription }
+import ./message { Message, Name, PostKey }
+
+// What the config says of the neighbors and their areas.
+pub data Roster { neighbors: Set<Name>, subscriptions: Set<Subscription> }
+
+// `listed` has the subscriptions of the last roster, to tell what the operator has edited since.
+data State { room: Mailroom, listed: Set<Subscription> }
+
+type Record =
+  | snapshot(State)
+  | configured(Roster)
+  | received(sender: Name, hub: Name, messages: List<Message>)
+  | confirmed(receiver: Name, keys: List<PostKey>)
+
+Record is Bytes { is_saved = true }
+
+fn State.new() -> State { State { room: Mailroom.new(), listed: Set() } }
+
+fn State.apply(edit self, take record: Record) {
+  match take record {
+    :snapshot(state) => self = state
+    :configured(roster) => {
+      // Only the edits are applied, so a restart doesn't undo a board's own requests.
+      for added in roster.subscriptions.difference(@listed) { @room.subscribe(added) }
+      for removed in @listed.difference(roster.subscriptions) {
+        if roster.neighbors.has(removed.board) { @room.unsubscribe(removed) }
+      }
+
+      // A board that's missing from the roster is left as it was, in case it comes back.
+      @listed.retain(subscription => not roster.neighbors.has(subscription.board))
+      @listed.add_all(roster.subscriptions)
+      @room.set_neighbors(roster.neighbors)
+    }
+    :received(sender, hub, messages) => for message in take messages {
+      @unpack(sender, hub, message)
+    }
+    :confirmed(receiver, keys) => @room.confirm(receiver, keys)
+  }
+}
+
+fn State.unpack(edit self, sender: Name, hub: Name, take message: Message) {
+  match edit message {
+    :public(post) => {
+      post.stamp(sender, hub)
+      @room.accept(post)
+    }
+    :subscribe(request) => @room.subscribe(Subscription { board: sender, area: request.area })
+    :unsubscribe(request) => @room.unsubscribe(Subscription { board: sender, area: request.area })
+  }
+}
+
+fn State.replay(edit self, saved: [u8]) -> Bool {
+  @apply(bytes.try_decode<Record>(saved) else return false)
+  true
+}
+
+const log_name = "mail"
+
+pub type Spool { log: wal.BlockingLog, state: State }
+
+// Creates the folder if it's missing. Fails if another hub is using it.
+pub fn Spool.open(folder: Path, take roster: Roster) -> Spool {
+  var state = State.new()
+  log = wal.open_blocking(folder, log_name, saved => state.replay(saved))
+  var spool = Spool { log, state }
+  spool.commit(:configured(roster))
+  spool.compact()
+  spool
+}
+
+// Reads the mailroom without changing it, even while a hub is running.
+pub fn inspect(folder: Path) -> Mailroom {
+  var state = State.new()
+  wal.read(folder, log_name, saved => state.replay(saved))
+  state.room
+}
+
+// Stores all of a bundle, or fails.
+pub fn Spool.receive(edit self, sender: Name, hub: Name, take messages: List<Message>)
+    fails error.Error {
+  @commit(:received(sender, hub, messages))
+}
+
+pub fn Spool.confirm(edit self, receiver: Name, take keys: List<PostKey>) fails error.Error {
+  @commit(:confirmed(receiver, keys))
+}
+
+pub fn Spool.bundles_for(self, board: Name, max_bytes: Size) -> List<Bundle> {
+  bundles.pack(@state.room.letters_for(board), max_bytes)
+}
+
+pub fn Spool.has_mail_for(self, board: Name, max_bytes: Size) -> Bool {
+  @state.room.has_mail_for(board, max_bytes)
+}
+
+// Frees the memory that delivered mail takes, and its disk space too if the log has grown enough.
+pub fn Spool.compact(edit self) {
+  @state.room.discard_delivered()
+  @log.checkpoint_if_due(put => put(bytes.encode(Record.snapshot(@state))))
+}
+
+fn Spool.commit(edit self, take record: Record) {
+  claim before State.apply(_, _) { wal.BlockingLog.append returned _ }
+  claim if succeeds { wal.BlockingLog.append returned _ }
+
+  @log.append(bytes.encode(record))
+  @state.apply(record)
+}
