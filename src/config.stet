@@ -1,0 +1,79 @@
+// The operator's config file.
+import json { Json }
+import net
+import settings
+import system
+import time
+import ./hours { Window }
+import ./mailroom { Subscription }
+import ./message { Name }
+import ./spool { Roster }
+
+pub type ByteLimit = Size where it >= 1
+pub type ModemCount = Int where 1 <= it <= 1000
+pub type Patience = time.Seconds where it >= 1s, "must be at least 1"
+
+// It's sent as one word of a line.
+pub type Password = Text
+  where not it.is_empty() and it.bytes.all(byte => byte is '!'..='~'),
+    "must be printable ASCII, with no spaces"
+
+pub data Neighbor {
+  name: Name,
+  password: Password,
+  max_bundle_bytes: ByteLimit,
+  areas: List<Name> = [],
+  phone: system.Setting? = none,
+  hours: List<Window> = [],
+}
+
+pub data Config is Json {
+  name: Name,
+  listen: system.Setting,
+  modems: ModemCount = 2,
+  max_bundle_bytes: ByteLimit = 16 << 20,
+  silence_seconds: Patience = 5m,
+  neighbors: List<Neighbor>,
+}
+
+// Has to be called inside `settings.load`, which lets the program reach the addresses in the file.
+pub fn read(file: Path) -> Config {
+  config = settings.read_json<Config>(file)
+  if config.problem() is some(problem) { fail settings.invalid("config", problem) }
+  config
+}
+
+fn Config.problem(self) -> LogLine? {
+  if settings.parse_address(@listen) is none { return "listen must be HOST:PORT" }
+  var names = Set.of([@name])
+  for neighbor in @neighbors {
+    if not names.add(neighbor.name) { return "two boards are named {neighbor.name}" }
+    if neighbor.phone is some(phone) {
+      if settings.parse_peer(phone) is none {
+        return "the phone of {neighbor.name} must be HOST:PORT"
+      }
+    } else if not neighbor.hours.is_empty() {
+      return "the hours of {neighbor.name} need a phone"
+    }
+  }
+
+  none
+}
+
+pub fn Config.address(self) -> (net.Host, net.Port) {
+  settings.parse_address(@listen) else panic("it was checked when the file was read")
+}
+
+// Returns none for a board that only calls in.
+pub fn Neighbor.number(self) -> settings.Peer? { settings.parse_peer(try @phone) }
+
+pub fn Config.roster(self) -> Roster {
+  subscriptions = @neighbors.flat_map(neighbor => {
+    neighbor.areas.map(area => Subscription { board: neighbor.name, area })
+  })
+
+  Roster {
+    neighbors: Set.of(@neighbors.map(neighbor => neighbor.name)),
+    subscriptions: Set.of(subscriptions),
+  }
+}

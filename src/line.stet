@@ -1,0 +1,87 @@
+// A simulated telephone line, which is a TCP connection, and the phrases that are said on it.
+import error
+import net
+import streams
+import tasks
+import ./message { Name }
+
+pub type Phrase =
+  | connect(answerer: Name)
+  | busy
+  | hello(caller: Name, password: Text)
+  | welcome
+  | bundle(number: Int)
+  | end
+  | got(number: Int)
+  | refused(reason: Text)
+  | done
+
+fn Phrase.spelling(self) -> Text {
+  match self {
+    :connect(answerer) => "CONNECT {answerer}"
+    :busy => "BUSY"
+    :hello(caller, password) => "HELLO {caller} {password}"
+    :welcome => "WELCOME"
+    :bundle(number) => "BUNDLE {number}"
+    :end => "END"
+    :got(number) => "GOT {number}"
+    :refused(reason) => "REFUSED {reason}"
+    :done => "DONE"
+  }
+}
+
+pub fn Phrase.parse(line: [u8]) -> Phrase? {
+  text = try line.utf8()
+  match text.words().list() {
+    ["CONNECT", answerer] => :connect(try Name.of(answerer))
+    ["BUSY"] => :busy
+    ["HELLO", caller, password] => :hello(try Name.of(caller), password)
+    ["WELCOME"] => :welcome
+    ["BUNDLE", number] => :bundle(try number.to_int())
+    ["END"] => :end
+    ["GOT", number] => :got(try number.to_int())
+    ["REFUSED", ..] => :refused(text.trim().trim_prefix("REFUSED").trim())
+    ["DONE"] => :done
+    else => none
+  }
+}
+
+// Describes a phrase that wasn't the one we were waiting for.
+pub fn Phrase.as_error(self) -> error.Error {
+  match self {
+    :busy => error.other("busy")
+    :refused(reason) => error.other("refused: {reason}")
+    :hello(_, _) => error.other("didn't expect HELLO")  // This keeps the password out of the log.
+    else => error.other("didn't expect {@spelling()}")
+  }
+}
+
+// Dropping a Line hangs up.
+pub type Line { connection: net.Conn, lines: streams.LineReader, max_silence: Duration }
+
+pub fn Line.new(take connection: net.Conn, max_line_bytes: Size, max_silence: Duration) -> Line {
+  Line { connection, lines: streams.LineReader.new(max_line_bytes), max_silence }
+}
+
+pub fn Line.say(self, phrase: Phrase) { @send("{phrase.spelling()}\n") }
+
+pub fn Line.send(self, text: Str) { @connection.add(text) }
+
+pub fn Line.hear(edit self) -> Phrase {
+  line = @read_line() else fail error.other("a line was too long")
+  Phrase.parse(line) else fail error.other("heard something that isn't in the protocol")
+}
+
+// Returns none for a line that's too long, which is skipped. Fails if the call has dropped.
+pub fn Line.read_line(edit self) -> List<u8>? {
+  // The limit is on each silence and not on the whole line, which may be slow to arrive.
+  _ = @lines.next(() => {
+    some(
+      tasks.limit_waits(@max_silence, () => @connection.next()) else fail error.other("no carrier")
+    )
+  }) catch streams.LineTooLong(_) {
+    return none
+  }
+
+  copy @lines.line()
+}
