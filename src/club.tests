@@ -1,0 +1,84 @@
+// Helpers for scenes, which run the real main on a simulated machine and play its neighbors.
+import server/scenarios { write_bytes_until }
+import ./main
+
+// Returns a neighbor's entry in the config. It takes c64, and two of `post`'s lines in a bundle.
+pub fn neighbor(name: Str, extra: Str = "") -> Text {
+  `{"name":"NAME","password":"NAME-word","max_bundle_bytes":300,"areas":["c64"]`.replace(
+    "NAME",
+    name,
+  )
+    + extra
+    + "}"
+}
+
+pub fn config_of(neighbors: [Text], name: Str = "hub") -> Text {
+  `{"name":"NAME","listen":"0.0.0.0:8090","modems":2,"max_bundle_bytes":1000,"neighbors":[LIST]}`
+    .replace("NAME", name)
+    .replace("LIST", neighbors.join(","))
+}
+
+pub fn with_hub(neighbors: [Text], scene: fn()) {
+  config = config_of(neighbors)
+  settings: [Str] = ["run", "--config", "hub.json", "--spool", "spool"]
+  scenarios.run(main.main, settings: settings, files: [("hub.json", config)], scene)
+}
+
+// Runs a hub whose three neighbors only call in.
+pub fn with_club(scene: fn()) {
+  with_hub([neighbor("attic"), neighbor("barn"), neighbor("cellar")], scene)
+}
+
+// Returns the line of a post that was written at attic. `seen_by` has spaces between its names.
+pub fn post(id: Int, seen_by: Str = "attic", body: Str = "") -> Text {
+  `{"type":"public","area":"c64","origin":"attic","id":"ID","seen_by":["SEEN"],"author":"","subject":"","body":"BODY"}`
+      .replace("ID", "{id}")
+      .replace("SEEN", seen_by.replace(" ", `","`))
+      .replace("BODY", body)
+    + "\n"
+}
+
+// Returns `post(id)` as the hub forwards it.
+pub fn relayed(id: Int) -> Text { post(id, "attic hub") }
+
+pub fn bundle(number: Int, lines: [Text]) -> Text { "BUNDLE {number}\n{lines.join("")}END\n" }
+
+// Sends text on the named line, and returns the hub's reply.
+pub fn say(line: Str, text: Str) -> Text {
+  write_bytes_until(line, text, 2s, reply => {
+    reply.body.ends_with(if reply.body.starts_with("BUNDLE") { "END\n" } else { "\n" })
+  }).body
+}
+
+// Calls the hub, on a line that's named after the board.
+pub fn call_in(board: Str) {
+  scenarios.connect_to(board, 8090)
+  expect say(board, "") == "CONNECT hub\n"
+  expect say(board, "HELLO {board} {board}-word\n") == "WELCOME\n"
+}
+
+// Makes a whole call that hands over one bundle, when no mail is waiting.
+pub fn deliver(board: Str, lines: [Text]) {
+  call_in(board)
+  expect say(board, bundle(1, lines)) == "GOT 1\n"
+  expect say(board, "DONE\n") == "DONE\n"
+}
+
+// Says `cue` to start the hub's turn, confirms each bundle, and returns all their lines.
+pub fn take_mail(line: Str, cue: Str) -> Text {
+  var reply = say(line, cue), mail = "", number = 1
+  while reply != "DONE\n" {
+    expect reply.starts_with("BUNDLE {number}\n") and reply.ends_with("END\n")
+    mail.add(reply.trim_prefix("BUNDLE {number}\n").trim_suffix("END\n"))
+    reply = say(line, "GOT {number}\n")
+    number += 1
+  }
+
+  mail
+}
+
+// Makes a whole call that sends nothing, and returns the lines that were waiting.
+pub fn collect(board: Str) -> Text {
+  call_in(board)
+  take_mail(board, "DONE\n")
+}

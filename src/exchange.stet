@@ -1,0 +1,102 @@
+// The two halves of a call: taking a neighbor's bundles, and handing over ours.
+import ./bundles { Bundle }
+import ./config { Config, Neighbor }
+import ./line { Line, Phrase }
+import ./message { Message }
+import ./spool { Spool }
+
+pub shared port Mail = Spool { receive, confirm, bundles_for, has_mail_for, compact }
+
+// Why a bundle wasn't taken. Its sender is told, and keeps it.
+data Refusal { reason: LogLine }
+
+// Takes bundles until the neighbor has no more.
+pub fn take_bundles(edit line: Line, hub: Config, neighbor: Neighbor) {
+  loop {
+    phrase = line.hear()
+    match phrase {
+      :done => return
+      :bundle(number) => take_bundle(edit line, hub, neighbor, number) catch Refusal(refusal) {
+        Log.line("refused bundle {number} from {neighbor.name}: {refusal.reason}")
+        line.say(:refused("{refusal.reason}"))
+      }
+      else => fail phrase.as_error()
+    }
+  }
+}
+
+fn take_bundle(edit line: Line, hub: Config, neighbor: Neighbor, number: Int) {
+  // The neighbor will discard its copy, so ours has to be on disk first.
+  claim before Line.say(_, _) { Mail.receive returned _ }
+
+  messages = read_bundle(edit line, hub.max_bundle_bytes)
+  count = messages.size
+  Mail.receive(neighbor.name, hub.name, messages) catch e {
+    Log.line("can't write to the spool: {e}")
+    fail Refusal { reason: "it can't be stored now" }
+  }
+
+  Log.line("took bundle {number} from {neighbor.name}, messages: {count}")
+  line.say(:got(number))
+}
+
+// Reads to the end of the bundle even if it's refused, so that the call can go on.
+fn read_bundle(edit line: Line, max_bytes: Size) -> List<Message> {
+  var texts = List<List<u8>>(), room: Size? = max_bytes
+  loop {
+    text = line.read_line() else {
+      room = none
+      continue
+    }
+
+    if text.trim() == "END" { break }
+    room = if room is some(left) { Size.of(left - text.size - 1) } else { none }
+    if room is not none { texts.push(text) }
+  }
+
+  if room is none { fail Refusal { reason: "it's over {max_bytes} bytes" } }
+  var messages = List<Message>()
+  for at, text in texts {
+    messages.push(message.parse(text) catch e { fail Refusal { reason: "message {at + 1}: {e}" } })
+  }
+
+  messages
+}
+
+// Sends the mail that's waiting. Returns false if the neighbor refused a bundle, which is then kept
+// along with those after it.
+pub fn give_bundles(edit line: Line, neighbor: Neighbor) -> Bool {
+  var took_all = true
+  for at, bundle in Mail.bundles_for(neighbor.name, neighbor.max_bundle_bytes) {
+    took_all = give_bundle(edit line, neighbor, at + 1, bundle)
+    if not took_all { break }
+  }
+
+  line.say(:done)
+  took_all
+}
+
+fn give_bundle(edit line: Line, neighbor: Neighbor, number: Int, bundle: Bundle) -> Bool {
+  // Mail leaves the queue only when the neighbor has confirmed this very bundle.
+  claim before Mail.confirm(receiver, keys) {
+    last Line.hear returned answer
+      and answer == :got(number)
+      and receiver == neighbor.name
+      and keys == bundle.map(letter => letter.key)
+  }
+
+  line.say(:bundle(number))
+  line.send(bundle.map(letter => letter.line[..]).join(""))
+  line.say(:end)
+
+  reply = line.hear()
+  if reply is :refused(reason) {
+    Log.line("kept bundle {number}, which {neighbor.name} refused: {reason}")
+    return false
+  }
+
+  if reply != :got(number) { fail reply.as_error() }
+  Mail.confirm(neighbor.name, bundle.map(letter => letter.key))
+  Log.line("gave bundle {number} to {neighbor.name}, messages: {bundle.size}")
+  true
+}

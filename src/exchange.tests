@@ -1,0 +1,86 @@
+import server/scenarios { close }
+import ./club { bundle, call_in, collect, deliver, post, relayed, say, with_club }
+
+with scenarios
+
+test "a caller is handed its waiting mail, in bundles within its limit" {
+  with_club(() => {
+    deliver("attic", [post(1), post(2), post(3)])
+    call_in("barn")
+    expect say("barn", "DONE\n") == bundle(1, [relayed(1), relayed(2)])
+    expect say("barn", "GOT 1\n") == bundle(2, [relayed(3)])
+    expect say("barn", "GOT 2\n") == "DONE\n"
+    expect collect("barn") == "" and collect("attic") == ""
+    expect collect("cellar") == relayed(1) + relayed(2) + relayed(3)
+  })
+}
+
+test "a post that arrives by two routes is forwarded once, and goes back along neither" {
+  with_club(() => {
+    deliver("attic", [post(1)])
+    deliver("barn", [post(1, "attic barn")])
+    expect collect("cellar") == relayed(1)
+    deliver("cellar", [post(1, "attic hub cellar")])
+    expect collect("attic") == "" and collect("barn") == ""
+  })
+}
+
+test "requests change the sender's subscriptions and aren't forwarded" {
+  with_club(() => {
+    deliver("barn", [
+      `{"type":"unsubscribe","area":"c64"}` + "\n",
+      `{"type":"subscribe","area":"pet"}` + "\n",
+    ])
+    deliver("attic", [post(1), post(2).replace("c64", "pet")])
+    expect collect("barn") == relayed(2).replace("c64", "pet")
+    expect collect("cellar") == relayed(1)
+  })
+}
+
+test "a dropped call keeps the bundles that weren't confirmed, and only those" {
+  with_club(() => {
+    deliver("attic", List.filled_by(5, at => post(at + 1)))
+    call_in("barn")
+    _ = say("barn", "DONE\n")
+    expect say("barn", "GOT 1\n") == bundle(2, [relayed(3), relayed(4)])
+    expect say("barn", each("", "GOT 2", "GOT 1\n", "DONE\n", "~#%\n")) == ""
+    close("barn")
+    expect collect("barn") == relayed(3) + relayed(4) + relayed(5)
+  })
+}
+
+test "a bundle that's cut off isn't unpacked" {
+  with_club(() => {
+    call_in("attic")
+    expect say("attic", "BUNDLE 1\n{post(1)}") == ""
+    close("attic")
+    expect collect("barn") == ""
+  })
+}
+
+test "a bad bundle is refused whole, and the call goes on" {
+  filler = 1000 - 2 * post(1).size
+  (bad, reason) = each(
+    (post(2).replace(`"2"`, `""`), `message 2: "id": can't be empty`),
+    (post(2, body: "x".repeat(filler + 1)), "it's over 1000 bytes"),
+    (post(2, body: "x".repeat(5000)), "it's over 1000 bytes"),
+  )
+  with_club(() => {
+    call_in("attic")
+    expect say("attic", bundle(1, [post(1), bad])) == "REFUSED {reason}\n"
+
+    // This one is exactly at the hub's limit, and its first post is over barn's.
+    expect say("attic", bundle(2, [post(3, body: "x".repeat(filler)), post(4)])) == "GOT 2\n"
+    expect collect("barn") == relayed(4)
+  })
+}
+
+test "a bundle that the neighbor refuses is kept" {
+  with_club(() => {
+    deliver("attic", [post(1)])
+    call_in("barn")
+    _ = say("barn", "DONE\n")
+    expect say("barn", "REFUSED my floppy is full\n") == "DONE\n"
+    expect collect("barn") == relayed(1)
+  })
+}
