@@ -5,3 +5,4 @@ limits src/main.stet
   may read $--config
   may edit $--spool
   may listen on config
+  may connect to config

@@ -5,21 +5,32 @@ import sha256
 import tasks
 import ./config { Config, Neighbor }
 import ./exchange { Mail, give_bundles, take_bundles }
+import ./hours
 import ./line { Line }
+import ./redial { Redial }
 import ./switchboard { Switchboard }
 
 // A stranger can't hold a modem for longer than this.
 const login_time = 30s
 
-shared port Modems = Switchboard { answer, admit, hang_up }
+// How often the hub looks for a neighbor to dial.
+const dial_interval = 5s
+
+shared port Modems = Switchboard { answer, admit, dial, hang_up }
+shared port Redials = Redial { ready_at, note_success, note_failure }
 
 // The modem is freed however its call ends.
 unique type Seized { modem: Size } cleanup Modems.hang_up(modem)
 
+type Outgoing { seized: Seized, neighbor: Neighbor }
+
 // Works until the task is canceled.
 pub fn run(hub: Config, listener: net.Conn) {
-  with Modems = Switchboard.new(hub.modems) {
-    tasks.workers(() => listener.next_client(), connection => answer(hub, connection))
+  with Modems = Switchboard.new(hub.modems), Redials = Redial.new() {
+    _ = tasks.all(
+      () => tasks.workers(() => listener.next_client(), connection => answer(hub, connection)),
+      () => tasks.workers(() => wait_to_dial(hub), outgoing => dial(hub, outgoing)),
+    )
   }
 }
 
@@ -52,7 +63,7 @@ fn serve_caller(edit line: Line, hub: Config, modem: Size) {
   Log.line("modem {modem + 1}: answered {caller.name}")
   line.say(:welcome)
   take_bundles(edit line, hub, caller)
-  _ = give_bundles(edit line, caller)
+  if give_bundles(edit line, caller) { Redials.note_success(caller.name, Clock.monotonic()) }
   Mail.compact()
   Log.line("modem {modem + 1}: finished with {caller.name}")
 }
@@ -69,4 +80,53 @@ fn identify_caller(edit line: Line, hub: Config) -> Neighbor {
 
   line.say(:refused("wrong name or password"))
   fail error.other("wrong name or password from {name}")
+}
+
+// Waits until a neighbor is due a call, and a modem is free for it.
+fn wait_to_dial(hub: Config) -> tasks.Next<Outgoing> {
+  loop {
+    for neighbor in hub.neighbors.sorted_by(board => Redials.ready_at(board.name)) {
+      if is_due(neighbor) and Modems.dial(neighbor.name) is some(modem) {
+        return :ok(Outgoing { seized: Seized { modem }, neighbor })
+      }
+    }
+
+    if tasks.sleep(dial_interval) is not :woke { return :done }
+  }
+}
+
+fn is_due(neighbor: Neighbor) -> Bool {
+  hours.are_open(neighbor.hours, Clock.now())
+    and Redials.ready_at(neighbor.name) <= Clock.monotonic()
+    and Mail.has_mail_for(neighbor.name, neighbor.max_bundle_bytes)
+}
+
+fn dial(hub: Config, take outgoing: Outgoing) {
+  name = outgoing.neighbor.name
+  modem = outgoing.seized.modem
+  Log.line("modem {modem + 1}: dialing {name}")
+  call_neighbor(hub, outgoing.neighbor) catch e {
+    delay = Redials.note_failure(name, Clock.monotonic(), Random.below(1 << 30))
+    Log.line("modem {modem + 1}: call to {name} failed: {e}; not dialing it for {delay.seconds()}s")
+    return
+  }
+
+  Redials.note_success(name, Clock.monotonic())
+  Mail.compact()
+  Log.line("modem {modem + 1}: finished with {name}")
+}
+
+fn call_neighbor(hub: Config, neighbor: Neighbor) {
+  number = neighbor.number() else panic("the config gives hours only with a phone")
+  var line = open_line(hub, net.connect(number.host, number.port))
+  tasks.limit_waits(login_time, () => {
+    // This keeps the password and the mail from going to a wrong number.
+    line.hear_exactly(:connect(neighbor.name))
+    line.say(:hello(hub.name, neighbor.password))
+    line.hear_exactly(:welcome)
+  })
+
+  took_all = give_bundles(edit line, neighbor)
+  take_bundles(edit line, hub, neighbor)
+  if not took_all { fail error.other("it refused a bundle") }
 }

@@ -72,6 +72,11 @@ pub fn Line.hear(edit self) -> Phrase {
   Phrase.parse(line) else fail error.other("heard something that isn't in the protocol")
 }
 
+pub fn Line.hear_exactly(edit self, expected: Phrase) {
+  phrase = @hear()
+  if phrase != expected { fail phrase.as_error() }
+}
+
 // Returns none for a line that's too long, which is skipped. Fails if the call has dropped.
 pub fn Line.read_line(edit self) -> List<u8>? {
   // The limit is on each silence and not on the whole line, which may be slow to arrive.

@@ -1,0 +1,110 @@
+// Scenes in which the hub dials. They begin just after 09:00 UTC.
+import net
+import time
+import server/scenarios { checkpoint, close, listen_at, wait, write_bytes_until }
+import ./club {
+  bundle, call_in, collect, deliver, neighbor, post, relayed, say, take_mail, with_hub,
+}
+
+with scenarios
+
+fn dialed(name: Str, port: Int, hours: Str = "00:00-24:00") -> Text {
+  neighbor(name, ",\"phone\":\"127.0.0.1:{port}\",\"hours\":[\"{hours}\"]")
+}
+
+// Picks up at `port` with a greeting, and returns what the hub says. Returns none if the phone
+// doesn't ring in time.
+fn pick_up(line: Str, port: net.Port, greeting: Str, patience: Duration) -> Text? {
+  listen_at(line, port)
+  heard = write_bytes_until(line, greeting, patience, reply => reply.body.ends_with("\n"))
+  if heard.end is :refused { none } else { heard.body }
+}
+
+fn answer_as(board: Str, port: net.Port, patience: Duration = 6s) {
+  expect pick_up(board, port, "CONNECT {board}\n", patience) == "HELLO hub {board}-word\n"
+}
+
+test "the hub dials when there's mail, and takes the neighbor's in the same call" {
+  with_hub([neighbor("attic"), dialed("barn", 2401)], () => {
+    expect pick_up("barn", 2401, "BUSY\n", 20s) is none
+    deliver("attic", [post(1)])
+    answer_as("barn", 2401)
+    expect take_mail("barn", "WELCOME\n") == relayed(1)
+    expect say("barn", bundle(1, [post(2).replace("attic", "barn")])) == "GOT 1\n"
+    expect say("barn", "DONE\n") == ""
+    expect collect("attic") == relayed(2).replace("attic", "barn")
+  })
+}
+
+test "the hub dials only during the agreed hours, but answers at any time" {
+  with_hub([neighbor("attic"), dialed("barn", 2401, "09:03-09:04")], () => {
+    deliver("attic", [post(1)])
+    expect pick_up("barn", 2401, "BUSY\n", 5m) == ""
+    expect time.time_of_day(Moment.from_ms(checkpoint().at)).minute == 3
+    expect pick_up("barn", 2401, "BUSY\n", 5m) is none
+    expect collect("barn") == relayed(1)
+  })
+}
+
+test "the hub waits longer after each busy signal or wrong number" {
+  greeting = each("BUSY\n", "CONNECT shed\n")
+  with_hub([neighbor("attic"), dialed("barn", 2401)], () => {
+    deliver("attic", [post(1)])
+    expect pick_up("barn", 2401, greeting, 6s) == ""
+    for shortest in [1m, 2m] {
+      expect pick_up("barn", 2401, greeting, shortest - 1s) is none
+      expect pick_up("barn", 2401, greeting, shortest + 7s) == ""
+    }
+
+    answer_as("barn", 2401, 8m + 6s)
+    expect take_mail("barn", "WELCOME\n") == relayed(1)
+  })
+}
+
+test "after a dropped call or a refusal, the hub backs off and sends the bundle again" {
+  with_hub([neighbor("attic"), dialed("barn", 2401)], () => {
+    deliver("attic", [post(1)])
+    answer_as("barn", 2401)
+    expect say("barn", "WELCOME\n") == bundle(1, [relayed(1)])
+    if each(false, true) { expect say("barn", "REFUSED no room\nDONE\n") == "DONE\n" }
+    expect pick_up("barn", 2401, "BUSY\n", 59s) is none
+    answer_as("barn", 2401, 67s)
+    expect take_mail("barn", "WELCOME\n") == relayed(1)
+  })
+}
+
+test "a board that has called in isn't dialed, and one that's being dialed can't call in" {
+  with_hub([neighbor("attic"), dialed("barn", 2401)], () => {
+    call_in("barn")
+    deliver("attic", [post(1)])
+    expect pick_up("barn's phone", 2401, "BUSY\n", 20s) is none
+
+    close("barn")
+    answer_as("barn", 2401)
+    expect say("second", "") == "CONNECT hub\n"
+    expect say("second", "HELLO barn barn-word\n") == "BUSY\n"
+    expect take_mail("barn", "WELCOME\n") == relayed(1)
+  })
+}
+
+test "two modems make two calls at once, and a third neighbor waits its turn" {
+  with_hub(
+    [neighbor("attic"), dialed("barn", 2401), dialed("cellar", 2402), dialed("den", 2403)],
+    () => {
+      for (board, port) in [("barn", 2401), ("cellar", 2402), ("den", 2403)] {
+        listen_at(board, net.Port(port))
+      }
+
+      since = checkpoint()
+      deliver("attic", [post(1)])
+      wait(11s)
+      expect say("barn", "CONNECT barn\n") == "HELLO hub barn-word\n"
+      expect say("cellar", "CONNECT cellar\n") == "HELLO hub cellar-word\n"
+      expect say("caller", "") == "BUSY\n" and not since.was_logged("dialing den")
+
+      close("barn")
+      wait(6s)
+      expect say("den", "CONNECT den\n") == "HELLO hub den-word\n"
+    },
+  )
+}
