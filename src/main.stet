@@ -1,4 +1,4 @@
-// mailhub run --config FILE --spool FOLDER
+// mailhub run|status --config FILE --spool FOLDER
 import cli
 import io
 import net
@@ -8,6 +8,7 @@ import ./calls
 import ./config { Config }
 import ./exchange { Mail }
 import ./spool { Spool }
+import ./status
 
 // Relays discussion messages among dial-up bulletin boards.
 data Options {
@@ -17,7 +18,8 @@ data Options {
 }
 
 type Command =
-  | run  // relay mail until stopped
+  | run     // relay mail until stopped
+  | status  // list the mail that is waiting for each neighbor
 
 Options is cli.Cli {
   config as "--config FILE", spool as "--spool FOLDER", command as "COMMAND"
@@ -34,12 +36,24 @@ fn run(hub: Config, folder: Path) {
   }
 }
 
+fn perform(command: Command, hub: Config, folder: Path) {
+  match command {
+    :run => run(hub, folder)
+    :status => for line in status.report(spool.inspect(folder), hub.neighbors) {
+      Console.print(line)
+    }
+  }
+}
+
 fn main() -> u8 {
   options = cli.read<Options>("mailhub") catch e { return cli.report(e) }
   hub = settings.load(() => config.read(cli.given<Options>().config.path())) catch e {
     return io.report(2, "mailhub: {e}")
   }
 
-  run(hub, options.spool.path()) catch e { return io.report(1, "mailhub: {e}") }
+  perform(options.command, hub, options.spool.path()) catch e {
+    return io.report(1, "mailhub: {e}")
+  }
+
   0
 }

@@ -1,5 +1,5 @@
-import server/scenarios { CommandResult, run_command }
-import ./club { with_club }
+import server/scenarios { CommandResult, run_command, write_file }
+import ./club { config_of, deliver, neighbor, post, with_club }
 
 with scenarios
 
@@ -14,5 +14,19 @@ test "a hub that can't start says why" {
       exit_code: 1,
       stderr: "mailhub: another process is using the journal: busy\n",
     }
+  })
+}
+
+test "status lists the waiting mail while the hub runs" {
+  with_club(() => {
+    unsubscribe = `{"type":"unsubscribe","area":"c64"}` + "\n"
+    deliver("attic", [post(1), post(2, body: "x".repeat(400)), unsubscribe])
+    write_file("hub.json", config_of([neighbor("attic"), neighbor("barn")]))
+    expect run_command("status --config hub.json --spool spool").stdout.lines() == [
+      "attic: 0 waiting; no areas",
+      "barn: 2 waiting (1 over its size limit, up to 518 bytes); areas: c64",
+      "cellar: 2 waiting, but it isn't in the config",
+    ]
+    expect run_command("status --config hub.json --spool missing").exit_code == 1
   })
 }
