@@ -1,0 +1,105 @@
+// Scenes in which the disk, the power and the lines fail.
+import tasks
+import server/scenarios { host, main_host, power_loss, send_sigterm, set_disk_fault, start, wait }
+import ./club {
+  bundle, call_in, collect, config_of, deliver, neighbor, post, relayed, say, with_club, with_hub,
+}
+
+with scenarios
+
+// Makes a call that may drop at any point, and returns the hub's replies to `texts`.
+fn try_call(board: Str, texts: [Text]) -> List<Text> {
+  scenarios.connect_to(board, 8090)
+  _ = say(board, "")
+  _ = say(board, "HELLO {board} {board}-word\n")
+  replies = texts.map(text => say(board, text))
+  scenarios.close(board)
+  replies
+}
+
+test "whatever fails while two boards send the same post, it's forwarded exactly once" {
+  with_club(() => {
+    senders = ["attic", "barn"]
+    replies = simulate(() => tasks.map(senders, board => try_call(board, [
+      bundle(1, [post(1, "attic barn")]),
+    ])))
+    power_loss()
+    start([])
+
+    // A board only sends a bundle again if it wasn't confirmed.
+    if not replies.any(reply => reply == ["GOT 1\n"]) { deliver("attic", [post(1, "attic barn")]) }
+    expect collect("cellar") == post(1, "attic barn hub")
+    deliver("barn", [post(1, "attic barn")])
+    expect collect("cellar") == ""
+  })
+}
+
+test "whatever fails during a call, the bundle that wasn't confirmed is kept" {
+  with_club(() => {
+    deliver("attic", [post(1), post(2), post(3)])
+    replies = simulate(() => try_call("barn", ["DONE\n", "GOT 1\n"]))
+    power_loss()
+    start([])
+
+    // The first bundle may come again only if the hub never got as far as the second.
+    mail = collect("barn")
+    went_on = replies[1] == bundle(2, [relayed(3)])
+    expect mail == relayed(3) or (not went_on and mail == relayed(1) + relayed(2) + relayed(3))
+  })
+}
+
+test "a bundle is refused while the disk is failing, and taken afterward" {
+  with_club(() => {
+    call_in("attic")
+    set_disk_fault(each(:full, :error))
+    expect say("attic", bundle(1, [post(1)])) == "REFUSED it can't be stored now\n"
+    set_disk_fault(:ok)
+    wait(5s)
+    expect say("attic", bundle(2, [post(1)])) == "GOT 2\n"
+    expect collect("barn") == relayed(1)
+  })
+}
+
+test "stopping the hub during a call loses nothing" {
+  with_club(() => {
+    deliver("attic", [post(1)])
+    call_in("barn")
+    expect say("barn", "DONE\n") == bundle(1, [relayed(1)])
+    send_sigterm()
+    start([])
+    expect collect("barn") == relayed(1)
+  })
+}
+
+// Returns the config entry for another hub in the ring. They all share one password.
+fn link_to(name: Str, machine: Str) -> Text {
+  neighbor(name, ",\"phone\":\"{machine}:8090\",\"hours\":[\"00:00-24:00\"]")
+    .replace("{name}-word", "ring")
+}
+
+test "a post doesn't circle a ring of hubs that all dial each other" {
+  with_hub(
+    [neighbor("attic"), neighbor("barn"), link_to("east", "east"), link_to("west", "west")],
+    () => {
+      for (name, other) in [("east", "west"), ("west", "east")] {
+        config =
+          config_of([link_to("hub", "server"), link_to(other, other), neighbor("leaf")], name)
+        host(name).write_file("hub.json", config)
+        host(name).start_service("run --config hub.json --spool spool")
+      }
+
+      deliver("attic", [post(1)])
+      simulate(only: [], () => wait(8m))
+
+      expect collect("barn") == relayed(1) and collect("attic") == ""
+      expect waiting_at(main_host()) == "attic: 0 barn: 0 east: 0 west: 0"
+      expect waiting_at(host("east")) == "hub: 0 west: 0 leaf: 1"
+      expect waiting_at(host("west")) == "hub: 0 east: 0 leaf: 1"
+    },
+  )
+}
+
+fn waiting_at(machine: scenarios.TestHost) -> Text {
+  report = machine.run_command("status --config hub.json --spool spool").stdout
+  report.lines().map(line => line.cut_text(" waiting").0).join(" ")
+}
