@@ -1,5 +1,6 @@
 // Keeps the mailroom on disk. Each change is synced to a log before it's applied, so whatever the
 // hub has acted on survives a power cut.
+import backoff
 import bytes { Bytes }
 import error
 import server/wal
@@ -77,9 +78,14 @@ pub fn Spool.open(folder: Path, take roster: Roster) -> Spool {
 
 // Reads the mailroom without changing it, even while a hub is running.
 pub fn inspect(folder: Path) -> Mailroom {
+  // The log is busy if the hub takes a snapshot during the read.
+  backoff.retry(() => read_state(folder).room, e => e.cause is :busy)
+}
+
+fn read_state(folder: Path) -> State {
   var state = State.new()
   wal.read(folder, log_name, saved => state.replay(saved))
-  state.room
+  state
 }
 
 // Stores all of a bundle, or fails.
