@@ -42,3 +42,16 @@ test "a board whose call went dead can call again after the silence limit" {
     expect collect("attic") == ""
   })
 }
+
+test "a stranger can't hold a modem by typing slowly" {
+  with_club(() => {
+    call_in("attic")
+    expect say("stranger", "") == "CONNECT hub\n"
+    for _ in 0..3 {
+      expect say("stranger", "H") == ""
+      wait(9s)
+    }
+
+    call_in("barn")
+  })
+}

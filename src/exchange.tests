@@ -84,3 +84,11 @@ test "a bundle that the neighbor refuses is kept" {
     expect collect("barn") == relayed(1)
   })
 }
+
+test "a post doesn't go back to its sender or its origin, even if they aren't in its seen-by" {
+  with_club(() => {
+    deliver("barn", [post(1, "far")])
+    expect collect("attic") == ""
+    expect collect("cellar") == post(1, "far attic barn hub")
+  })
+}
