@@ -13,3 +13,19 @@
 4. My board is never sent a bundle over its size limit.
 5. My board never has two calls open with the hub, and the hub never has more calls than modems.
 6. My phone only rings during the hours that we agreed, and not straight after a busy signal.
+
+## Other rules
+- Two messages are the same if they have the same area, origin and id. The hub remembers them forever, so a board must never reuse an id.
+- The hub adds a message's origin, its sender and itself to the seen-by list. It doesn't add the boards that it's forwarding to, since they haven't seen it yet.
+- A second copy cancels the first for its sender and for the boards in its seen-by list, unless the hub has already begun its turn on a call with them.
+- A bundle whose confirmation was lost is sent again, so boards have to ignore duplicates too. Bundles are built afresh for each call, so it may then have more mail in it.
+- Any neighbor may post in, or subscribe to, any area. A new subscriber gets no earlier messages.
+- Adding an area to a neighbor's config subscribes it at the next start, and removing one unsubscribes it. Otherwise a restart leaves the board's own requests in force.
+- A board that's taken out of the config gets no new mail, and what it had is kept for its return.
+- A bundle with a malformed message or an unknown field is refused whole, and the call goes on.
+- If a neighbor refuses a bundle, that bundle and the later ones wait for the next call.
+- Boards may call in at any hour. A call that's under way when the hours end is finished.
+- After a busy signal or any other failed dial, the hub waits 1 to 2 minutes, and doubles that each time up to 15 to 30. A good call in either direction resets it, and so does a restart.
+- The hub looks for boards to dial every 5 seconds. When modems are short, the one that has been free to dial for longest goes first.
+- Logging in has to take under 30 seconds.
+- The program exits with 2 for a bad command line or config, 1 if it can't use the spool or listen, and 0 when it's stopped by a signal.
