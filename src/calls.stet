@@ -85,8 +85,8 @@ fn identify_caller(edit line: Line, hub: Config) -> Neighbor {
 // Waits until a neighbor is due a call, and a modem is free for it.
 fn wait_to_dial(hub: Config) -> tasks.Next<Outgoing> {
   loop {
-    for neighbor in hub.neighbors.sorted_by(board => Redials.ready_at(board.name)) {
-      if is_due(neighbor) and Modems.dial(neighbor.name) is some(modem) {
+    for neighbor in hub.neighbors.filter(is_due).sorted_by(board => Redials.ready_at(board.name)) {
+      if Modems.dial(neighbor.name) is some(modem) {
         return :ok(Outgoing { seized: Seized { modem }, neighbor })
       }
     }
