@@ -27,6 +27,7 @@ test "status lists the waiting mail while the hub runs" {
       "barn: 2 waiting (1 over its size limit, up to 518 bytes); areas: c64",
       "cellar: 2 waiting, but it isn't in the config",
     ]
-    expect run_command("status --config hub.json --spool missing").exit_code == 1
+    expect run_command("status --config hub.json --spool missing")
+      == CommandResult { exit_code: 1, stderr: "mailhub: there's no spool in missing\n" }
   })
 }

@@ -79,7 +79,12 @@ pub fn Spool.open(folder: Path, take roster: Roster) -> Spool {
 // Reads the mailroom without changing it, even while a hub is running.
 pub fn inspect(folder: Path) -> Mailroom {
   // The log is busy if the hub takes a snapshot during the read.
-  backoff.retry(() => read_state(folder).room, e => e.cause is :busy)
+  backoff.retry(
+    () => read_state(folder).room,
+    e => e.cause is :busy,
+  ) catch error.Error { cause: :missing, .. } {
+    fail error.other("there's no spool in {folder.display()}")
+  }
 }
 
 fn read_state(folder: Path) -> State {
