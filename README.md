@@ -24,7 +24,7 @@ It's read at startup. demo/hub.json is an example.
 | `name`, `listen` | The hub's name, and its own phone number |
 | `modems` | Calls at once, in and out together. 2 by default |
 | `max_bundle_bytes` | The largest bundle that the hub takes. 16 MiB by default |
-| `silence_seconds` | How long a silent call is kept open. 300 by default |
+| `silence_seconds` | How long a call is kept open while the board neither sends nor reads. 300 by default. TCP may show a reader's progress only every 128 KB, so allow your slowest board time for that |
 | `neighbors[].name`, `password` | The password is used whichever side calls. It's sent in the clear, so keep to a network that you trust |
 | `neighbors[].max_bundle_bytes` | The largest bundle that it takes, counting the message lines and their newlines |
 | `neighbors[].areas` | Its subscriptions, until it asks to change them |

@@ -18,8 +18,9 @@ pub fn config_of(neighbors: [Text], name: Str = "hub") -> Text {
     .replace("LIST", neighbors.join(","))
 }
 
-pub fn with_hub(neighbors: [Text], scene: fn()) {
-  config = config_of(neighbors)
+pub fn with_hub(neighbors: [Text], scene: fn()) { with_config(config_of(neighbors), scene) }
+
+pub fn with_config(config: Str, scene: fn()) {
   settings: [Str] = ["run", "--config", "hub.json", "--spool", "spool"]
   scenarios.run(main.main, settings: settings, files: [("hub.json", config)], scene)
 }

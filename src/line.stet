@@ -65,7 +65,10 @@ pub fn Line.new(take connection: net.Conn, max_line_bytes: Size, max_silence: Du
 
 pub fn Line.say(self, phrase: Phrase) { @send("{phrase.spelling()}\n") }
 
-pub fn Line.send(self, text: Str) { @connection.add(text) }
+// Left to itself, a write gives up on a board that takes less than 64 KB in 30 seconds.
+pub fn Line.send(self, text: Str) {
+  tasks.idle_write_timeout(@max_silence, () => @connection.add(text))
+}
 
 pub fn Line.hear(edit self) -> Phrase {
   line = @read_line() else fail error.other("a line was too long")
@@ -79,14 +82,21 @@ pub fn Line.hear_exactly(edit self, expected: Phrase) {
 
 // Returns none for a line that's too long, which is skipped. Fails if the call has dropped.
 pub fn Line.read_line(edit self) -> List<u8>? {
-  // The limit is on each silence and not on the whole line, which may be slow to arrive.
-  _ = @lines.next(() => {
-    some(
-      tasks.limit_waits(@max_silence, () => @connection.next()) else fail error.other("no carrier")
-    )
-  }) catch streams.LineTooLong(_) {
+  _ = @lines.next(() => some(receive(@connection, @max_silence))) catch streams.LineTooLong(_) {
     return none
   }
 
   copy @lines.line()
+}
+
+// The limit is on each silence and not on the whole line, which may be slow to arrive. A board
+// isn't silent while it's still taking in what was sent to it.
+fn receive(connection: net.Conn, max_silence: Duration) -> List<u8> {
+  var chunk = List<u8>()
+  match net.read_or_idle(connection, edit chunk, 64 << 10, max_silence) {
+    :ok(_) => chunk
+    :closed | :malformed => fail error.other("no carrier")
+    :timed_out => fail error.failed("the line went silent", :timed_out, :peer)
+    :canceled => fail error.stopped("the call was stopped")
+  }
 }
