@@ -1,5 +1,5 @@
 import error
-import system { Disks, FakeDisk, FakeLog }
+import system { Disks, FakeDisk, FakeLog, OpenFile }
 import ./message { Post, Request }
 
 with Fs, Disk, Disks, FileInfo, FileControl = FakeDisk.new(), Log = FakeLog.new()
@@ -70,4 +70,48 @@ test "a board that's left out of the config by mistake loses no waiting mail" {
   post_one()
   _ = Spool.open("spool", Roster { neighbors: Set(), subscriptions: Set() })
   expect open_with(["c64"]).waiting() == "1"
+}
+
+// A disk on which a running hub takes in a post, and a snapshot, just before one of the reads.
+type BusyHub { spool: Spool, reads_before_snapshot: Int }
+
+BusyHub is Disk {
+  fn read_at(edit self, file: OpenFile, at: Int, edit into: [u8]) -> Disk.read_at {
+    if @reads_before_snapshot == 0 {
+      @spool.post("c64", 2) catch _ { panic("the disk is sound") }
+      @spool.compact()
+    }
+
+    @reads_before_snapshot -= 1
+    Disk.read_at(file, at, edit into)
+  }
+
+  forward open, open_like, open_to_change, open_above, save_target, create_to_replace, real_path
+  forward draft, draft_in_turn, draft_like, publish, copy_range, read_at_yielding, write_at, sync
+  forward sync_yielding, sync_parent, resize, reserve, truncate_and_reopen, size, stat_file
+  forward lock, is_locked, unlink, keep_open, free_space, close
+}
+
+test "status reads the spool again if the hub takes a snapshot under it" {
+  var spool = open_with(["c64"])
+  spool.log.set_checkpoint_size(1)
+  spool.post("c64", 1)
+
+  // It takes seven reads, and the first two only choose which of the log's files to use.
+  reads_before_snapshot = each(0..7)
+  began = Clock.monotonic()
+  room = with Disk = BusyHub { spool, reads_before_snapshot } { inspect("spool") }
+  expect room.letters_for("barn").map(letter => Text(letter.key.id)) == ["1", "2"]
+
+  has_waited_to_retry = Clock.monotonic() > began
+  expect has_waited_to_retry == (reads_before_snapshot >= 2)
+}
+
+test "a record that can't be read stops the hub and status, and isn't skipped" {
+  var spool = open_with(["c64"])
+  spool.log.append("not a record")
+  spool.post("c64", 1)
+  Disk.restart(0)
+  expect inspect("spool") fails error.Error { cause: :damaged, .. }
+  expect open_with(["c64"]) fails error.Error { cause: :damaged, .. }
 }
