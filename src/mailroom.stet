@@ -1,5 +1,7 @@
 // Decides which neighbors each post is queued for, and keeps it until they've all confirmed it.
 // It knows nothing about calls or files.
+part proofs/mailroom
+
 import bytes { Bytes }
 import ./bundles { Letter }
 import ./message { Name, Post, PostKey }
@@ -26,6 +28,7 @@ pub type Mailroom {
   }
 
   claim every method { never_queues_again(old self, self) }
+  claim every method except [accept] { only_takes_out(old @parcels, @parcels) }
 
 pub Mailroom is Bytes
 
@@ -36,6 +39,23 @@ spec fn never_queues_again(before: Mailroom, after: Mailroom) -> Bool {
       after.known.has(key) and (before.is_queued(key, board) or not after.is_queued(key, board))
     }
   }
+}
+
+// No queue gains a letter, and those that stay in it keep their text and their order.
+spec fn only_takes_out(before: Map<PostKey, Parcel>, after: Map<PostKey, Parcel>) -> Bool {
+  every board: Name {
+    queue_in(after.entry_list(), board) == queue_in(before.entry_list(), board)
+      .filter(letter => is_queued_in(after, letter.key, board))
+  }
+}
+
+// The letters that are waiting for a board, from the front of its queue to the back.
+pub spec fn Mailroom.queue(self, board: Name) -> [Letter] { queue_in(@parcels.entry_list(), board) }
+
+spec fn queue_in(entries: [MapEntry<PostKey, Parcel>], board: Name) -> [Letter] {
+  entries
+    .filter(entry => entry.value.queued_for.has(board))
+    .map(entry => Letter { key: entry.key, line: entry.value.line })
 }
 
 pub fn Mailroom.new() -> Mailroom { Mailroom {} }
@@ -50,7 +70,17 @@ fn is_queued_in(parcels: Map<PostKey, Parcel>, key: PostKey, board: Name) -> Boo
 
 // Returns the mail that's waiting for a board, oldest first.
 pub fn Mailroom.letters_for(self, board: Name) -> List<Letter> {
+  claim result == @queue(board)
+
+  // It has each post that's queued for the board once, and nothing else.
   claim every letter in result { @is_queued(letter.key, board) }
+  claim every key: PostKey {
+    if @is_queued(key, board) { result.any(letter => letter.key == key) }
+  }
+
+  claim every j in 0..result.size {
+    every i in 0..j { result[i].key != result[j].key }
+  }
 
   @parcels.filter_map((key, parcel) => {
     if parcel.queued_for.has(board) { some(Letter { key, line: parcel.line }) } else { none }
@@ -59,6 +89,8 @@ pub fn Mailroom.letters_for(self, board: Name) -> List<Letter> {
 
 // Returns whether a call to the board would have a bundle to deliver.
 pub fn Mailroom.has_mail_for(self, board: Name, max_bytes: Size) -> Bool {
+  claim result == @queue(board).any(letter => letter.line.size <= max_bytes)
+
   @parcels.any((_, parcel) => parcel.line.size <= max_bytes and parcel.queued_for.has(board))
 }
 
@@ -91,8 +123,12 @@ pub fn Mailroom.unsubscribe(edit self, subscription: Subscription) {
           and (_rest.has(other) or Subscription { board, area: other.area } != subscription))
     }
 
+    invariant is_narrowed(old @parcels.entry_list(), @parcels.entry_list())
+
     if key.area == subscription.area { parcel.queued_for.swap_remove(subscription.board) }
   }
+
+  proof narrowing_only_takes_out(old @parcels, @parcels)
 }
 
 // Queues a new post. A second copy isn't queued, but may show that more boards have seen the first.
@@ -106,6 +142,21 @@ pub fn Mailroom.accept(edit self, post: Post) {
           and not post.seen_by.has(board))
     }
   }
+
+  // It joins the back of their queues, with the text that arrived. A second copy joins none.
+  claim if not (old @known).has(post.key()) {
+    every board: Name {
+      added: [Letter] = if @is_queued(post.key(), board) {
+        [Letter { key: post.key(), line: post.line() }]
+      } else {
+        []
+      }
+
+      @queue(board) == (old self).queue(board) + added
+    }
+  }
+
+  claim if (old @known).has(post.key()) { only_takes_out(old @parcels, @parcels) }
 
   // New or not, it's now known, and it doesn't wait for any board that has seen it.
   claim @known.has(post.key())
@@ -125,9 +176,11 @@ pub fn Mailroom.accept(edit self, post: Post) {
 
     if not queued_for.is_empty() {
       @parcels[post.key()] = Parcel { line: post.line(), queued_for }
+      proof new_parcel_goes_last(old @parcels, @parcels, post.key())
     }
   } else if edit @parcels.get(post.key()) is some(parcel) {
     parcel.queued_for.retain(board => not post.seen_by.has(board))
+    proof narrowing_only_takes_out(old @parcels, @parcels)
   }
 }
 
@@ -138,9 +191,19 @@ pub fn Mailroom.confirm(edit self, receiver: Name, keys: [PostKey]) {
       == ((old self).is_queued(key, board) and not (board == receiver and keys.has(key)))
   }
 
-  for confirmed in keys {
+  for at, confirmed in keys {
+    invariant every key: PostKey, board: Name {
+      is_queued_in(@parcels, key, board)
+        == (is_queued_in(old @parcels, key, board)
+          and not (board == receiver and keys[..at].has(key)))
+    }
+
+    invariant is_narrowed(old @parcels.entry_list(), @parcels.entry_list())
+
     if edit @parcels.get(confirmed) is some(parcel) { parcel.queued_for.swap_remove(receiver) }
   }
+
+  proof narrowing_only_takes_out(old @parcels, @parcels)
 }
 
 // Frees the posts that nobody is waiting for. It visits them all, so `confirm` doesn't call it.
@@ -149,5 +212,8 @@ pub fn Mailroom.discard_delivered(edit self) {
     @is_queued(key, board) == (old self).is_queued(key, board)
   }
 
+  claim every board: Name { @queue(board) == (old self).queue(board) }
+
   @parcels.retain((_, parcel) => not parcel.queued_for.is_empty())
+  proof discarding_changes_no_queue(old @parcels, @parcels)
 }

@@ -1,0 +1,92 @@
+// Lemmas that lead from a change of the parcels to what it does to each board's queue.
+part of mailroom
+
+// The same posts are in the same places, and none is queued for a board that it wasn't before.
+spec fn is_narrowed(
+  before: [MapEntry<PostKey, Parcel>],
+  after: [MapEntry<PostKey, Parcel>],
+) -> Bool {
+  after.size == before.size and every at in 0..before.size {
+    after[at].key == before[at].key
+      and after[at].value.line == before[at].value.line
+      and every board: Name {
+        if after[at].value.queued_for.has(board) { before[at].value.queued_for.has(board) }
+      }
+  }
+}
+
+proof fn narrowing_only_takes_out(before: Map<PostKey, Parcel>, after: Map<PostKey, Parcel>) {
+  require is_narrowed(before.entry_list(), after.entry_list())
+  claim only_takes_out(before, after)
+
+  prove every board: Name {
+    queue_in(after.entry_list(), board) == queue_in(before.entry_list(), board)
+      .filter(letter => is_queued_in(after, letter.key, board))
+  } by {
+    narrowing_filters_queue(before.entry_list(), after.entry_list(), after, board)
+  }
+}
+
+proof fn narrowing_filters_queue(
+  before: [MapEntry<PostKey, Parcel>],
+  after: [MapEntry<PostKey, Parcel>],
+  parcels: Map<PostKey, Parcel>,
+  board: Name,
+) {
+  require is_narrowed(before, after)
+  require every entry in after {
+    is_queued_in(parcels, entry.key, board) == entry.value.queued_for.has(board)
+  }
+
+  claim queue_in(after, board)
+    == queue_in(before, board).filter(letter => is_queued_in(parcels, letter.key, board))
+
+  if before.size > 0 {
+    narrowing_filters_queue(before[..before.size - 1], after[..after.size - 1], parcels, board)
+  }
+}
+
+proof fn empty_parcels_are_in_no_queue(entries: [MapEntry<PostKey, Parcel>], board: Name) {
+  claim queue_in(entries.filter(entry => not entry.value.queued_for.is_empty()), board)
+    == queue_in(entries, board)
+}
+
+proof fn discarding_changes_no_queue(before: Map<PostKey, Parcel>, after: Map<PostKey, Parcel>) {
+  require identical(
+    after.entry_list(),
+    before.entry_list().filter(entry => not entry.value.queued_for.is_empty()),
+  )
+  claim every board: Name {
+    queue_in(after.entry_list(), board) == queue_in(before.entry_list(), board)
+  } by {
+    empty_parcels_are_in_no_queue(before.entry_list(), board)
+  }
+
+  claim only_takes_out(before, after) by {
+    prove every board: Name {
+      queue_in(after.entry_list(), board) == queue_in(before.entry_list(), board)
+    } by {
+      empty_parcels_are_in_no_queue(before.entry_list(), board)
+    }
+
+    narrowing_only_takes_out(after, after)
+  }
+}
+
+proof fn new_parcel_goes_last(
+  before: Map<PostKey, Parcel>,
+  after: Map<PostKey, Parcel>,
+  key: PostKey,
+) {
+  require after.has(key)
+  require identical(after.entry_list(), before.entry_list() + [MapEntry { key, value: after[key] }])
+  claim every board: Name {
+    added: [Letter] = if is_queued_in(after, key, board) {
+      [Letter { key, line: after[key].line }]
+    } else {
+      []
+    }
+
+    queue_in(after.entry_list(), board) == queue_in(before.entry_list(), board) + added
+  }
+}
