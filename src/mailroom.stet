@@ -29,6 +29,11 @@ pub type Mailroom {
 
   claim every method { never_queues_again(old self, self) }
   claim every method except [accept] { only_takes_out(old @parcels, @parcels) }
+  claim every method except [accept] { identical(@known, old @known) }
+  claim every method except [set_neighbors] { identical(@neighbors, old @neighbors) }
+  claim every method except [subscribe, unsubscribe] {
+    identical(@subscriptions, old @subscriptions)
+  }
 
 pub Mailroom is Bytes
 
@@ -97,18 +102,23 @@ pub fn Mailroom.has_mail_for(self, board: Name, max_bytes: Size) -> Bool {
 // Sets the boards that new posts are queued for. One that's left out keeps the mail that it has,
 // so that a slip in the config loses none of it.
 pub fn Mailroom.set_neighbors(edit self, take neighbors: Set<Name>) {
-  claim identical(@parcels, old @parcels)
+  claim @neighbors == neighbors and identical(@parcels, old @parcels)
 
   @neighbors = neighbors
 }
 
 pub fn Mailroom.subscribe(edit self, subscription: Subscription) {
   claim @subscriptions.has(subscription) and identical(@parcels, old @parcels)
+  claim keeps_others(old @subscriptions, @subscriptions, subscription)
 
   @subscriptions.add(subscription)
 }
 
 pub fn Mailroom.unsubscribe(edit self, subscription: Subscription) {
+  claim not @subscriptions.has(subscription)
+  claim keeps_others(old @subscriptions, @subscriptions, subscription)
+
+  // It cancels that board's waiting mail in that area, and no other.
   claim every key: PostKey, board: Name {
     @is_queued(key, board)
       == ((old self).is_queued(key, board)
@@ -129,6 +139,15 @@ pub fn Mailroom.unsubscribe(edit self, subscription: Subscription) {
   }
 
   proof narrowing_only_takes_out(old @parcels, @parcels)
+}
+
+// No subscription but `changed` has come or gone.
+spec fn keeps_others(
+  before: Set<Subscription>,
+  after: Set<Subscription>,
+  changed: Subscription,
+) -> Bool {
+  every other: Subscription { other == changed or after.has(other) == before.has(other) }
 }
 
 // Queues a new post. A second copy isn't queued, but may show that more boards have seen the first.
@@ -161,6 +180,11 @@ pub fn Mailroom.accept(edit self, post: Post) {
   // New or not, it's now known, and it doesn't wait for any board that has seen it.
   claim @known.has(post.key())
   claim every board in post.seen_by { not @is_queued(post.key(), board) }
+
+  // No other post becomes known, so none that's still to come will be taken for a second copy.
+  claim every key: PostKey {
+    key == post.key() or @known.has(key) == (old @known).has(key)
+  }
 
   // Nobody loses mail that they haven't seen.
   claim every key: PostKey, board: Name {
