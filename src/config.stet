@@ -68,6 +68,16 @@ pub fn Config.address(self) -> (net.Host, net.Port) {
 pub fn Neighbor.number(self) -> settings.Peer? { settings.parse_peer(try @phone) }
 
 pub fn Config.roster(self) -> Roster {
+  claim every board: Name {
+    result.neighbors.has(board) == @neighbors.any(neighbor => neighbor.name == board)
+  }
+
+  claim every subscription: Subscription {
+    result.subscriptions.has(subscription) == @neighbors.any(neighbor => {
+      neighbor.name == subscription.board and neighbor.areas.has(subscription.area)
+    })
+  }
+
   subscriptions = @neighbors.flat_map(neighbor => {
     neighbor.areas.map(area => Subscription { board: neighbor.name, area })
   })

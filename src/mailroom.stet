@@ -102,7 +102,7 @@ pub fn Mailroom.has_mail_for(self, board: Name, max_bytes: Size) -> Bool {
 // Sets the boards that new posts are queued for. One that's left out keeps the mail that it has,
 // so that a slip in the config loses none of it.
 pub fn Mailroom.set_neighbors(edit self, take neighbors: Set<Name>) {
-  claim @neighbors == neighbors and identical(@parcels, old @parcels)
+  claim identical(@neighbors, neighbors) and identical(@parcels, old @parcels)
 
   @neighbors = neighbors
 }

@@ -1,5 +1,7 @@
 // Keeps the mailroom on disk. Each change is synced to a log before it's applied, so whatever the
 // hub has acted on survives a power cut.
+part spool_rules
+
 import backoff
 import bytes { Bytes }
 import error
@@ -27,23 +29,57 @@ fn State.new() -> State { State { room: Mailroom.new(), listed: Set() } }
 fn State.apply(edit self, take record: Record) {
   match take record {
     :snapshot(state) => self = state
-    :configured(roster) => {
-      // Only the edits are applied, so a restart doesn't undo a board's own requests.
-      for added in roster.subscriptions.difference(@listed) { @room.subscribe(added) }
-      for removed in @listed.difference(roster.subscriptions) {
-        if roster.neighbors.has(removed.board) { @room.unsubscribe(removed) }
-      }
-
-      // A board that's missing from the roster is left as it was, in case it comes back.
-      @listed.retain(subscription => not roster.neighbors.has(subscription.board))
-      @listed.add_all(roster.subscriptions)
-      @room.set_neighbors(roster.neighbors)
-    }
+    :configured(roster) => @configure(roster)
     :received(sender, hub, messages) => for message in take messages {
       @unpack(sender, hub, message)
     }
     :confirmed(receiver, keys) => @room.confirm(receiver, keys)
   }
+}
+
+fn State.configure(edit self, take roster: Roster) {
+  claim has_followed_roster(old self, self, roster)
+
+  // Only the edits are applied, so a restart doesn't undo a board's own requests.
+  additions = roster.subscriptions.difference(@listed)
+  for added in additions {
+    invariant identical(@room.known, old @room.known)
+    invariant every key: PostKey, board: Name {
+      @room.is_queued(key, board) == (old @room).is_queued(key, board)
+    }
+
+    invariant every other: Subscription {
+      @room.subscriptions.has(other)
+        == ((old @room.subscriptions).has(other) or (additions.has(other) and not _rest.has(other)))
+    }
+
+    @room.subscribe(added)
+  }
+
+  spec subscribed = @room.subscriptions
+  removals = @listed.difference(roster.subscriptions)
+  for removed in removals {
+    invariant identical(@room.known, old @room.known)
+    invariant every key: PostKey, board: Name {
+      other = Subscription { board, area: key.area }
+      @room.is_queued(key, board)
+        == ((old @room).is_queued(key, board)
+          and (_rest.has(other) or not is_struck_out(@listed, roster, other)))
+    }
+
+    invariant every other: Subscription {
+      @room.subscriptions.has(other)
+        == (subscribed.has(other)
+          and (_rest.has(other) or not is_struck_out(@listed, roster, other)))
+    }
+
+    if roster.neighbors.has(removed.board) { @room.unsubscribe(removed) }
+  }
+
+  // A board that's missing from the roster is left as it was, in case it comes back.
+  @listed.retain(subscription => not roster.neighbors.has(subscription.board))
+  @listed.add_all(roster.subscriptions)
+  @room.set_neighbors(roster.neighbors)
 }
 
 fn State.unpack(edit self, sender: Name, hub: Name, take message: Message) {
