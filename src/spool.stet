@@ -1,6 +1,6 @@
 // Keeps the mailroom on disk. Each change is synced to a log before it's applied, so whatever the
 // hub has acted on survives a power cut.
-part spool_rules
+part spool_rules, proofs/spool
 
 import backoff
 import bytes { Bytes }
@@ -8,7 +8,7 @@ import error
 import server/wal
 import ./bundles { Bundle }
 import ./mailroom { Mailroom, Subscription }
-import ./message { Message, Name, PostKey }
+import ./message { Message, Name, Post, PostKey, Request }
 
 // What the config says of the neighbors and their areas.
 pub data Roster { neighbors: Set<Name>, subscriptions: Set<Subscription> }
@@ -27,12 +27,12 @@ Record is Bytes { is_saved = true }
 fn State.new() -> State { State { room: Mailroom.new(), listed: Set() } }
 
 fn State.apply(edit self, take record: Record) {
+  claim has_applied(old self, self, record)
+
   match take record {
     :snapshot(state) => self = state
     :configured(roster) => @configure(roster)
-    :received(sender, hub, messages) => for message in take messages {
-      @unpack(sender, hub, message)
-    }
+    :received(sender, hub, messages) => @unpack_all(sender, hub, messages)
     :confirmed(receiver, keys) => @room.confirm(receiver, keys)
   }
 }
@@ -82,7 +82,45 @@ fn State.configure(edit self, take roster: Roster) {
   @room.set_neighbors(roster.neighbors)
 }
 
+fn State.unpack_all(edit self, sender: Name, hub: Name, take messages: List<Message>) {
+  claim has_unpacked(old self, self, sender, hub, messages)
+
+  // Each message is unpacked once, in order, as coming from this sender.
+  claim State.unpack.calls.size == messages.size
+  claim before State.unpack(_, from, to, message) {
+    from == sender and to == hub and messages.get(State.unpack.calls.size) == message
+  }
+
+  for at, message in take messages {
+    invariant State.unpack.calls.size == at
+    invariant has_unpacked(old self, self, sender, hub, (old messages)[..at])
+
+    spec before = self
+    @unpack(sender, hub, message)
+    proof unpacking_adds_up(
+      old self,
+      before,
+      self,
+      sender,
+      hub,
+      (old messages)[..at],
+      (old messages)[at],
+    )
+  }
+}
+
 fn State.unpack(edit self, sender: Name, hub: Name, take message: Message) {
+  claim has_unpacked(old self, self, sender, hub, [message])
+
+  // What's queued is the post that arrived, with nothing changed but the stamp in its seen-by list.
+  claim before Mailroom.accept(_, stamped) {
+    message is :public(post)
+      and stamped == Post { ..post, seen_by: stamped.seen_by }
+      and every board: Name {
+        stamped.seen_by.has(board) == has_seen(post, sender, hub, board)
+      }
+  }
+
   match edit message {
     :public(post) => {
       post.stamp(sender, hub)

@@ -1,6 +1,15 @@
 // What each kind of record does to the state, in the words of NOTES.md.
 part of spool
 
+spec fn has_applied(before: State, after: State, record: Record) -> Bool {
+  match record {
+    :snapshot(state) => identical(after, state)
+    :configured(roster) => has_followed_roster(before, after, roster)
+    :received(sender, hub, messages) => has_unpacked(before, after, sender, hub, messages)
+    :confirmed(receiver, keys) => has_confirmed(before, after, receiver, keys)
+  }
+}
+
 spec fn has_followed_roster(before: State, after: State, roster: Roster) -> Bool {
   identical(after.room.neighbors, roster.neighbors)
     and identical(after.room.known, before.room.known)
@@ -29,4 +38,83 @@ spec fn is_struck_out(
   listed.has(subscription)
     and roster.neighbors.has(subscription.board)
     and not roster.subscriptions.has(subscription)
+}
+
+spec fn has_unpacked(
+  before: State,
+  after: State,
+  sender: Name,
+  hub: Name,
+  messages: [Message],
+) -> Bool {
+  opaque
+  identical(after.listed, before.listed)
+    and identical(after.room.neighbors, before.room.neighbors)
+    and every key: PostKey {
+      after.room.known.has(key) == (before.room.known.has(key) or has_copy(messages, key))
+    }
+    // A board's requests only affect its own subscriptions.
+    and every subscription: Subscription {
+      had = before.room.subscriptions.has(subscription)
+      after.room.subscriptions.has(subscription)
+        == if subscription.board == sender {
+          wants_area(had, messages, subscription.area)
+        } else {
+          had
+        }
+    }
+    // A new post is owed to each subscribed neighbor. What's owed waits for a board, unless some
+    // copy shows that the board has seen it, or the board itself has just unsubscribed.
+    and every key: PostKey, board: Name {
+      is_newly_owed = has_copy(messages, key)
+        and not before.room.known.has(key)
+        and before.room.neighbors.has(board)
+        and before.room.subscriptions.has(Subscription { board, area: key.area })
+      is_seen = messages.any(message => {
+        message is :public(post) and is_copy_of(post, key) and has_seen(post, sender, hub, board)
+      })
+
+      is_canceled = board == sender and messages.has(:unsubscribe(Request { area: key.area }))
+      after.room.is_queued(key, board)
+        == ((before.room.is_queued(key, board) or is_newly_owed)
+          and not is_seen
+          and not is_canceled)
+    }
+}
+
+spec fn has_copy(messages: [Message], key: PostKey) -> Bool {
+  messages.any(message => message is :public(post) and is_copy_of(post, key))
+}
+
+spec fn is_copy_of(post: Post, key: PostKey) -> Bool {
+  post.area == key.area and post.origin == key.origin and post.id == key.id
+}
+
+spec fn has_seen(post: Post, sender: Name, hub: Name, board: Name) -> Bool {
+  post.seen_by.has(board) or board == post.origin or board == sender or board == hub
+}
+
+// The last request about an area decides.
+spec fn wants_area(had: Bool, messages: [Message], area: Name) -> Bool {
+  last = messages.last() else return had
+  match last {
+    :subscribe(request) if request.area == area => true
+    :unsubscribe(request) if request.area == area => false
+    else => wants_area(had, messages[..messages.size - 1], area)
+  }
+}
+
+spec fn has_confirmed(before: State, after: State, receiver: Name, keys: [PostKey]) -> Bool {
+  has_same_books(before, after) and every key: PostKey, board: Name {
+    after.room.is_queued(key, board)
+      == (before.room.is_queued(key, board) and not (board == receiver and keys.has(key)))
+  }
+}
+
+// Everything but the queues is as it was.
+spec fn has_same_books(before: State, after: State) -> Bool {
+  identical(after.listed, before.listed)
+    and identical(after.room.neighbors, before.room.neighbors)
+    and identical(after.room.subscriptions, before.room.subscriptions)
+    and identical(after.room.known, before.room.known)
 }
