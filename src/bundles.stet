@@ -33,6 +33,6 @@ pub fn pack(letters: [Letter], max_bytes: Size) -> List<Bundle> {
   full
 }
 
-spec fn bytes_in(bundle: [Letter]) -> Int { bundle.sum(letter => letter.line.size) }
+pub spec fn bytes_in(bundle: [Letter]) -> Int { bundle.sum(letter => letter.line.size) }
 
-spec fn joined(bundles: [Bundle]) -> [Letter] { bundles.flat_map(bundle => bundle) }
+pub spec fn joined(bundles: [Bundle]) -> [Letter] { bundles.flat_map(bundle => bundle) }

@@ -132,6 +132,12 @@ fn State.unpack(edit self, sender: Name, hub: Name, take message: Message) {
 }
 
 fn State.replay(edit self, saved: [u8]) -> Bool {
+  claim if bytes.try_decode<Record>(saved) is some(record) {
+    result and has_applied(old self, self, record)
+  } else {
+    not result
+  }
+
   @apply(bytes.try_decode<Record>(saved) else return false)
   true
 }
@@ -139,9 +145,15 @@ fn State.replay(edit self, saved: [u8]) -> Bool {
 const log_name = "mail"
 
 pub type Spool { log: wal.BlockingLog, state: State }
+  // Whatever method is added, the state changes only after the log has taken a record.
+  claim every method except [compact] {
+    wal.BlockingLog.append returned _ or identical(@state, old @state)
+  }
 
 // Creates the folder if it's missing. Fails if another hub is using it.
 pub fn Spool.open(folder: Path, take roster: Roster) -> Spool {
+  claim if succeeds { Spool.commit(record: :configured(roster)) returned _ }
+
   var state = State.new()
   log = wal.open_blocking(folder, log_name, saved => state.replay(saved))
   var spool = Spool { log, state }
@@ -170,23 +182,47 @@ fn read_state(folder: Path) -> State {
 // Stores all of a bundle, or fails.
 pub fn Spool.receive(edit self, sender: Name, hub: Name, take messages: List<Message>)
     fails error.Error {
+  claim if succeeds { has_unpacked(old @state, @state, sender, hub, messages) }
+  claim if fails {
+    wal.BlockingLog.append failed _ and identical(@state, old @state)
+  }
+
   @commit(:received(sender, hub, messages))
 }
 
 pub fn Spool.confirm(edit self, receiver: Name, take keys: List<PostKey>) fails error.Error {
+  claim if succeeds { has_confirmed(old @state, @state, receiver, keys) }
+  claim if fails {
+    wal.BlockingLog.append failed _ and identical(@state, old @state)
+  }
+
   @commit(:confirmed(receiver, keys))
 }
 
 pub fn Spool.bundles_for(self, board: Name, max_bytes: Size) -> List<Bundle> {
+  claim every bundle in result {
+    not bundle.is_empty() and bundles.bytes_in(bundle) <= max_bytes
+  }
+
+  // They hold all of the board's queue that fits its limit, in order.
+  claim bundles.joined(result)
+    == @state.room.queue(board).filter(letter => letter.line.size <= max_bytes)
+
   bundles.pack(@state.room.letters_for(board), max_bytes)
 }
 
 pub fn Spool.has_mail_for(self, board: Name, max_bytes: Size) -> Bool {
+  // A board is dialed exactly when the call would have a bundle for it.
+  claim result == not @bundles_for(board, max_bytes).is_empty()
+
   @state.room.has_mail_for(board, max_bytes)
 }
 
 // Frees the memory that delivered mail takes, and its disk space too if the log has grown enough.
 pub fn Spool.compact(edit self) {
+  claim has_same_books(old @state, @state)
+  claim every board: Name { @state.room.queue(board) == (old @state).room.queue(board) }
+
   @state.room.discard_delivered()
   @log.checkpoint_if_due(put => put(bytes.encode(Record.snapshot(@state))))
 }
@@ -194,6 +230,14 @@ pub fn Spool.compact(edit self) {
 fn Spool.commit(edit self, take record: Record) {
   claim before State.apply(_, _) { wal.BlockingLog.append returned _ }
   claim if succeeds { wal.BlockingLog.append returned _ }
+
+  // The record that's saved is the one that's applied.
+  claim before wal.BlockingLog.append(_, saved) { saved == bytes.encode(record) }
+  claim if succeeds {
+    has_applied(old @state, @state, record)
+  } else {
+    identical(@state, old @state)
+  }
 
   @log.append(bytes.encode(record))
   @state.apply(record)
