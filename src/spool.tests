@@ -115,3 +115,80 @@ test "a record that can't be read stops the hub and status, and isn't skipped" {
   expect inspect("spool") fails error.Error { cause: :damaged, .. }
   expect open_with(["c64"]) fails error.Error { cause: :damaged, .. }
 }
+
+// There are few of each, so that generated steps often meet.
+type Board = attic | barn
+type Area = c64 | amiga
+
+type Step =
+  | post(from: Board, Area, id: u8)
+  | subscribe(Board, Area)
+  | unsubscribe(Board, Area)
+  | confirm_newest(Board)
+  | edit_config(Board, areas: List<Area>?)
+  | compact
+  | power_cut(seed: u8)
+
+type Steps = List<Step> where it.size <= 30
+
+fn roster_of(config: Map<Board, List<Area>>) -> Roster {
+  var roster = Roster { neighbors: Set(), subscriptions: Set() }
+  for board, areas in config {
+    roster.neighbors.add(board.name)
+    for area in areas {
+      roster.subscriptions.add(Subscription { board: board.name, area: area.name })
+    }
+  }
+
+  roster
+}
+
+fn State.apply_to_both(edit self, edit spool: Spool, take record: Record) {
+  spool.commit(record)
+  @apply(record)
+}
+
+test "a hub that restarts keeps up with one that never stops" (steps: Steps) {
+  var config = Map.of(Board.all, board => (board, Area.all.map(area => area)))
+  var spool = Spool.open("spool", roster_of(config)), steady = State.new()
+  steady.configure(roster_of(config))
+  for step in steps {
+    match step {
+      :post(from, area, id) => {
+        post = Post { area: area.name, origin: "far", id: "{id % 8}", seen_by: [] }
+        steady.apply_to_both(edit spool, :received(from.name, "hub", [:public(post)]))
+      }
+      :subscribe(board, area) => steady.apply_to_both(edit spool, :received(board.name, "hub", [
+        :subscribe(Request { area: area.name }),
+      ]))
+      :unsubscribe(board, area) => steady.apply_to_both(edit spool, :received(board.name, "hub", [
+        :unsubscribe(Request { area: area.name }),
+      ]))
+      :confirm_newest(board) => {
+        keys = steady.room.letters_for(board.name).last_items(1).map(letter => letter.key)
+        steady.apply_to_both(edit spool, :confirmed(board.name, keys))
+      }
+      :edit_config(board, areas) => {
+        if areas is some(listed) { config[board] = listed } else { _ = config.swap_remove(board) }
+        steady.apply_to_both(edit spool, :configured(roster_of(config)))
+      }
+      :compact => {
+        spool.log.set_checkpoint_size(1)
+        spool.compact()
+      }
+      :power_cut(seed) => {
+        Disk.restart(seed)
+        spool = Spool.open("spool", roster_of(config))
+      }
+    }
+
+    for state in [spool.state, read_state("spool")] {
+      expect state.listed == steady.listed and state.room.neighbors == steady.room.neighbors
+      expect state.room.subscriptions == steady.room.subscriptions
+      expect state.room.known == steady.room.known
+      for board in Board.all {
+        expect state.room.letters_for(board.name) == steady.room.letters_for(board.name)
+      }
+    }
+  }
+}
