@@ -33,6 +33,16 @@ pub fn pack(letters: [Letter], max_bytes: Size) -> List<Bundle> {
   full
 }
 
+// Returns what's sent between a bundle's heading and its END.
+pub fn text_of(bundle: [Letter]) -> Text {
+  claim result == bundle.flat_map(letter => letter.line.bytes)
+  claim result.size == bytes_in(bundle)
+
+  var text = ""
+  for letter in bundle { text.add(letter.line) }
+  text
+}
+
 pub spec fn bytes_in(bundle: [Letter]) -> Int { bundle.sum(letter => letter.line.size) }
 
 pub spec fn joined(bundles: [Bundle]) -> [Letter] { bundles.flat_map(bundle => bundle) }

@@ -1,4 +1,5 @@
 // The two halves of a call: taking a neighbor's bundles, and handing over ours.
+import net
 import ./bundles { Bundle }
 import ./config { Config, Neighbor }
 import ./line { Line, Phrase }
@@ -66,6 +67,25 @@ fn read_bundle(edit line: Line, max_bytes: Size) -> List<Message> {
 // Sends the mail that's waiting. Returns false if the neighbor refused a bundle, which is then kept
 // along with those after it.
 pub fn give_bundles(edit line: Line, neighbor: Neighbor) -> Bool {
+  // The bundles are this neighbor's, packed for its limit. They go in order, and none is skipped.
+  claim before Mail.bundles_for(board, max_bytes) {
+    board == neighbor.name and max_bytes == neighbor.max_bundle_bytes
+  }
+
+  claim before give_bundle(_, to, number, bundle) {
+    to.name == neighbor.name
+      and number == give_bundle.calls.size + 1
+      and give_bundle never returned false
+      and last Mail.bundles_for returned waiting
+      and waiting.get(number - 1) == bundle
+  }
+
+  claim if succeeds and result {
+    last Mail.bundles_for returned waiting and give_bundle.calls.size == waiting.size
+  }
+
+  claim if succeeds { result == give_bundle never returned false }
+
   var took_all = true
   for at, bundle in Mail.bundles_for(neighbor.name, neighbor.max_bundle_bytes) {
     took_all = give_bundle(edit line, neighbor, at + 1, bundle)
@@ -85,8 +105,21 @@ fn give_bundle(edit line: Line, neighbor: Neighbor, number: Int, bundle: Bundle)
       and keys == bundle.map(letter => letter.key)
   }
 
+  // Before it listens for that, it has written the heading, these letters and END, and no more.
+  claim before net.Conn.add(_, written) {
+    match net.Conn.add.calls.size {
+      0 => written == "BUNDLE {number}\n"
+      1 => written == bundles.text_of(bundle)
+      2 => written == "END\n"
+      else => false
+    }
+  }
+
+  claim before Line.hear(_) { net.Conn.add.calls.size == 3 and net.Conn.add never failed }
+  claim if succeeds { result == Mail.confirm returned _ }
+
   line.say(:bundle(number))
-  line.send(bundle.map(letter => letter.line[..]).join(""))
+  line.send(bundles.text_of(bundle))
   line.say(:end)
 
   reply = line.hear()
