@@ -13,6 +13,18 @@ data Refusal { reason: LogLine }
 
 // Takes bundles until the neighbor has no more.
 pub fn take_bundles(edit line: Line, hub: Config, neighbor: Neighbor) {
+  claim before take_bundle(_, own, from, number) {
+    own.name == hub.name
+      and from.name == neighbor.name
+      and last Line.hear returned :bundle(heard)
+      and heard == number
+  }
+
+  // It only says GOT if something has been stored since the last heading.
+  claim before Line.say(_, phrase) {
+    phrase is :refused(_) or after Line.hear returned _ { Mail.receive returned _ }
+  }
+
   loop {
     phrase = line.hear()
     match phrase {
@@ -28,7 +40,18 @@ pub fn take_bundles(edit line: Line, hub: Config, neighbor: Neighbor) {
 
 fn take_bundle(edit line: Line, hub: Config, neighbor: Neighbor, number: Int) {
   // The neighbor will discard its copy, so ours has to be on disk first.
-  claim before Line.say(_, _) { Mail.receive returned _ }
+  claim before Line.say(_, phrase) { phrase == :got(number) and Mail.receive returned _ }
+
+  // What's stored is all that was read, under the name of the board that sent it.
+  claim before Mail.receive(sender, own_name, stored) {
+    sender == neighbor.name
+      and own_name == hub.name
+      and read_bundle.calls.size == 1
+      and last read_bundle returned messages
+      and stored == messages
+  }
+
+  claim if succeeds { Line.say returned _ }
 
   messages = read_bundle(edit line, hub.max_bundle_bytes)
   count = messages.size
@@ -43,8 +66,29 @@ fn take_bundle(edit line: Line, hub: Config, neighbor: Neighbor, number: Int) {
 
 // Reads to the end of the bundle even if it's refused, so that the call can go on.
 fn read_bundle(edit line: Line, max_bytes: Size) -> List<Message> {
+  // It returns a message for each line that it read before the first END, in order.
+  claim if succeeds {
+    reads = Line.read_line.calls
+    reads.size == result.size + 1
+      and reads[result.size].result is some(some(last_line))
+      and last_line.trim() == "END"
+      and every at, parsed in result {
+        reads[at].result is some(some(text))
+          and text.trim() != "END"
+          and message.parse(text) == parsed
+      }
+  }
+
   var texts = List<List<u8>>(), room: Size? = max_bytes
   loop {
+    invariant if room is not none {
+      Line.read_line.calls.size == texts.size and every at, kept in texts {
+        Line.read_line.calls[at].result is some(some(heard))
+          and heard == kept
+          and kept.trim() != "END"
+      }
+    }
+
     text = line.read_line() else {
       room = none
       continue
@@ -58,6 +102,8 @@ fn read_bundle(edit line: Line, max_bytes: Size) -> List<Message> {
   if room is none { fail Refusal { reason: "it's over {max_bytes} bytes" } }
   var messages = List<Message>()
   for at, text in texts {
+    invariant messages.size == at and every i in 0..at { message.parse(texts[i]) == messages[i] }
+
     messages.push(message.parse(text) catch e { fail Refusal { reason: "message {at + 1}: {e}" } })
   }
 

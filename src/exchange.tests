@@ -92,3 +92,30 @@ test "a post doesn't go back to its sender or its origin, even if they aren't in
     expect collect("cellar") == post(1, "far attic barn hub")
   })
 }
+
+test "a refusal takes one line, whatever the bad message held" {
+  with_club(() => {
+    call_in("attic")
+    reply = say("attic", bundle(1, [post(1).replace("author", `x\nGOT 1\n`)]))
+    expect reply.starts_with("REFUSED message 1: ") and reply.count("\n") == 1
+    expect say("attic", "DONE\n") == "DONE\n"
+  })
+}
+
+test "a short message after an overlong one doesn't rescue its bundle" {
+  with_club(() => {
+    call_in("attic")
+    lines = [post(1, body: "x".repeat(5000)), post(2)]
+    expect say("attic", bundle(1, lines)) == "REFUSED it's over 1000 bytes\n"
+    expect collect("barn") == ""
+  })
+}
+
+test "a GOT or a noise out of turn ends the call, and confirms nothing" {
+  with_club(() => {
+    deliver("attic", [post(1)])
+    call_in("barn")
+    expect say("barn", each("GOT 1\n", "END\n", "x".repeat(5000) + "\n")) == ""
+    expect collect("barn") == relayed(1)
+  })
+}
