@@ -19,6 +19,9 @@ pub fn Window.has(self, minute: Minute) -> Bool {
 }
 
 pub fn are_open(windows: [Window], now: Moment) -> Bool {
+  spec minute = time.epoch_ms(now).floor_mod(86_400_000) / 60_000
+  claim result == windows.any(window => window.has(Minute(minute)))
+
   clock = time.time_of_day(now)
   windows.any(window => window.has(clock.hour * 60 + clock.minute))
 }

@@ -18,14 +18,42 @@ pub fn Redial.ready_at(self, board: Name) -> MonotonicTime {
   @last_calls.get(board)?.ready_at else MonotonicTime.distant_past()
 }
 
+// Returns how many dials have failed since the last good call.
+fn Redial.failures(self, board: Name) -> Size { @last_calls.get(board)?.failures else 0 }
+
 pub fn Redial.note_success(edit self, board: Name, now: MonotonicTime) {
+  claim @ready_at(board) == now and @failures(board) == 0
+  claim keeps_others(old self, self, board)
+
   @last_calls[board] = LastCall { failures: 0, ready_at: now }
 }
 
 // Returns how long the board will be left alone. `chance` is a random number.
 pub fn Redial.note_failure(edit self, board: Name, now: MonotonicTime, chance: Int) -> Duration {
-  failures = (@last_calls.get(board)?.failures else 0) + 1
+  // However the calls have gone, the board gets a minute's peace, and isn't given up on.
+  claim now + 1m <= @ready_at(board) <= now + 30m
+
+  claim @ready_at(board) == now + result
+  claim match (old self).failures(board) {
+    0 => 1m <= result <= 2m
+    1 => 2m <= result <= 4m
+    2 => 4m <= result <= 8m
+    3 => 8m <= result <= 16m
+    else => 15m <= result <= 30m
+  }
+
+  claim @failures(board) == (old self).failures(board) + 1
+  claim keeps_others(old self, self, board)
+
+  failures = @failures(board) + 1
   delay = backoff.with_jitter(backoff.delay_after(failures, first_delay, longest_delay), chance)
   @last_calls[board] = LastCall { failures, ready_at: now + delay }
   delay
+}
+
+// A call with one board doesn't change how long any other has to wait.
+spec fn keeps_others(before: Redial, after: Redial, board: Name) -> Bool {
+  every other: Name {
+    other == board or after.last_calls.get(other) == before.last_calls.get(other)
+  }
 }
