@@ -26,6 +26,12 @@ type Outgoing { seized: Seized, neighbor: Neighbor }
 
 // Works until the task is canceled.
 pub fn run(hub: Config, listener: net.Conn) {
+  // Every number that's dialed is that of a board which `wait_to_dial` found due.
+  claim never uses net.connect except [dial]
+  claim before dial(_, outgoing) {
+    any wait_to_dial returned :ok(chosen) { identical(chosen.neighbor, outgoing.neighbor) }
+  }
+
   with Modems = Switchboard.new(hub.modems), Redials = Redial.new() {
     _ = tasks.all(
       () => tasks.workers(() => listener.next_client(), connection => answer(hub, connection)),
@@ -84,24 +90,68 @@ fn identify_caller(edit line: Line, hub: Config) -> Neighbor {
 
 // Waits until a neighbor is due a call, and a modem is free for it.
 fn wait_to_dial(hub: Config) -> tasks.Next<Outgoing> {
-  loop {
-    for neighbor in hub.neighbors.filter(is_due).sorted_by(board => Redials.ready_at(board.name)) {
-      if Modems.dial(neighbor.name) is some(modem) {
-        return :ok(Outgoing { seized: Seized { modem }, neighbor })
-      }
-    }
+  claim if result is :ok(outgoing) {
+    any choose_board returned some(chosen) { identical(chosen, outgoing) }
+  }
 
+  loop {
+    if choose_board(hub) is some(outgoing) { return :ok(outgoing) }
     if tasks.sleep(dial_interval) is not :woke { return :done }
   }
 }
 
+// Takes a modem for the due neighbor that has waited longest and isn't on a call. It mustn't wait,
+// or the hours could end between the check and the dial.
+fn choose_board(hub: Config) -> Outgoing? {
+  claim never uses tasks
+  claim if result is some(outgoing) {
+    (any is_due(asked) returned true { identical(asked, outgoing.neighbor) })
+      and last Modems.dial(outgoing.neighbor.name) returned some(modem)
+      and modem == outgoing.seized.modem
+  }
+
+  for neighbor in hub.neighbors.filter(is_due).sorted_by(board => Redials.ready_at(board.name)) {
+    if Modems.dial(neighbor.name) is some(modem) {
+      return Outgoing { seized: Seized { modem }, neighbor }
+    }
+  }
+
+  none
+}
+
 fn is_due(neighbor: Neighbor) -> Bool {
+  // It's within the board's hours, its wait is over, and there's a bundle for it.
+  claim result
+    == ((any Clock.now returned now { hours.are_open(neighbor.hours, now) })
+      and (any Redials.ready_at(board) returned ready {
+        board == neighbor.name and any Clock.monotonic returned now { ready <= now }
+      })
+      and Mail.has_mail_for(neighbor.name, neighbor.max_bundle_bytes) returned true)
+
   hours.are_open(neighbor.hours, Clock.now())
     and Redials.ready_at(neighbor.name) <= Clock.monotonic()
     and Mail.has_mail_for(neighbor.name, neighbor.max_bundle_bytes)
 }
 
 fn dial(hub: Config, take outgoing: Outgoing) {
+  // It rings that board's own number, once.
+  claim net.connect.calls.size <= 1
+  claim before net.connect(host, port) {
+    outgoing.neighbor.number() is some(number) and host == number.host and port == number.port
+  }
+
+  // A dial that fails starts the board's wait, from the time when it failed. Only a good one ends
+  // it.
+  claim after call_neighbor failed _ {
+    any Redials.note_failure(board, at, _) returned _ {
+      board == outgoing.neighbor.name and Clock.monotonic returned at
+    }
+  }
+
+  claim before Redials.note_success(board, _) {
+    board == outgoing.neighbor.name and call_neighbor returned _
+  }
+
   name = outgoing.neighbor.name
   modem = outgoing.seized.modem
   Log.line("modem {modem + 1}: dialing {name}")
@@ -117,6 +167,13 @@ fn dial(hub: Config, take outgoing: Outgoing) {
 }
 
 fn call_neighbor(hub: Config, neighbor: Neighbor) {
+  // A busy signal, a wrong number or a refused bundle is a failure.
+  claim if succeeds {
+    Line.hear_exactly(expected: :connect(neighbor.name)) returned _
+      and Line.hear_exactly(expected: :welcome) returned _
+      and give_bundles returned true
+  }
+
   number = neighbor.number() else panic("the config gives hours only with a phone")
   var line = open_line(hub, net.connect(number.host, number.port))
   tasks.limit_waits(login_time, () => {

@@ -1,7 +1,7 @@
 // Scenes in which the hub dials. They begin just after 09:00 UTC.
 import net
 import time
-import server/scenarios { checkpoint, close, listen_at, wait, write_bytes_until }
+import server/scenarios { checkpoint, close, listen_at, move_clock, wait, write_bytes_until }
 import ./club {
   bundle, call_in, collect, deliver, neighbor, post, relayed, say, take_mail, with_hub,
 }
@@ -107,4 +107,38 @@ test "two modems make two calls at once, and a third neighbor waits its turn" {
       expect say("den", "CONNECT den\n") == "HELLO hub den-word\n"
     },
   )
+}
+
+test "a board isn't dialed late if its hours end while it waits for a modem" {
+  with_hub([neighbor("attic"), neighbor("cellar"), dialed("barn", 2401, "09:00-09:01")], () => {
+    call_in("cellar")
+    call_in("attic")
+    expect say("attic", bundle(1, [post(1)])) == "GOT 1\n"
+    expect pick_up("barn", 2401, "BUSY\n", 61s) is none
+    close("attic")
+    expect pick_up("barn", 2401, "BUSY\n", 1m) is none
+  })
+}
+
+test "the wait after a busy signal outlasts a change of the clock and a dropped call" {
+  with_hub([neighbor("attic"), dialed("barn", 2401)], () => {
+    deliver("attic", [post(1)])
+    expect pick_up("barn's phone", 2401, "BUSY\n", 6s) == ""
+    move_clock(each(-1h, 1h))
+    call_in("barn")
+    close("barn")
+    deliver("attic", [post(2)])
+    expect pick_up("barn's phone", 2401, "BUSY\n", 55s) is none
+    answer_as("barn", 2401, 71s)
+  })
+}
+
+test "a good call from the board ends its wait" {
+  with_hub([neighbor("attic"), dialed("barn", 2401)], () => {
+    deliver("attic", [post(1)])
+    expect pick_up("barn's phone", 2401, "BUSY\n", 6s) == ""
+    expect collect("barn") == relayed(1)
+    deliver("attic", [post(2)])
+    expect pick_up("barn's phone", 2401, "BUSY\n", 6s) == ""
+  })
 }

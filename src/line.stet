@@ -76,6 +76,8 @@ pub fn Line.hear(edit self) -> Phrase {
 }
 
 pub fn Line.hear_exactly(edit self, expected: Phrase) {
+  claim if succeeds { last Line.hear returned heard and heard == expected }
+
   phrase = @hear()
   if phrase != expected { fail phrase.as_error() }
 }
