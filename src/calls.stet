@@ -32,6 +32,13 @@ pub fn run(hub: Config, listener: net.Conn) {
     any wait_to_dial returned :ok(chosen) { identical(chosen.neighbor, outgoing.neighbor) }
   }
 
+  // Mail and the modems are only touched by the functions whose claims say how.
+  claim never uses Mail.confirm except [exchange.give_bundle]
+  claim never uses Mail.receive except [exchange.take_bundle]
+  claim never uses give_bundles except [serve_caller, call_neighbor]
+  claim never uses take_bundles except [serve_caller, call_neighbor]
+  claim before Switchboard.new(count) { count == hub.modems }
+
   with Modems = Switchboard.new(hub.modems), Redials = Redial.new() {
     _ = tasks.all(
       () => tasks.workers(() => listener.next_client(), connection => answer(hub, connection)),
@@ -40,11 +47,26 @@ pub fn run(hub: Config, listener: net.Conn) {
   }
 }
 
+spec fn has_freed_only(taken: Size?) -> Bool {
+  Modems.hang_up.calls.size == (if taken is none { 0 } else { 1 })
+    and every Modems.hang_up(modem) returned _ { taken == modem }
+}
+
 fn open_line(hub: Config, take connection: net.Conn) -> Line {
   Line.new(connection, hub.max_bundle_bytes, hub.silence_seconds)
 }
 
 fn answer(hub: Config, take connection: net.Conn) {
+  // A caller is only served on a modem that was taken for it, which is freed when the call is over.
+  claim before serve_caller(_, _, modem) {
+    last Modems.answer returned some(taken) and taken == modem
+  }
+
+  claim before net.Conn.add(_, _) { Modems.hang_up never called }
+  claim if succeeds {
+    every Modems.answer returned taken { has_freed_only(taken) }
+  }
+
   var line = open_line(hub, connection)
   modem = Modems.answer() else {
     Log.line("turned a caller away: every modem is in use")
@@ -60,6 +82,13 @@ fn serve_caller(edit line: Line, hub: Config, modem: Size) {
   claim before take_bundles(_, _, from) { Modems.admit(modem, from.name) returned true }
   claim before give_bundles(_, to) { Modems.admit(modem, to.name) returned true }
 
+  // Mail is only exchanged in the name, and within the limit, of the board that logged in.
+  claim before take_bundles(_, own, from) { own.name == hub.name and has_logged_in(from) }
+  claim before give_bundles(_, to) { has_logged_in(to) }
+  claim before Redials.note_success(board, _) {
+    give_bundles returned true and any identify_caller returned caller { caller.name == board }
+  }
+
   caller = tasks.limit_waits(login_time, () => identify_caller(edit line, hub))
   if not Modems.admit(modem, caller.name) {
     line.say(:busy)
@@ -74,7 +103,18 @@ fn serve_caller(edit line: Line, hub: Config, modem: Size) {
   Log.line("modem {modem + 1}: finished with {caller.name}")
 }
 
+spec fn has_logged_in(board: Neighbor) -> Bool {
+  any identify_caller returned caller { identical(caller, board) }
+}
+
 fn identify_caller(edit line: Line, hub: Config) -> Neighbor {
+  claim if succeeds {
+    hub.neighbors.any(neighbor => identical(neighbor, result))
+      and last Line.hear returned :hello(name, password)
+      and name == result.name
+      and password == result.password
+  }
+
   line.say(:connect(hub.name))
   phrase = line.hear()
   :hello(name, password) = phrase else fail phrase.as_error()
@@ -135,6 +175,7 @@ fn is_due(neighbor: Neighbor) -> Bool {
 
 fn dial(hub: Config, take outgoing: Outgoing) {
   // It rings that board's own number, once.
+  claim before call_neighbor(_, neighbor) { identical(neighbor, outgoing.neighbor) }
   claim net.connect.calls.size <= 1
   claim before net.connect(host, port) {
     outgoing.neighbor.number() is some(number) and host == number.host and port == number.port
@@ -151,6 +192,10 @@ fn dial(hub: Config, take outgoing: Outgoing) {
   claim before Redials.note_success(board, _) {
     board == outgoing.neighbor.name and call_neighbor returned _
   }
+
+  // It keeps its modem until the call is over, and then frees that one.
+  claim before net.Conn.add(_, _) { Modems.hang_up never called }
+  claim if succeeds { has_freed_only(outgoing.seized.modem) }
 
   name = outgoing.neighbor.name
   modem = outgoing.seized.modem
@@ -173,6 +218,14 @@ fn call_neighbor(hub: Config, neighbor: Neighbor) {
       and Line.hear_exactly(expected: :welcome) returned _
       and give_bundles returned true
   }
+
+  // Nothing is said to a wrong number, and the mail is that of the board that was dialed.
+  claim before net.Conn.add(_, _) {
+    Line.hear_exactly(expected: :connect(neighbor.name)) returned _
+  }
+
+  claim before give_bundles(_, to) { identical(to, neighbor) }
+  claim before take_bundles(_, own, from) { own.name == hub.name and identical(from, neighbor) }
 
   number = neighbor.number() else panic("the config gives hours only with a phone")
   var line = open_line(hub, net.connect(number.host, number.port))
