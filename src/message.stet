@@ -55,7 +55,11 @@ pub fn Post.stamp(edit self, sender: Name, hub: Name) {
 }
 
 // Returns the post as it's sent in a bundle, with its line ending.
-pub fn Post.line(self) -> Text { json.encode(Message.public(self)) + "\n" }
+pub fn Post.line(self) -> Text {
+  claim result.ends_with("\n") and parse(result[..result.size - 1]) == :public(self)
+
+  json.encode(Message.public(self)) + "\n"
+}
 
 // An unknown field is an error, since the hub would otherwise forward the message without it.
 pub fn parse(line: [u8]) -> Message { json.decode_strict<Message>(line) }
