@@ -93,6 +93,8 @@ fn State.unpack_all(edit self, sender: Name, hub: Name, take messages: List<Mess
 
   for at, message in take messages {
     invariant State.unpack.calls.size == at
+
+    // The state is as it would be if the bundle ended here.
     invariant has_unpacked(old self, self, sender, hub, (old messages)[..at])
 
     spec before = self

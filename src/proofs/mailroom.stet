@@ -62,15 +62,7 @@ proof fn discarding_changes_no_queue(before: Map<PostKey, Parcel>, after: Map<Po
     empty_parcels_are_in_no_queue(before.entry_list(), board)
   }
 
-  claim only_takes_out(before, after) by {
-    prove every board: Name {
-      queue_in(after.entry_list(), board) == queue_in(before.entry_list(), board)
-    } by {
-      empty_parcels_are_in_no_queue(before.entry_list(), board)
-    }
-
-    narrowing_only_takes_out(after, after)
-  }
+  claim only_takes_out(before, after) by { narrowing_only_takes_out(after, after) }
 }
 
 proof fn new_parcel_goes_last(
