@@ -32,11 +32,12 @@ pub fn run(hub: Config, listener: net.Conn) {
     any wait_to_dial returned :ok(chosen) { identical(chosen.neighbor, outgoing.neighbor) }
   }
 
-  // Mail and the modems are only touched by the functions whose claims say how.
+  // Mail only comes and goes through the functions whose claims say how.
   claim never uses Mail.confirm except [exchange.give_bundle]
   claim never uses Mail.receive except [exchange.take_bundle]
   claim never uses give_bundles except [serve_caller, call_neighbor]
   claim never uses take_bundles except [serve_caller, call_neighbor]
+
   claim before Switchboard.new(count) { count == hub.modems }
 
   with Modems = Switchboard.new(hub.modems), Redials = Redial.new() {
@@ -62,6 +63,7 @@ fn answer(hub: Config, take connection: net.Conn) {
     last Modems.answer returned some(taken) and taken == modem
   }
 
+  claim Modems.answer returned none or serve_caller called
   claim before net.Conn.add(_, _) { Modems.hang_up never called }
   claim if succeeds {
     every Modems.answer returned taken { has_freed_only(taken) }
@@ -161,12 +163,21 @@ fn choose_board(hub: Config) -> Outgoing? {
 
 fn is_due(neighbor: Neighbor) -> Bool {
   // It's within the board's hours, its wait is over, and there's a bundle for it.
-  claim result
-    == ((any Clock.now returned now { hours.are_open(neighbor.hours, now) })
+  claim if result {
+    (any Clock.now returned now { hours.are_open(neighbor.hours, now) })
       and (any Redials.ready_at(board) returned ready {
         board == neighbor.name and any Clock.monotonic returned now { ready <= now }
       })
-      and Mail.has_mail_for(neighbor.name, neighbor.max_bundle_bytes) returned true)
+      and Mail.has_mail_for(neighbor.name, neighbor.max_bundle_bytes) returned true
+  }
+
+  // It's only passed over for one of those reasons.
+  claim result
+    or (any Clock.now returned now { not hours.are_open(neighbor.hours, now) })
+    or (any Redials.ready_at(board) returned ready {
+      board == neighbor.name and any Clock.monotonic returned now { now < ready }
+    })
+    or Mail.has_mail_for(neighbor.name, neighbor.max_bundle_bytes) returned false
 
   hours.are_open(neighbor.hours, Clock.now())
     and Redials.ready_at(neighbor.name) <= Clock.monotonic()

@@ -163,6 +163,7 @@ fn give_bundle(edit line: Line, neighbor: Neighbor, number: Int, bundle: Bundle)
 
   claim before Line.hear(_) { net.Conn.add.calls.size == 3 and net.Conn.add never failed }
   claim if succeeds { result == Mail.confirm returned _ }
+  claim if succeeds and not result { last Line.hear returned :refused(_) }
 
   line.say(:bundle(number))
   line.send(bundles.text_of(bundle))

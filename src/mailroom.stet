@@ -232,6 +232,7 @@ pub fn Mailroom.confirm(edit self, receiver: Name, keys: [PostKey]) {
 
 // Frees the posts that nobody is waiting for. It visits them all, so `confirm` doesn't call it.
 pub fn Mailroom.discard_delivered(edit self) {
+  claim every _, parcel in @parcels { not parcel.queued_for.is_empty() }
   claim every key: PostKey, board: Name {
     @is_queued(key, board) == (old self).is_queued(key, board)
   }

@@ -214,7 +214,7 @@ pub fn Spool.bundles_for(self, board: Name, max_bytes: Size) -> List<Bundle> {
 }
 
 pub fn Spool.has_mail_for(self, board: Name, max_bytes: Size) -> Bool {
-  // A board is dialed exactly when the call would have a bundle for it.
+  // It's true exactly when a call would have a bundle for the board.
   claim result == not @bundles_for(board, max_bytes).is_empty()
 
   @state.room.has_mail_for(board, max_bytes)
