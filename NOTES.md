@@ -5,6 +5,7 @@
 - **What if one message is over a neighbor's size limit?** It can't be sent, and dropping it would lose mail. So it's held until the limit is raised, and later mail goes past it.
 - **Does unsubscribing cancel mail that's already waiting?** Here it does, even mail that was sent on a dropped call, since mail is to be queued only for subscribers.
 - **Should the hub dial just to collect mail?** Here it dials only when it has something to deliver. A board with mail to send calls in.
+- **Should the wait after a busy signal outlast a restart?** Here it doesn't, since it's only kept in memory. So a hub that's restarted may ring a board straight after a busy signal, which rule 6 otherwise forbids.
 
 ## Rules that must always hold
 1. My board is only queued messages from areas that it subscribes to, and never one that it has seen.
@@ -24,7 +25,7 @@
 - A board that's taken out of the config gets no new mail, and what it had is kept for its return.
 - A bundle with a malformed message or an unknown field is refused whole, and the call goes on.
 - If a neighbor refuses a bundle, that bundle and the later ones wait for the next call.
-- Boards may call in at any hour. A call that's under way when the hours end is finished.
+- Boards may call in at any hour. A call that's under way when the hours end is finished, even one that's still connecting, which can take 10 seconds.
 - After a busy signal or any other failed dial, the hub waits 1 to 2 minutes, and doubles that each time up to 15 to 30. A good call in either direction resets it, and so does a restart.
 - The hub looks for boards to dial every 5 seconds. When modems are short, the one that has been free to dial for longest goes first.
 - Logging in has to take under 30 seconds.

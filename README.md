@@ -49,16 +49,26 @@ NOTES.md has the finer rules.
 
 ## What's proved and what's tested
 
+The rules are numbered as in NOTES.md. src/spool_rules.stet says exactly what a bundle, a confirmation and a new config do to the mail.
+
 Proved:
-- A new message is queued for exactly the subscribed neighbors that aren't in its seen-by list, and a later copy adds it to nobody's queue.
-- The queues give up a message only for a board that confirms it, unsubscribes from its area, or is in the seen-by list of a later copy.
-- Packing keeps each bundle within the limit that it's given, and includes every message that fits, once and in order.
-- The code that sends a bundle marks it delivered only after hearing `GOT` with its number. The code that takes one says `GOT` only after the spool has accepted it.
-- The table of modems never has one neighbor on two of them, and never hands out one that's in use. A caller exchanges mail only after that table has admitted it.
+- **Who gets a message (1, 2).** Every message of a bundle is unpacked, in order. A new post is queued for exactly the subscribed neighbors that aren't its sender, its origin or in its seen-by list, and a later copy adds it to nobody's queue. A request changes only its sender's subscription to that area.
+- **What a board is given (3, 4).** A post joins the back of a queue, with nothing changed but its seen-by list, and keeps its text and its order there. A board's bundles hold all that was waiting when its turn began, oldest first, apart from any message that's over its limit. No bundle is over that limit. They're sent in order, until one is refused or the call fails.
+- **When mail leaves a queue (3).** Only when that board confirms it, unsubscribes from its area, has that area taken out of its config, or is shown by a later copy to have seen it. A bundle counts as confirmed only if all of it was written to the line, and the next thing heard was `GOT` with its number.
+- **When the hub says `GOT` (3).** Only after the spool's log has taken the message on every line that was read up to `END`, under the name of the board on the call. The record that's logged is the one that's applied, and if the log fails, the queues stay as they were.
+- **Calls (5).** The table of modems has as many as the config says, never has one neighbor on two of them, and never hands out one that's in use. A caller exchanges mail only after it has given its own password and that table has admitted it, and a dialed board only after it has answered with its name. A call writes nothing after freeing its modem, and frees only its own.
+- **Dialing (6).** A board is dialed, at its own number, only after a check found that it was within its hours, its wait was over and there was a bundle for it. A busy signal or any other failed dial starts a wait of 1 to 30 minutes, which doubles as NOTES.md says. A call with another board doesn't change it.
+
+The proofs stop at the line and the disk. They take on trust Stet's libraries for JSON, sockets, tasks and the log. They're about one run of the hub, and a restart forgets the waits.
 
 Only tested:
-- That calls pass the right names and limits to those parts, find all the waiting mail, and hold a modem for as long as they last.
-- That mail and the memory of duplicates survive dropped calls, kills, power cuts and a failing disk.
-- Dialing hours, backoff, passwords, the protocol's text, the config and `status`.
+- That mail, its order, subscriptions and the memory of duplicates survive snapshots, kills, power cuts and a failing disk. What a record does once it's read back is proved, but not that it reads back.
+- Splitting what's heard into lines and phrases, and which bundles and callers are refused. So it's only tested that a good bundle or password is accepted.
+- That a board which is due does get dialed, in its turn, and straight after the check.
+- The time limits, including boards that read slowly or stop in the middle of a bundle.
+- That a call's connection closes when its modem is freed, and that passwords stay out of the log and the spool.
+- Reading the config and its hours, and `status`, including its retry if the hub takes a snapshot under it.
+
+Checked at run time: a caller is admitted only on a modem that's being answered, and only a modem that exists is freed. A bug there would stop the hub.
 
 Waiting mail is held in memory as well as on disk. A backlog of 500,000 short messages for 21 boards took 2.3 GB at its peak, and 5 seconds to restart.
