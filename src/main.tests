@@ -1,5 +1,5 @@
-import server/scenarios { CommandResult, run_command, write_file }
-import ./club { config_of, deliver, neighbor, post, with_club }
+import server/scenarios { CommandResult, run_command, send_sigterm, start, write_file }
+import ./club { collect, config_of, deliver, neighbor, post, relayed, with_club }
 
 with scenarios
 
@@ -14,6 +14,23 @@ test "a hub that can't start says why" {
       exit_code: 1,
       stderr: "mailhub: another process is using the journal: busy\n",
     }
+  })
+}
+
+test "a hub that can't listen cancels no mail" {
+  with_club(() => {
+    deliver("attic", [post(1)])
+    send_sigterm()
+
+    // Another hub is running, and its config is given with this one's spool by mistake.
+    other = config_of([neighbor("barn")], "other").replace("8090", "2400").replace("c64", "pet")
+    write_file("other.json", other)
+    scenarios.main_host().start_service("run --config other.json --spool other")
+    failed = run_command("run --config other.json --spool spool")
+    expect failed.exit_code == 1 and failed.stderr.contains("the address is already in use")
+
+    start([])
+    expect collect("barn") == relayed(1)
   })
 }
 
