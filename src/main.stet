@@ -26,6 +26,9 @@ Options is cli.Cli {
 }
 
 fn run(hub: Config, folder: Path) {
+  // Opening the spool applies the config, which may cancel mail. A start that fails mustn't.
+  claim if fails { Spool.commit never returned _ }
+
   with Mail = Spool.open(folder, hub.roster()) {
     (host, port) = hub.address()
     listener = net.listen(host, port)
