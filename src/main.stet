@@ -29,9 +29,9 @@ fn run(hub: Config, folder: Path) {
   // Opening the spool applies the config, which may cancel mail. A start that fails mustn't.
   claim if fails { Spool.commit never returned _ }
 
+  (host, port) = hub.address()
+  listener = net.listen(host, port)
   with Mail = Spool.open(folder, hub.roster()) {
-    (host, port) = hub.address()
-    listener = net.listen(host, port)
     Log.line("waiting for calls on {hub.listen}")
 
     // Stopping just drops the open calls, which loses nothing.

@@ -10,7 +10,8 @@ test "a hub that can't start says why" {
       stderr: "mailhub: \"none.json\" can't be read: no such file or folder\n",
     }
 
-    expect run_command("run --config hub.json --spool spool") == CommandResult {
+    write_file("second.json", config_of([]).replace("8090", "2400"))
+    expect run_command("run --config second.json --spool spool") == CommandResult {
       exit_code: 1,
       stderr: "mailhub: another process is using the journal: busy\n",
     }
