@@ -1,0 +1,51 @@
+#!/usr/bin/env python3
+"""Makes large changes to a large backlog. No call is served during one, so each has to be quick."""
+import json
+import subprocess
+import time
+from contextlib import contextmanager
+
+from relay import OPTIONS, PORT, PROGRAM, collect, deliver
+
+AREAS = [f"area{number}" for number in range(50_000)]
+POSTS_PER_AREA = 3
+MAX_SECONDS = 10  # Each step takes about a second or less.
+
+
+@contextmanager
+def promptly(step):
+    began = time.monotonic()
+    yield
+    seconds = time.monotonic() - began
+    assert seconds < MAX_SECONDS, f"{step} took {seconds:.0f} s"
+
+
+@contextmanager
+def running_hub(**areas_by_board):
+    neighbors = [{"name": name, "password": "secret", "max_bundle_bytes": 256 << 10, "areas": areas}
+                 for name, areas in areas_by_board.items()]
+    with open("hub.json", "w") as config:
+        json.dump({"name": "hub", "listen": f"127.0.0.1:{PORT}", "neighbors": neighbors}, config)
+    with subprocess.Popen([PROGRAM, "run", *OPTIONS]) as hub:
+        try:
+            yield
+        finally:
+            hub.kill()
+
+
+def requests(*kinds):
+    return [json.dumps({"type": kind, "area": area}) for area in AREAS for kind in kinds]
+
+
+def main():
+    posts = [json.dumps({"type": "public", "area": area, "origin": "far", "id": str(number),
+                         "seen_by": []}) for number, area in enumerate(AREAS * POSTS_PER_AREA)]
+    with running_hub(attic=[], barn=AREAS):
+        assert deliver("attic", posts) == "GOT 1"
+        with promptly("unsubscribing"):
+            assert deliver("barn", requests("unsubscribe")) == "GOT 1"
+        assert collect("barn") == []
+
+
+if __name__ == "__main__":
+    main()
