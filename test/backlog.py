@@ -1,5 +1,8 @@
 #!/usr/bin/env python3
-"""Makes large changes to a large backlog. No call is served during one, so each has to be quick."""
+"""Makes each kind of change in bulk, to a large backlog.
+
+No call is served during a change, so its time mustn't grow as its size times the backlog's.
+"""
 import json
 import subprocess
 import time
@@ -11,13 +14,16 @@ AREAS = [f"area{number}" for number in range(50_000)]
 POSTS_PER_AREA = 3
 MAX_SECONDS = 10  # Each step takes about a second or less.
 
+slow_steps = []
+
 
 @contextmanager
 def promptly(step):
     began = time.monotonic()
     yield
     seconds = time.monotonic() - began
-    assert seconds < MAX_SECONDS, f"{step} took {seconds:.0f} s"
+    if seconds >= MAX_SECONDS:
+        slow_steps.append(f"{step} took {seconds:.0f} s")
 
 
 @contextmanager
@@ -40,11 +46,26 @@ def requests(*kinds):
 def main():
     posts = [json.dumps({"type": "public", "area": area, "origin": "far", "id": str(number),
                          "seen_by": []}) for number, area in enumerate(AREAS * POSTS_PER_AREA)]
-    with running_hub(attic=[], barn=AREAS):
-        assert deliver("attic", posts) == "GOT 1"
-        with promptly("unsubscribing"):
-            assert deliver("barn", requests("unsubscribe")) == "GOT 1"
-        assert collect("barn") == []
+    with running_hub(attic=[], barn=AREAS, cellar=AREAS, den=AREAS, loft=AREAS, shed=AREAS):
+        for step, board, messages in [
+            ("posting", "attic", posts),
+            ("subscribing", "attic", requests("subscribe")),
+            ("unsubscribing", "barn", requests("unsubscribe")),
+            ("leaving and rejoining", "cellar", requests("unsubscribe", "subscribe")),
+            ("sending second copies", "den", posts),
+        ]:
+            with promptly(step):
+                assert deliver(board, messages) == "GOT 1"
+
+    with running_hub(attic=[], barn=AREAS, cellar=AREAS, den=AREAS, loft=[], shed=AREAS):
+        with promptly("restarting with fewer areas"):
+            assert collect("loft") == []
+        with promptly("collecting"):
+            assert collect("shed") == list(range(len(posts)))
+        for board in ["attic", "barn", "cellar", "den"]:
+            assert collect(board) == []
+
+    assert not slow_steps, slow_steps
 
 
 if __name__ == "__main__":
