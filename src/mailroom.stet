@@ -107,47 +107,49 @@ pub fn Mailroom.set_neighbors(edit self, take neighbors: Set<Name>) {
   @neighbors = neighbors
 }
 
-pub fn Mailroom.subscribe(edit self, subscription: Subscription) {
-  claim @subscriptions.has(subscription) and identical(@parcels, old @parcels)
-  claim keeps_others(old @subscriptions, @subscriptions, subscription)
+pub fn Mailroom.subscribe(edit self, added: Set<Subscription>) {
+  claim identical(@parcels, old @parcels)
+  claim every subscription: Subscription {
+    @subscriptions.has(subscription)
+      == ((old @subscriptions).has(subscription) or added.has(subscription))
+  }
 
-  @subscriptions.add(subscription)
+  @subscriptions.add_all(added)
 }
 
-pub fn Mailroom.unsubscribe(edit self, subscription: Subscription) {
-  claim not @subscriptions.has(subscription)
-  claim keeps_others(old @subscriptions, @subscriptions, subscription)
+// It visits all the waiting mail, so end many subscriptions in one call.
+pub fn Mailroom.unsubscribe(edit self, ended: Set<Subscription>) {
+  claim every subscription: Subscription {
+    @subscriptions.has(subscription)
+      == ((old @subscriptions).has(subscription) and not ended.has(subscription))
+  }
 
-  // It cancels that board's waiting mail in that area, and no other.
+  // It cancels the mail that was waiting under those subscriptions, and no other.
   claim every key: PostKey, board: Name {
     @is_queued(key, board)
       == ((old self).is_queued(key, board)
-        and Subscription { board, area: key.area } != subscription)
+        and not ended.has(Subscription { board, area: key.area }))
   }
 
-  if not @subscriptions.swap_remove(subscription) { return }
+  if not @subscriptions.has_any(ended) { return }
+  areas = Set.of(ended.map(subscription => subscription.area))
   for key, edit parcel in @parcels {
     invariant every other: PostKey, board: Name {
       is_queued_in(@parcels, other, board)
         == (is_queued_in(old @parcels, other, board)
-          and (_rest.has(other) or Subscription { board, area: other.area } != subscription))
+          and (_rest.has(other) or not ended.has(Subscription { board, area: other.area })))
     }
 
     invariant is_narrowed(old @parcels.entry_list(), @parcels.entry_list())
 
-    if key.area == subscription.area { parcel.queued_for.swap_remove(subscription.board) }
+    if areas.has(key.area) {
+      parcel.queued_for.retain(board => not ended.has(Subscription { board, area: key.area }))
+    }
   }
 
+  @subscriptions.remove_all(ended)
+  proof only_subscribers_wait(@parcels, @subscriptions)
   proof narrowing_only_takes_out(old @parcels, @parcels)
-}
-
-// No subscription but `changed` has come or gone.
-spec fn keeps_others(
-  before: Set<Subscription>,
-  after: Set<Subscription>,
-  changed: Subscription,
-) -> Bool {
-  every other: Subscription { other == changed or after.has(other) == before.has(other) }
 }
 
 // Queues a new post. A second copy isn't queued, but may show that more boards have seen the first.

@@ -4,7 +4,10 @@ const boards: List<Name> = ["attic", "barn", "cellar"]
 fn club() -> Mailroom {
   var room = Mailroom.new()
   room.set_neighbors(Set.of(boards))
-  for board in boards { room.subscribe(Subscription { board, area: "c64" }) }
+  for board in boards {
+    room.subscribe(Set.of([Subscription { board, area: "c64" }]))
+  }
+
   room
 }
 
@@ -18,7 +21,7 @@ fn Mailroom.recipients(self, post: Post) -> Text {
 
 test "a post is queued for the subscribers that haven't seen it" {
   var room = club()
-  room.subscribe(Subscription { board: "barn", area: "amiga" })
+  room.subscribe(Set.of([Subscription { board: "barn", area: "amiga" }]))
   post = post_seen_by(["attic"])
   elsewhere = Post { ..post, area: "amiga" }
   room.accept(post)
@@ -59,8 +62,8 @@ test "unsubscribing cancels waiting mail, and subscribing again doesn't bring it
   var room = club()
   post = post_seen_by([])
   room.accept(post)
-  room.unsubscribe(Subscription { board: "barn", area: "c64" })
-  room.subscribe(Subscription { board: "barn", area: "c64" })
+  room.unsubscribe(Set.of([Subscription { board: "barn", area: "c64" }]))
+  room.subscribe(Set.of([Subscription { board: "barn", area: "c64" }]))
   expect room.recipients(post) == "attic cellar"
 }
 
@@ -104,11 +107,11 @@ test "the queues match a plain list of deliveries" (steps: List<Step>) {
   for step in steps {
     match step {
       :subscribe(board, area) => {
-        room.subscribe(Subscription { board: board.name, area: area.name })
+        room.subscribe(Set.of([Subscription { board: board.name, area: area.name }]))
         subscribed.push((board, area))
       }
       :unsubscribe(board, area) => {
-        room.unsubscribe(Subscription { board: board.name, area: area.name })
+        room.unsubscribe(Set.of([Subscription { board: board.name, area: area.name }]))
         subscribed.retain(pair => pair != (board, area))
         owed.retain(((to, of, _)) => (to, of) != (board, area))
       }

@@ -32,7 +32,7 @@ fn State.apply(edit self, take record: Record) {
   match take record {
     :snapshot(state) => self = state
     :configured(roster) => @configure(roster)
-    :received(sender, hub, messages) => @unpack_all(sender, hub, messages)
+    :received(sender, hub, messages) => @unpack(sender, hub, messages)
     :confirmed(receiver, keys) => @room.confirm(receiver, keys)
   }
 }
@@ -41,40 +41,9 @@ fn State.configure(edit self, take roster: Roster) {
   claim has_followed_roster(old self, self, roster)
 
   // Only the edits are applied, so a restart doesn't undo a board's own requests.
-  additions = roster.subscriptions.difference(@listed)
-  for added in additions {
-    invariant identical(@room.known, old @room.known)
-    invariant every key: PostKey, board: Name {
-      @room.is_queued(key, board) == (old @room).is_queued(key, board)
-    }
-
-    invariant every other: Subscription {
-      @room.subscriptions.has(other)
-        == ((old @room.subscriptions).has(other) or (additions.has(other) and not _rest.has(other)))
-    }
-
-    @room.subscribe(added)
-  }
-
-  spec subscribed = @room.subscriptions
+  @room.subscribe(roster.subscriptions.difference(@listed))
   removals = @listed.difference(roster.subscriptions)
-  for removed in removals {
-    invariant identical(@room.known, old @room.known)
-    invariant every key: PostKey, board: Name {
-      other = Subscription { board, area: key.area }
-      @room.is_queued(key, board)
-        == ((old @room).is_queued(key, board)
-          and (_rest.has(other) or not is_struck_out(@listed, roster, other)))
-    }
-
-    invariant every other: Subscription {
-      @room.subscriptions.has(other)
-        == (subscribed.has(other)
-          and (_rest.has(other) or not is_struck_out(@listed, roster, other)))
-    }
-
-    if roster.neighbors.has(removed.board) { @room.unsubscribe(removed) }
-  }
+  @room.unsubscribe(removals.filter(removed => roster.neighbors.has(removed.board)))
 
   // A board that's missing from the roster is left as it was, in case it comes back.
   @listed.retain(subscription => not roster.neighbors.has(subscription.board))
@@ -82,24 +51,67 @@ fn State.configure(edit self, take roster: Roster) {
   @room.set_neighbors(roster.neighbors)
 }
 
-fn State.unpack_all(edit self, sender: Name, hub: Name, take messages: List<Message>) {
+fn State.unpack(edit self, sender: Name, hub: Name, take messages: List<Message>) {
   claim has_unpacked(old self, self, sender, hub, messages)
 
-  // Each message is unpacked once, in order, as coming from this sender.
-  claim State.unpack.calls.size == messages.size
-  claim before State.unpack(_, from, to, message) {
-    from == sender and to == hub and messages.get(State.unpack.calls.size) == message
+  // The requests can all go first, since a board's own posts are never queued for it.
+  @follow_requests(sender, messages)
+  spec between = self
+  @accept_posts(sender, hub, messages)
+  proof requests_can_go_first(old self, between, self, sender, hub, old messages)
+}
+
+fn State.follow_requests(edit self, sender: Name, messages: [Message]) {
+  claim has_followed_requests(old self, self, sender, messages)
+
+  // An area that's left and then joined again is in both, since leaving it cancels its mail.
+  var ended = Set<Subscription>(), added = Set<Subscription>()
+  for at, message in messages {
+    invariant every subscription: Subscription {
+      is_own = subscription.board == sender
+      area = subscription.area
+      ended.has(subscription) == (is_own and messages[..at].has(:unsubscribe(Request { area })))
+        and added.has(subscription) == (is_own and wants_area(false, messages[..at], area))
+        and if is_own {
+          wants_area(true, messages[..at], area)
+            == (added.has(subscription) or not ended.has(subscription))
+        }
+    }
+
+    match message {
+      :public(_) => {}
+      :subscribe(request) => added.add(Subscription { board: sender, area: request.area })
+      :unsubscribe(request) => {
+        subscription = Subscription { board: sender, area: request.area }
+        added.swap_remove(subscription)
+        ended.add(subscription)
+      }
+    }
+  }
+
+  @room.unsubscribe(ended)
+  @room.subscribe(added)
+}
+
+fn State.accept_posts(edit self, sender: Name, hub: Name, take messages: List<Message>) {
+  claim has_accepted_posts(old self, self, sender, hub, messages)
+
+  // Each post is accepted once, in order, as coming from this sender.
+  claim State.accept_post.calls.size == posts_in(messages).size
+  claim before State.accept_post(_, from, to, post) {
+    from == sender and to == hub and posts_in(messages).get(State.accept_post.calls.size) == post
   }
 
   for at, message in take messages {
-    invariant State.unpack.calls.size == at
+    invariant State.accept_post.calls.size == posts_in((old messages)[..at]).size
 
     // The state is as it would be if the bundle ended here.
-    invariant has_unpacked(old self, self, sender, hub, (old messages)[..at])
+    invariant has_accepted_posts(old self, self, sender, hub, (old messages)[..at])
 
     spec before = self
-    @unpack(sender, hub, message)
-    proof unpacking_adds_up(
+    proof posts_keep_their_order(old messages, at)
+    if take message is :public(post) { @accept_post(sender, hub, post) }
+    proof accepting_adds_up(
       old self,
       before,
       self,
@@ -111,26 +123,18 @@ fn State.unpack_all(edit self, sender: Name, hub: Name, take messages: List<Mess
   }
 }
 
-fn State.unpack(edit self, sender: Name, hub: Name, take message: Message) {
-  claim has_unpacked(old self, self, sender, hub, [message])
+fn State.accept_post(edit self, sender: Name, hub: Name, take post: Post) {
+  claim has_accepted_posts(old self, self, sender, hub, [:public(post)])
 
   // What's queued is the post that arrived, with nothing changed but the stamp in its seen-by list.
   claim before Mailroom.accept(_, stamped) {
-    message is :public(post)
-      and stamped == Post { ..post, seen_by: stamped.seen_by }
-      and every board: Name {
-        stamped.seen_by.has(board) == has_seen(post, sender, hub, board)
-      }
+    stamped == Post { ..post, seen_by: stamped.seen_by } and every board: Name {
+      stamped.seen_by.has(board) == has_seen(post, sender, hub, board)
+    }
   }
 
-  match edit message {
-    :public(post) => {
-      post.stamp(sender, hub)
-      @room.accept(post)
-    }
-    :subscribe(request) => @room.subscribe(Subscription { board: sender, area: request.area })
-    :unsubscribe(request) => @room.unsubscribe(Subscription { board: sender, area: request.area })
-  }
+  post.stamp(sender, hub)
+  @room.accept(post)
 }
 
 fn State.replay(edit self, saved: [u8]) -> Bool {

@@ -66,20 +66,35 @@ spec fn has_unpacked(
     // A new post is owed to each subscribed neighbor. What's owed waits for a board, unless some
     // copy shows that the board has seen it, or the board itself has just unsubscribed.
     and every key: PostKey, board: Name {
-      is_newly_owed = has_copy(messages, key)
-        and not before.room.known.has(key)
-        and before.room.neighbors.has(board)
-        and before.room.subscriptions.has(Subscription { board, area: key.area })
-      is_seen = messages.any(message => {
-        message is :public(post) and is_copy_of(post, key) and has_seen(post, sender, hub, board)
-      })
-
       is_canceled = board == sender and messages.has(:unsubscribe(Request { area: key.area }))
       after.room.is_queued(key, board)
-        == ((before.room.is_queued(key, board) or is_newly_owed)
-          and not is_seen
+        == ((before.room.is_queued(key, board) or is_newly_owed(before.room, messages, key, board))
+          and not shows_seen(messages, sender, hub, key, board)
           and not is_canceled)
     }
+}
+
+spec fn is_newly_owed(room: Mailroom, messages: [Message], key: PostKey, board: Name) -> Bool {
+  has_copy(messages, key)
+    and not room.known.has(key)
+    and room.neighbors.has(board)
+    and room.subscriptions.has(Subscription { board, area: key.area })
+}
+
+spec fn shows_seen(
+  messages: [Message],
+  sender: Name,
+  hub: Name,
+  key: PostKey,
+  board: Name,
+) -> Bool {
+  messages.any(message => {
+    message is :public(post) and is_copy_of(post, key) and has_seen(post, sender, hub, board)
+  })
+}
+
+spec fn posts_in(messages: [Message]) -> [Post] {
+  messages.filter_map(message => if message is :public(post) { some(post) } else { none })
 }
 
 spec fn has_copy(messages: [Message], key: PostKey) -> Bool {

@@ -82,3 +82,15 @@ proof fn new_parcel_goes_last(
     queue_in(after.entry_list(), board) == queue_in(before.entry_list(), board) + added
   }
 }
+
+proof fn only_subscribers_wait(parcels: Map<PostKey, Parcel>, subscriptions: Set<Subscription>) {
+  require every key: PostKey, board: Name {
+    if is_queued_in(parcels, key, board) {
+      subscriptions.has(Subscription { board, area: key.area })
+    }
+  }
+
+  claim every key, parcel in parcels {
+    every board in parcel.queued_for { subscriptions.has(Subscription { board, area: key.area }) }
+  }
+}

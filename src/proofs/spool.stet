@@ -1,7 +1,53 @@
-// Lemmas that lead from unpacking one message to unpacking a bundle.
+// Lemmas that lead from a bundle's requests, and each of its posts, to the whole bundle.
 part of spool
 
-proof fn unpacking_adds_up(
+spec fn has_followed_requests(
+  before: State,
+  after: State,
+  sender: Name,
+  messages: [Message],
+) -> Bool {
+  opaque
+  identical(after.listed, before.listed)
+    and identical(after.room.neighbors, before.room.neighbors)
+    and identical(after.room.known, before.room.known)
+    and every subscription: Subscription {
+      had = before.room.subscriptions.has(subscription)
+      after.room.subscriptions.has(subscription)
+        == if subscription.board == sender {
+          wants_area(had, messages, subscription.area)
+        } else {
+          had
+        }
+    }
+    and every key: PostKey, board: Name {
+      is_canceled = board == sender and messages.has(:unsubscribe(Request { area: key.area }))
+      after.room.is_queued(key, board) == (before.room.is_queued(key, board) and not is_canceled)
+    }
+}
+
+spec fn has_accepted_posts(
+  before: State,
+  after: State,
+  sender: Name,
+  hub: Name,
+  messages: [Message],
+) -> Bool {
+  opaque
+  identical(after.listed, before.listed)
+    and identical(after.room.neighbors, before.room.neighbors)
+    and identical(after.room.subscriptions, before.room.subscriptions)
+    and every key: PostKey {
+      after.room.known.has(key) == (before.room.known.has(key) or has_copy(messages, key))
+    }
+    and every key: PostKey, board: Name {
+      after.room.is_queued(key, board)
+        == ((before.room.is_queued(key, board) or is_newly_owed(before.room, messages, key, board))
+          and not shows_seen(messages, sender, hub, key, board))
+    }
+}
+
+proof fn accepting_adds_up(
   first: State,
   second: State,
   third: State,
@@ -10,7 +56,29 @@ proof fn unpacking_adds_up(
   earlier: [Message],
   message: Message,
 ) {
-  require has_unpacked(first, second, sender, hub, earlier)
-  require has_unpacked(second, third, sender, hub, [message])
-  claim has_unpacked(first, third, sender, hub, earlier + [message])
+  require has_accepted_posts(first, second, sender, hub, earlier)
+  require has_accepted_posts(second, third, sender, hub, [message])
+  claim has_accepted_posts(first, third, sender, hub, earlier + [message])
+}
+
+proof fn requests_can_go_first(
+  first: State,
+  second: State,
+  third: State,
+  sender: Name,
+  hub: Name,
+  messages: [Message],
+) {
+  require has_followed_requests(first, second, sender, messages)
+  require has_accepted_posts(second, third, sender, hub, messages)
+  claim has_unpacked(first, third, sender, hub, messages)
+}
+
+proof fn posts_keep_their_order(messages: [Message], at: Int) {
+  require 0 <= at < messages.size
+  claim if messages[at] is :public(post) {
+    posts_in(messages).get(posts_in(messages[..at]).size) == post
+  }
+
+  if at < messages.size - 1 { posts_keep_their_order(messages[..messages.size - 1], at) }
 }
