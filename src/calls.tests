@@ -68,3 +68,12 @@ test "a password isn't written to the log or the spool" {
     expect count_writes_containing("public-word") > 0 and count_writes_containing("attic-word") == 0
   })
 }
+
+test "a password that's given in place of the name isn't logged" {
+  with_club(() => {
+    since = checkpoint()
+    _ = say("stranger", "")
+    expect say("stranger", "HELLO attic-word attic\n") == "REFUSED wrong name or password\n"
+    expect since.was_logged("call ended") and not since.was_logged("attic-word")
+  })
+}
