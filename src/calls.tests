@@ -77,3 +77,16 @@ test "a password that's given in place of the name isn't logged" {
     expect since.was_logged("call ended") and not since.was_logged("attic-word")
   })
 }
+
+test "no word of a caller's own is logged before it has logged in" {
+  verb = each("CONNECT", "BUSY", "HELLO", "WELCOME", "BUNDLE", "END", "GOT", "REFUSED", "DONE", "")
+
+  // This password would also do as a name or a number.
+  words = each("8675309", "8675309 attic", "attic 8675309")
+  with_club(() => {
+    since = checkpoint()
+    _ = say("stranger", "")
+    _ = say("stranger", "{verb} {words}\n")
+    expect since.was_logged("call ended") and not since.was_logged("8675309")
+  })
+}

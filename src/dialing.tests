@@ -142,3 +142,20 @@ test "a good call from the board ends its wait" {
     expect pick_up("barn's phone", 2401, "BUSY\n", 6s) == ""
   })
 }
+
+test "a refused login is logged, but not a password that the board repeats" {
+  (reply, logged) = each(
+    ("REFUSED closed for repairs", "closed for repairs"),
+    ("REFUSED barn-word has a typo", "refused"),
+    ("REFUSED what is 'HELLO hub barn-word'?", "refused"),
+    ("HELLO hub barn-word", "call to barn failed"),
+    ("hub barn-word", "call to barn failed"),
+  )
+  with_hub([neighbor("attic"), dialed("barn", 2401)], () => {
+    since = checkpoint()
+    deliver("attic", [post(1)])
+    answer_as("barn", 2401)
+    expect say("barn", "{reply}\n") == ""
+    expect since.was_logged(logged) and not since.was_logged("barn-word")
+  })
+}
