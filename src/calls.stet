@@ -117,17 +117,17 @@ fn identify_caller(edit line: Line, hub: Config) -> Neighbor {
       and password == result.password
   }
 
+  // The failures are logged, so they quote nothing from the caller, which could be its password.
   line.say(:connect(hub.name))
-  phrase = line.hear()
-  :hello(name, password) = phrase else fail phrase.as_error()
-  for neighbor in hub.neighbors {
-    if neighbor.name == name and sha256.constant_time_eq(neighbor.password, password) {
-      return neighbor
-    }
+  :hello(name, password) = line.hear() else fail error.other("the caller didn't say HELLO")
+  named = hub.neighbors.first_where(neighbor => neighbor.name == name)
+  if named is some(neighbor) and sha256.constant_time_eq(neighbor.password, password) {
+    return neighbor
   }
 
   line.say(:refused("wrong name or password"))
-  fail error.other("wrong name or password from {name}")
+  if named is some(neighbor) { fail error.other("wrong password for {neighbor.name}") }
+  fail error.other("the caller's name isn't in the config")
 }
 
 // Waits until a neighbor is due a call, and a modem is free for it.
@@ -226,7 +226,7 @@ fn call_neighbor(hub: Config, neighbor: Neighbor) {
   // A busy signal, a wrong number or a refused bundle is a failure.
   claim if succeeds {
     Line.hear_exactly(expected: :connect(neighbor.name)) returned _
-      and Line.hear_exactly(expected: :welcome) returned _
+      and Line.hear returned :welcome
       and give_bundles returned true
   }
 
@@ -244,7 +244,12 @@ fn call_neighbor(hub: Config, neighbor: Neighbor) {
     // This keeps the password and the mail from going to a wrong number.
     line.hear_exactly(:connect(neighbor.name))
     line.say(:hello(hub.name, neighbor.password))
-    line.hear_exactly(:welcome)
+    reply = line.hear()
+    if reply is :refused(reason) and reason.contains(neighbor.password) {
+      fail error.other("refused, in words that repeat the password")
+    }
+
+    if reply != :welcome { fail reply.as_error() }
   })
 
   took_all = give_bundles(edit line, neighbor)
