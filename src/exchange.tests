@@ -1,5 +1,8 @@
 import server/scenarios { close }
-import ./club { bundle, call_in, collect, deliver, post, relayed, say, with_club }
+import ./club {
+  bundle, call_in, collect, config_of, deliver, neighbor, post, relayed, say, with_club,
+  with_config,
+}
 
 with scenarios
 
@@ -117,5 +120,17 @@ test "a GOT or a noise out of turn ends the call, and confirms nothing" {
     call_in("barn")
     expect say("barn", each("GOT 1\n", "END\n", "x".repeat(5000) + "\n")) == ""
     expect collect("barn") == relayed(1)
+  })
+}
+
+fn with_bundle_limit(max_bytes: Int, scene: fn()) {
+  config = config_of([neighbor("attic"), neighbor("barn")])
+  with_config(config.replace(":1000,", ":{max_bytes},"), scene)
+}
+
+test "a hub with a tiny bundle limit lets a board in, and tells it the limit" {
+  with_bundle_limit(16, () => {
+    call_in("attic")
+    expect say("attic", bundle(1, [post(1)])) == "REFUSED it's over 16 bytes\n"
   })
 }
