@@ -1,4 +1,4 @@
-import server/scenarios { close }
+import server/scenarios { close, send_sigterm, start, write_file }
 import ./club {
   bundle, call_in, collect, config_of, deliver, neighbor, post, relayed, say, with_club,
   with_config,
@@ -123,14 +123,28 @@ test "a GOT or a noise out of turn ends the call, and confirms nothing" {
   })
 }
 
-fn with_bundle_limit(max_bytes: Int, scene: fn()) {
-  config = config_of([neighbor("attic"), neighbor("barn")])
-  with_config(config.replace(":1000,", ":{max_bytes},"), scene)
+fn config_with_limit(max_bytes: Int) -> Text {
+  config_of([neighbor("attic"), neighbor("barn")]).replace(":1000,", ":{max_bytes},")
 }
 
 test "a hub with a tiny bundle limit lets a board in, and tells it the limit" {
-  with_bundle_limit(16, () => {
+  with_config(config_with_limit(16), () => {
     call_in("attic")
     expect say("attic", bundle(1, [post(1)])) == "REFUSED it's over 16 bytes\n"
+  })
+}
+
+test "whatever the hub's bundle limit, a board can log in, refuse its mail and collect it" {
+  with_club(() => {
+    deliver("attic", [post(1)])
+    send_sigterm()
+    write_file("hub.json", config_with_limit(each(1, 4, 20, 100, 1000)))
+    start([])
+
+    call_in("barn")
+    expect say("barn", bundle(1, [])) == "GOT 1\n"
+    expect say("barn", "DONE\n") == bundle(1, [relayed(1)])
+    expect say("barn", "REFUSED no room".pad_end(4096, '!') + "\n") == "DONE\n"
+    expect collect("barn") == relayed(1)
   })
 }
