@@ -29,4 +29,5 @@
 - After a busy signal or any other failed dial, the hub waits 1 to 2 minutes, and doubles that each time up to 15 to 30. A good call in either direction resets it, and so does a restart.
 - The hub looks for boards to dial every 5 seconds. When modems are short, the one that has been free to dial for longest goes first.
 - Logging in has to take under 30 seconds.
+- Outside a bundle, a line ends the call if it's over both 4096 bytes and the hub's `max_bundle_bytes`, counting its newline.
 - The program exits with 2 for a bad command line or config, 1 if it can't use the spool or listen, and 0 when it's stopped by a signal.

@@ -16,6 +16,9 @@ const login_time = 30s
 // How often the hub looks for a neighbor to dial.
 const dial_interval = 5s
 
+// A line this long is heard, however small the hub's limit on bundles.
+const min_line_limit = 4096
+
 shared port Modems = Switchboard { answer, admit, dial, hang_up }
 shared port Redials = Redial { ready_at, note_success, note_failure }
 
@@ -54,7 +57,7 @@ spec fn has_freed_only(taken: Size?) -> Bool {
 }
 
 fn open_line(hub: Config, take connection: net.Conn) -> Line {
-  Line.new(connection, hub.max_bundle_bytes, hub.silence_seconds)
+  Line.new(connection, max(hub.max_bundle_bytes, min_line_limit), hub.silence_seconds)
 }
 
 fn answer(hub: Config, take connection: net.Conn) {

@@ -144,7 +144,7 @@ test "whatever the hub's bundle limit, a board can log in, refuse its mail and c
     call_in("barn")
     expect say("barn", bundle(1, [])) == "GOT 1\n"
     expect say("barn", "DONE\n") == bundle(1, [relayed(1)])
-    expect say("barn", "REFUSED no room".pad_end(4096, '!') + "\n") == "DONE\n"
+    expect say("barn", "REFUSED no room".pad_end(4095, '!') + "\n") == "DONE\n"
     expect collect("barn") == relayed(1)
   })
 }
