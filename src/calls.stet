@@ -41,7 +41,11 @@ pub fn run(hub: Config, listener: net.Conn) {
   claim never uses give_bundles except [serve_caller, call_neighbor]
   claim never uses take_bundles except [serve_caller, call_neighbor]
 
+  // All calls share one table of modems and one of waits, and only a call changes a wait.
   claim before Switchboard.new(count) { count == hub.modems }
+  claim Switchboard.new.calls.size == 1 and Redial.new.calls.size == 1
+  claim never uses Redials.note_success except [serve_caller, dial]
+  claim never uses Redials.note_failure except [dial]
 
   with Modems = Switchboard.new(hub.modems), Redials = Redial.new() {
     _ = tasks.all(
@@ -93,6 +97,9 @@ fn serve_caller(edit line: Line, hub: Config, modem: Size) {
   claim before Redials.note_success(board, _) {
     give_bundles returned true and any identify_caller returned caller { caller.name == board }
   }
+
+  // A call that ends well has had both of its halves.
+  claim if succeeds { take_bundles returned _ and give_bundles returned _ }
 
   caller = tasks.limit_waits(login_time, () => identify_caller(edit line, hub))
   if not Modems.admit(modem, caller.name) {
@@ -231,6 +238,7 @@ fn call_neighbor(hub: Config, neighbor: Neighbor) {
     Line.hear_exactly(expected: :connect(neighbor.name)) returned _
       and Line.hear returned :welcome
       and give_bundles returned true
+      and take_bundles returned _
   }
 
   // Nothing is said to a wrong number, and the mail is that of the board that was dialed.

@@ -28,6 +28,9 @@ Options is cli.Cli {
 fn run(hub: Config, folder: Path) {
   // Opening the spool applies the config, which may cancel mail. A start that fails mustn't.
   claim if fails { Spool.commit never returned _ }
+  claim before Spool.open(_, roster) {
+    any Config.roster(asked) returned listed { identical(asked, hub) and identical(listed, roster) }
+  }
 
   (host, port) = hub.address()
   listener = net.listen(host, port)

@@ -29,6 +29,11 @@ fn State.new() -> State { State { room: Mailroom.new(), listed: Set() } }
 fn State.apply(edit self, take record: Record) {
   claim has_applied(old self, self, record)
 
+  // The posts that are accepted are the record's, with their text and in their order.
+  claim before State.accept_posts(_, _, _, accepted) {
+    record is :received(_, _, messages) and accepted == messages
+  }
+
   match take record {
     :snapshot(state) => self = state
     :configured(roster) => @configure(roster)
@@ -188,6 +193,7 @@ fn read_state(folder: Path) -> State {
 // Stores all of a bundle, or fails.
 pub fn Spool.receive(edit self, sender: Name, hub: Name, take messages: List<Message>)
     fails error.Error {
+  claim before Spool.commit(_, record) { record == :received(sender, hub, messages) }
   claim if succeeds { has_unpacked(old @state, @state, sender, hub, messages) }
   claim if fails {
     wal.BlockingLog.append failed _ and identical(@state, old @state)
