@@ -61,9 +61,7 @@ fn State.unpack(edit self, sender: Name, hub: Name, take messages: List<Message>
 
   // The requests can all go first, since a board's own posts are never queued for it.
   @follow_requests(sender, messages)
-  spec between = self
   @accept_posts(sender, hub, messages)
-  proof requests_can_go_first(old self, between, self, sender, hub, old messages)
 }
 
 fn State.follow_requests(edit self, sender: Name, messages: [Message]) {

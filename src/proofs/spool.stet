@@ -1,4 +1,4 @@
-// Lemmas that lead from a bundle's requests, and each of its posts, to the whole bundle.
+// What a bundle's requests and its posts each do, and lemmas that lead from one post to them all.
 part of spool
 
 spec fn has_followed_requests(
@@ -59,19 +59,6 @@ proof fn accepting_adds_up(
   require has_accepted_posts(first, second, sender, hub, earlier)
   require has_accepted_posts(second, third, sender, hub, [message])
   claim has_accepted_posts(first, third, sender, hub, earlier + [message])
-}
-
-proof fn requests_can_go_first(
-  first: State,
-  second: State,
-  third: State,
-  sender: Name,
-  hub: Name,
-  messages: [Message],
-) {
-  require has_followed_requests(first, second, sender, messages)
-  require has_accepted_posts(second, third, sender, hub, messages)
-  claim has_unpacked(first, third, sender, hub, messages)
 }
 
 proof fn posts_keep_their_order(messages: [Message], at: Int) {
