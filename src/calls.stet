@@ -210,6 +210,7 @@ fn dial(hub: Config, take outgoing: Outgoing) {
     }
   }
 
+  claim before Redials.note_failure(board, _, _) { board == outgoing.neighbor.name }
   claim before Redials.note_success(board, _) {
     board == outgoing.neighbor.name and call_neighbor returned _
   }
