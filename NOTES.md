@@ -2,10 +2,15 @@
 
 ## Open questions
 - **Is there private mail?** SPEC.md speaks of "a public message", but gives no address or route for any other kind. Here the only other messages are requests to subscribe and unsubscribe, which stop at the hub.
-- **What if one message is over a neighbor's size limit?** It can't be sent, and dropping it would lose mail. So it's held until the limit is raised, and later mail goes past it.
-- **Does unsubscribing cancel mail that's already waiting?** Here it does, even mail that was sent on a dropped call, since mail is to be queued only for subscribers.
+- **What if one message is over a neighbor's size limit?** It can't be sent, and dropping it would lose mail. So it's held until the limit is raised, and later mail goes past it. Only `status` shows that. A message grows by some tens of bytes at the hub, so this can happen even where all the limits are equal.
+- **Does unsubscribing cancel mail that's already waiting?** Here it does, even mail that was sent on a dropped call, since mail is to be queued only for subscribers. So one start with an area misspelled in the config cancels that board's mail in it, for good and with no warning. The hub could instead hold that mail, or refuse to start.
 - **Should the hub dial just to collect mail?** Here it dials only when it has something to deliver. A board with mail to send calls in.
-- **Should the wait after a busy signal outlast a restart?** Here it doesn't, since it's only kept in memory. So a hub that's restarted may ring a board straight after a busy signal, which rule 6 otherwise forbids.
+- **Should the wait after a busy signal outlast a restart?** Here it doesn't, since it's only kept in memory. So a hub that's restarted may ring a board straight after a busy signal, which rule 6 otherwise forbids. If the wait were saved, correcting a phone number could take 30 minutes to have effect.
+- **May one board cancel another's mail?** Here every seen-by list is believed. So a neighbor that sends a waiting message's area, origin and id, even with other text, cancels it for any board that it lists. The hub could instead cancel it only for the sender.
+- **Should mail go past a bundle that a board always refuses?** Here it doesn't, to keep the order, so one such message stops all of that board's mail.
+- **Should mail be delivered while the disk is full?** Here a confirmation has to be saved. So each call gives a board its first bundle again and then drops, and a hub that has stopped can't start.
+- **Should a caller's use of the modems be limited?** Here a board keeps its modem for as long as it sends a byte now and then, and strangers that keep calling can hold them all. A limit could cut off a slow board.
+- **Is 300 seconds of silence enough by default?** The hub can't see a board reading what its own machine has buffered. At 2400 baud, one with bundles over about 70 KB is cut off every time, until `silence_seconds` is raised.
 
 ## Rules that must always hold
 1. My board is only queued messages from areas that it subscribes to, and never one that it has seen.
@@ -17,11 +22,11 @@
 
 ## Other rules
 - Two messages are the same if they have the same area, origin and id. The hub remembers them forever, so a board must never reuse an id.
-- The hub adds a message's origin, its sender and itself to the seen-by list. It doesn't add the boards that it's forwarding to, since they haven't seen it yet.
+- The hub adds a message's origin, its sender and itself to the seen-by list. It doesn't add the boards that it's forwarding to, since they haven't seen it yet. It fills in a missing author, subject or body as empty.
 - A second copy cancels the first for its sender and for the boards in its seen-by list, unless the hub has already begun its turn on a call with them.
 - A bundle whose confirmation was lost is sent again, so boards have to ignore duplicates too. Bundles are built afresh for each call, so it may then have more mail in it.
 - Any neighbor may post in, or subscribe to, any area. A new subscriber gets no earlier messages.
-- Adding an area to a neighbor's config subscribes it at the next start, and removing one unsubscribes it. Otherwise a restart leaves the board's own requests in force.
+- Adding an area to a neighbor's config subscribes it at the next start that succeeds, and removing one unsubscribes it. Otherwise a restart leaves the board's own requests in force.
 - A board that's taken out of the config gets no new mail, and what it had is kept for its return.
 - A bundle with a malformed message or an unknown field is refused whole, and the call goes on.
 - If a neighbor refuses a bundle, that bundle and the later ones wait for the next call.
@@ -29,5 +34,6 @@
 - After a busy signal or any other failed dial, the hub waits 1 to 2 minutes, and doubles that each time up to 15 to 30. A good call in either direction resets it, and so does a restart.
 - The hub looks for boards to dial every 5 seconds. When modems are short, the one that has been free to dial for longest goes first.
 - Logging in has to take under 30 seconds.
+- The log names a caller that's turned away only if that name is in the config. It leaves out a board's reason for refusing the hub's login if that holds the password.
 - Outside a bundle, a line ends the call if it's over both 4096 bytes and the hub's `max_bundle_bytes`, counting its newline.
 - The program exits with 2 for a bad command line or config, 1 if it can't use the spool or listen, and 0 when it's stopped by a signal.

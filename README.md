@@ -52,12 +52,12 @@ NOTES.md has the finer rules.
 The rules are numbered as in NOTES.md. src/spool_rules.stet says exactly what a bundle, a confirmation and a new config do to the mail.
 
 Proved:
-- **Who gets a message (1, 2).** Every message of a bundle is unpacked, in order. A new post is queued for exactly the subscribed neighbors that aren't its sender, its origin or in its seen-by list, and a later copy adds it to nobody's queue. A request changes only its sender's subscription to that area.
+- **Who gets a message (1, 2).** Every post of a bundle is unpacked, in order. A new post is queued for exactly the subscribed neighbors that aren't its sender, its origin or in its seen-by list, and a later copy adds it to nobody's queue. A request changes only its sender's subscription to that area, and the last one decides.
 - **What a board is given (3, 4).** A post joins the back of a queue, with nothing changed but its seen-by list, and keeps its text and its order there. A board's bundles hold all that was waiting when its turn began, oldest first, apart from any message that's over its limit. No bundle is over that limit. They're sent in order, until one is refused or the call fails.
-- **When mail leaves a queue (3).** Only when that board confirms it, unsubscribes from its area, has that area taken out of its config, or is shown by a later copy to have seen it. A bundle counts as confirmed only if all of it was written to the line, and the next thing heard was `GOT` with its number.
+- **When mail leaves a queue (3).** Only when that board confirms it, unsubscribes from its area, has that area taken out of its config, or is shown by a later copy to have seen it. A hub that can't listen cancels no mail. A bundle counts as confirmed only if all of it was written to the line, and the next thing heard was `GOT` with its number.
 - **When the hub says `GOT` (3).** Only after the spool's log has taken the message on every line that was read up to `END`, under the name of the board on the call. The record that's logged is the one that's applied, and if the log fails, the queues stay as they were.
-- **Calls (5).** The table of modems has as many as the config says, never has one neighbor on two of them, and never hands out one that's in use. A caller exchanges mail only after it has given its own password and that table has admitted it, and a dialed board only after it has answered with its name. A call writes nothing after freeing its modem, and frees only its own.
-- **Dialing (6).** A board is dialed, at its own number, only after a check found that it was within its hours, its wait was over and there was a bundle for it. A busy signal or any other failed dial starts a wait of 1 to 30 minutes, which doubles as NOTES.md says. A call with another board doesn't change it.
+- **Calls (5).** All calls share one table of modems. It has as many as the config says, never has one neighbor on two of them, and never hands out one that's in use. A caller exchanges mail only after it has given its own password and that table has admitted it, and a dialed board only after it has answered with its name. A call writes nothing after freeing its modem, and frees only its own.
+- **Dialing (6).** A board is dialed, at its own number, only after a check found that it was within its hours, its wait was over and there was a bundle for it. A busy signal or any other failed dial starts a wait of 1 to 30 minutes, which doubles as NOTES.md says. Only a call with that board changes it.
 
 The proofs stop at the line and the disk. They take on trust Stet's libraries for JSON, sockets, tasks and the log. They're about one run of the hub, and a restart forgets the waits.
 
@@ -66,6 +66,7 @@ Only tested:
 - Splitting what's heard into lines and phrases, and which bundles and callers are refused. So it's only tested that a good bundle or password is accepted.
 - That a board which is due does get dialed, in its turn, and straight after the check.
 - The time limits, including boards that read slowly or stop in the middle of a bundle.
+- That changes in bulk stay quick when much mail is waiting.
 - That a call's connection closes when its modem is freed, and that passwords stay out of the log and the spool.
 - Reading the config and its hours, and `status`, including its retry if the hub takes a snapshot under it.
 
