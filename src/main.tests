@@ -1,5 +1,7 @@
-import server/scenarios { CommandResult, run_command, send_sigterm, start, write_file }
-import ./club { collect, config_of, deliver, neighbor, post, relayed, with_club }
+import server/scenarios {
+  CommandResult, run_command, send_sigterm, start, start_command, write_file,
+}
+import ./club { collect, config_of, deliver, neighbor, post, relayed, with_club, with_hub }
 
 with scenarios
 
@@ -47,5 +49,32 @@ test "status lists the waiting mail while the hub runs" {
     ]
     expect run_command("status --config hub.json --spool missing")
       == CommandResult { exit_code: 1, stderr: "mailhub: there's no spool in missing\n" }
+  })
+}
+
+// Leaves two posts waiting for barn, stops the hub, and misspells barn's area in the config.
+fn with_typo(scene: fn()) {
+  with_hub([neighbor("attic"), neighbor("barn")], () => {
+    deliver("attic", [post(1), post(2)])
+    send_sigterm()
+    write_file("hub.json", config_of([neighbor("attic"), neighbor("barn").replace("c64", "c46")]))
+    scene()
+  })
+}
+
+test "a start that would cancel waiting mail is refused, and the mail is kept" {
+  with_typo(() => {
+    for _ in 0..2 {
+      hub = start_command("run --config hub.json --spool spool")
+      expect hub.wait_for_exit(5s) == 2
+      expect hub.stderr().lines() == [
+        "mailhub: barn would lose its mail in c64, posts: 2",
+        "mailhub: correct the config, or run with --cancel-mail",
+      ]
+    }
+
+    write_file("hub.json", config_of([neighbor("attic"), neighbor("barn")]))
+    start([])
+    expect collect("barn") == relayed(1) + relayed(2)
   })
 }
