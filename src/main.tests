@@ -1,7 +1,9 @@
 import server/scenarios {
   CommandResult, run_command, send_sigterm, start, start_command, write_file,
 }
-import ./club { collect, config_of, deliver, neighbor, post, relayed, with_club, with_hub }
+import ./club {
+  collect, config_of, deliver, neighbor, post, relayed, with_club, with_config, with_hub,
+}
 
 with scenarios
 
@@ -76,5 +78,55 @@ test "a start that would cancel waiting mail is refused, and the mail is kept" {
     write_file("hub.json", config_of([neighbor("attic"), neighbor("barn")]))
     start([])
     expect collect("barn") == relayed(1) + relayed(2)
+  })
+}
+
+type Area = c64 | pet | amiga
+
+// The areas that a config lists for each board, or none if it leaves the board out.
+data Edit { barn: List<Area>?, cellar: List<Area>? }
+type Edits = List<Edit> where it.size <= 3
+
+fn Edit.boards(self) -> List<(Text, List<Area>?)> { [("barn", @barn), ("cellar", @cellar)] }
+
+fn Edit.config(self) -> Text {
+  config_of(
+    [neighbor("attic")] + @boards().filter_map(((board, areas)) => {
+      listed = (try areas).map(area => "\"{area.name}\"").join(",")
+      some(neighbor(board).replace(`"c64"`, listed))
+    })
+  )
+}
+
+test "whatever is edited, a start keeps all the mail, and is only refused to keep some" (
+  edits: Edits,
+) {
+  full = Edit { barn: [:c64, :pet, :amiga], cellar: [:c64, :pet, :amiga] }.config()
+  with_config(full, () => {
+    deliver("attic", [post(1), post(2), post(3).replace("c64", "pet")])
+    send_sigterm()
+    for change in edits {
+      var warnings = List<Text>()
+      for (board, areas) in change.boards() {
+        for (area, count) in [(Area.c64, 2), (Area.pet, 1)] {
+          if areas is some(listed) and not listed.has(area) {
+            warnings.push("mailhub: {board} would lose its mail in {area.name}, posts: {count}")
+          }
+        }
+      }
+
+      write_file("hub.json", change.config())
+      hub = start_command("run --config hub.json --spool spool")
+      if hub.wait_for_exit(1s) is none { hub.signal(:term) }
+      expect hub.wait_for_exit(5s) == if warnings.is_empty() { 0 } else { 2 }
+      printed = hub.stderr().lines().map(line => Text(line))
+      expect printed.filter(line => line.contains("would lose")).sorted() == warnings
+    }
+
+    write_file("hub.json", full)
+    start([])
+    for board in ["barn", "cellar"] {
+      expect collect(board) == relayed(1) + relayed(2) + relayed(3).replace("c64", "pet")
+    }
   })
 }
