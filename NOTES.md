@@ -3,7 +3,6 @@
 ## Open questions
 - **Is there private mail?** SPEC.md speaks of "a public message", but gives no address or route for any other kind. Here the only other messages are requests to subscribe and unsubscribe, which stop at the hub.
 - **What if one message is over a neighbor's size limit?** It can't be sent, and dropping it would lose mail. So it's held until the limit is raised, and later mail goes past it. Only `status` shows that. A message grows by some tens of bytes at the hub, so this can happen even where all the limits are equal.
-- **Does unsubscribing cancel mail that's already waiting?** Here it does, even mail that was sent on a dropped call, since mail is to be queued only for subscribers. So one start with an area misspelled in the config cancels that board's mail in it, for good and with no warning. The hub could instead hold that mail, or refuse to start.
 - **Should the hub dial just to collect mail?** Here it dials only when it has something to deliver. A board with mail to send calls in.
 - **Should the wait after a busy signal outlast a restart?** Here it doesn't, since it's only kept in memory. So a hub that's restarted may ring a board straight after a busy signal, which rule 6 otherwise forbids. If the wait were saved, correcting a phone number could take 30 minutes to have effect.
 - **May one board cancel another's mail?** Here every seen-by list is believed. So a neighbor that sends a waiting message's area, origin and id, even with other text, cancels it for any board that it lists. The hub could instead cancel it only for the sender.
@@ -19,6 +18,7 @@
 4. My board is never sent a bundle over its size limit.
 5. My board never has two calls open with the hub, and the hub never has more calls than modems.
 6. My phone only rings during the hours that we agreed, and not straight after a busy signal.
+7. No edit of the config cancels my waiting mail unless the operator says so.
 
 ## Other rules
 - Two messages are the same if they have the same area, origin and id. The hub remembers them forever, so a board must never reuse an id.
@@ -27,6 +27,7 @@
 - A bundle whose confirmation was lost is sent again, so boards have to ignore duplicates too. Bundles are built afresh for each call, so it may then have more mail in it.
 - Any neighbor may post in, or subscribe to, any area. A new subscriber gets no earlier messages.
 - Adding an area to a neighbor's config subscribes it at the next start that succeeds, and removing one unsubscribes it. Otherwise a restart leaves the board's own requests in force.
+- Unsubscribing cancels the board's waiting mail in that area, even mail that was sent on a dropped call. If it's the config that would do so, `run` needs `--cancel-mail`, and without it changes nothing. That includes posts that are held for their size, and a board that returns to the config with fewer areas.
 - A board that's taken out of the config gets no new mail, and what it had is kept for its return.
 - A bundle with a malformed message or an unknown field is refused whole, and the call goes on.
 - If a neighbor refuses a bundle, that bundle and the later ones wait for the next call.
@@ -36,4 +37,4 @@
 - Logging in has to take under 30 seconds.
 - The log names a caller that's turned away only if that name is in the config. It leaves out a board's reason for refusing the hub's login if that holds the password.
 - Outside a bundle, a line ends the call if it's over both 4096 bytes and the hub's `max_bundle_bytes`, counting its newline.
-- The program exits with 2 for a bad command line or config, 1 if it can't use the spool or listen, and 0 when it's stopped by a signal.
+- The program exits with 2 for a bad command line or config or a start that would cancel mail, 1 if it can't use the spool or listen, and 0 when it's stopped by a signal.

@@ -30,6 +30,8 @@ It's read at startup. demo/hub.json is an example.
 | `neighbors[].areas` | Its subscriptions, until it asks to change them |
 | `neighbors[].phone`, `hours` | Where and when (UTC) it may be dialed. Without hours, it only calls in |
 
+If you take away an area in which a board has mail waiting, `run` exits with 2, and lists each such board and area with its number of posts. If that's what you meant, start once with `run --cancel-mail`. Every area that's taken away is logged, with the number of posts that were cancelled.
+
 ## A call
 
 Everything is a line of UTF-8. The protocol is the same in both directions, so a neighbor can be another hub.
@@ -55,6 +57,7 @@ Proved:
 - **Who gets a message (1, 2).** Every post of a bundle is unpacked, in order. A new post is queued for exactly the subscribed neighbors that aren't its sender, its origin or in its seen-by list, and a later copy adds it to nobody's queue. A request changes only its sender's subscription to that area, and the last one decides.
 - **What a board is given (3, 4).** A post joins the back of a queue, with nothing changed but its seen-by list, and keeps its text and its order there. A board's bundles hold all that was waiting when its turn began, oldest first, apart from any message that's over its limit. No bundle is over that limit. They're sent in order, until one is refused or the call fails.
 - **When mail leaves a queue (3).** Only when that board confirms it, unsubscribes from its area, has that area taken out of its config, or is shown by a later copy to have seen it. A hub that can't listen cancels no mail. A bundle counts as confirmed only if all of it was written to the line, and the next thing heard was `GOT` with its number.
+- **Edits of the config (7).** Without `--cancel-mail` on the command line, applying a config leaves every post waiting for the same boards. It's only turned down if it would cancel a post, and then nothing is recorded. The numbers of posts that are reported, and the exit code, are only tested.
 - **When the hub says `GOT` (3).** Only after the spool's log has taken the message on every line that was read up to `END`, under the name of the board on the call. The record that's logged is the one that's applied, and if the log fails, the queues stay as they were.
 - **Calls (5).** All calls share one table of modems. It has as many as the config says, never has one neighbor on two of them, and never hands out one that's in use. A caller exchanges mail only after it has given its own password and that table has admitted it, and a dialed board only after it has answered with its name. A call writes nothing after freeing its modem, and frees only its own.
 - **Dialing (6).** A board is dialed, at its own number, only after a check found that it was within its hours, its wait was over and there was a bundle for it. A busy signal or any other failed dial starts a wait of 1 to 30 minutes, which doubles as NOTES.md says. Only a call with that board changes it.

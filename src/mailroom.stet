@@ -99,6 +99,46 @@ pub fn Mailroom.has_mail_for(self, board: Name, max_bytes: Size) -> Bool {
   @parcels.any((_, parcel) => parcel.line.size <= max_bytes and parcel.queued_for.has(board))
 }
 
+// Counts the posts that are waiting under each of these subscriptions, leaving out any with none.
+pub fn Mailroom.count_waiting(self, asked: Set<Subscription>) -> Map<Subscription, Int> {
+  claim every key: PostKey, board: Name {
+    subscription = Subscription { board, area: key.area }
+    if @is_queued(key, board) and asked.has(subscription) { result.has(subscription) }
+  }
+
+  claim every subscription, _ in result {
+    asked.has(subscription) and any key: PostKey {
+      key.area == subscription.area and @is_queued(key, subscription.board)
+    }
+  }
+
+  var counts = Map<Subscription, Int>()
+  areas = Set.of(asked.map(subscription => subscription.area))
+  for key, parcel in @parcels {
+    invariant every done: PostKey, board: Name {
+      subscription = Subscription { board, area: done.area }
+      if @is_queued(done, board) and asked.has(subscription) {
+        _rest.has(done) or counts.has(subscription)
+      }
+    }
+
+    if not areas.has(key.area) { continue }
+    spec before = counts
+    for board in parcel.queued_for {
+      invariant every counted, _ in before { counts.has(counted) }
+      invariant every done in parcel.queued_for {
+        counted = Subscription { board: done, area: key.area }
+        _rest.has(done) or not asked.has(counted) or counts.has(counted)
+      }
+
+      subscription = Subscription { board, area: key.area }
+      if asked.has(subscription) { counts.increment(subscription) }
+    }
+  }
+
+  counts
+}
+
 // Sets the boards that new posts are queued for. One that's left out keeps the mail that it has,
 // so that a slip in the config loses none of it.
 pub fn Mailroom.set_neighbors(edit self, take neighbors: Set<Name>) {

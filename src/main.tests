@@ -1,5 +1,5 @@
 import server/scenarios {
-  CommandResult, run_command, send_sigterm, start, start_command, write_file,
+  CommandResult, checkpoint, run_command, send_sigterm, start, start_command, write_file,
 }
 import ./club {
   collect, config_of, deliver, neighbor, post, relayed, with_club, with_config, with_hub,
@@ -78,6 +78,51 @@ test "a start that would cancel waiting mail is refused, and the mail is kept" {
     write_file("hub.json", config_of([neighbor("attic"), neighbor("barn")]))
     start([])
     expect collect("barn") == relayed(1) + relayed(2)
+  })
+}
+
+test "--cancel-mail goes ahead and logs what it cancels, and the next start needs no option" {
+  with_typo(() => {
+    since = checkpoint()
+    start(["run", "--cancel-mail", "--config", "hub.json", "--spool", "spool"])
+    expect since.was_logged("the config took barn out of c64, posts cancelled: 2")
+    expect run_command("status --config hub.json --spool spool").stdout.lines()
+      == ["attic: 0 waiting; areas: c64", "barn: 0 waiting; areas: c46"]
+
+    start(["run", "--config", "hub.json", "--spool", "spool"])
+    expect collect("barn") == ""
+  })
+}
+
+test "a start that's refused applies none of its config" {
+  with_typo(() => {
+    write_file("hub.json", config_of([neighbor("attic"), neighbor("barn")]).replace("c64", "c46"))
+    refused = run_command("run --config hub.json --spool spool")
+    expect refused.exit_code == 2 and not refused.stderr.contains("attic")
+    expect run_command("status --config hub.json --spool spool").stdout.lines()
+      == ["attic: 0 waiting; areas: c64", "barn: 2 waiting; areas: c64"]
+  })
+}
+
+test "removing an area with nothing waiting needs no option, but is logged" {
+  with_club(() => {
+    deliver("attic", [post(1)])
+    since = checkpoint()
+    write_file("hub.json", config_of([neighbor("attic").replace("c64", "pet"), neighbor("barn")]))
+    start([])
+    expect since.log_lines().filter(line => line.contains("the config took"))
+      == ["the config took attic out of c64, posts cancelled: 0"]
+  })
+}
+
+test "--cancel-mail isn't for status, and doesn't excuse a bad config" {
+  with_club(() => {
+    status = run_command("status --cancel-mail --config hub.json --spool spool")
+    expect status.exit_code == 2 and status.stdout == "" and status.stderr.contains("cancel-mail")
+
+    write_file("hub.json", config_of([neighbor("barn"), neighbor("barn")]))
+    twins = run_command("run --cancel-mail --config hub.json --spool spool")
+    expect twins.exit_code == 2 and twins.stdout == "" and twins.stderr.contains("barn")
   })
 }
 

@@ -47,13 +47,17 @@ fn State.configure(edit self, take roster: Roster) {
 
   // Only the edits are applied, so a restart doesn't undo a board's own requests.
   @room.subscribe(roster.subscriptions.difference(@listed))
-  removals = @listed.difference(roster.subscriptions)
-  @room.unsubscribe(removals.filter(removed => roster.neighbors.has(removed.board)))
+  @room.unsubscribe(@removals(roster))
 
   // A board that's missing from the roster is left as it was, in case it comes back.
   @listed.retain(subscription => not roster.neighbors.has(subscription.board))
   @listed.add_all(roster.subscriptions)
   @room.set_neighbors(roster.neighbors)
+}
+
+// Returns the areas that the operator has taken away from boards that are still in the roster.
+fn State.removals(self, roster: Roster) -> Set<Subscription> {
+  @listed.difference(roster.subscriptions).filter(removed => roster.neighbors.has(removed.board))
 }
 
 fn State.unpack(edit self, sender: Name, hub: Name, take messages: List<Message>) {
@@ -159,16 +163,46 @@ pub type Spool { log: wal.BlockingLog, state: State }
     wal.BlockingLog.append returned _ or identical(@state, old @state)
   }
 
+// The number of waiting posts that a roster would cancel, for each board and area.
+pub data WouldCancelMail { posts: Map<Subscription, Int> }
+
 // Creates the folder if it's missing. Fails if another hub is using it.
-pub fn Spool.open(folder: Path, take roster: Roster) -> Spool {
+pub fn Spool.open(folder: Path, take roster: Roster, may_cancel_mail: Bool = false) -> Spool {
   claim if succeeds { Spool.commit(record: :configured(roster)) returned _ }
+  claim never uses Spool.commit except [Spool.configure]
+  claim before Spool.configure(_, _, may_cancel) { may_cancel == may_cancel_mail }
 
   var state = State.new()
   log = wal.open_blocking(folder, log_name, saved => state.replay(saved))
   var spool = Spool { log, state }
-  spool.commit(:configured(roster))
+  spool.configure(roster, may_cancel_mail)
   spool.compact()
   spool
+}
+
+fn Spool.configure(edit self, take roster: Roster, may_cancel_mail: Bool) {
+  // Unless the operator has said otherwise, every post waits for the same boards as before.
+  claim may_cancel_mail or every key: PostKey, board: Name {
+    @state.room.is_queued(key, board) == (old @state).room.is_queued(key, board)
+  }
+
+  // A roster is only turned down to save some mail, and then nothing is recorded.
+  claim if fails WouldCancelMail(_) {
+    not may_cancel_mail and wal.BlockingLog.append never called and any key: PostKey, board: Name {
+      @state.room.is_queued(key, board)
+        and is_struck_out(@state.listed, roster, Subscription { board, area: key.area })
+    }
+  }
+
+  removals = @state.removals(roster)
+  posts = @state.room.count_waiting(removals)
+  if not posts.is_empty() and not may_cancel_mail { fail WouldCancelMail { posts } }
+
+  @commit(:configured(roster))
+  for removed in removals {
+    count = posts.get(removed) else 0
+    Log.line("the config took {removed.board} out of {removed.area}, posts cancelled: {count}")
+  }
 }
 
 // Reads the mailroom without changing it, even while a hub is running.

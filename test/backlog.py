@@ -27,16 +27,22 @@ def promptly(step):
 
 
 @contextmanager
-def running_hub(**areas_by_board):
+def running_hub(*options, **areas_by_board):
     neighbors = [{"name": name, "password": "secret", "max_bundle_bytes": 256 << 10, "areas": areas}
                  for name, areas in areas_by_board.items()]
     with open("hub.json", "w") as config:
         json.dump({"name": "hub", "listen": f"127.0.0.1:{PORT}", "neighbors": neighbors}, config)
-    with subprocess.Popen([PROGRAM, "run", *OPTIONS]) as hub:
+    with open("hub.log", "w") as log, \
+            subprocess.Popen([PROGRAM, "run", *OPTIONS, *options], stderr=log) as hub:
         try:
-            yield
+            yield hub
         finally:
             hub.kill()
+
+
+def count_logged(text):
+    with open("hub.log") as log:
+        return sum(text in line for line in log)
 
 
 def requests(*kinds):
@@ -57,9 +63,15 @@ def main():
             with promptly(step):
                 assert deliver(board, messages) == "GOT 1"
 
-    with running_hub(attic=[], barn=AREAS, cellar=AREAS, den=AREAS, loft=[], shed=AREAS):
+    fewer = dict(attic=[], barn=AREAS, cellar=AREAS, den=AREAS, loft=[], shed=AREAS)
+    with running_hub(**fewer) as hub, promptly("refusing to start with fewer areas"):
+        assert hub.wait(60) == 2
+    assert count_logged(f"posts: {POSTS_PER_AREA}") == len(AREAS)
+
+    with running_hub("--cancel-mail", **fewer):
         with promptly("restarting with fewer areas"):
             assert collect("loft") == []
+        assert count_logged(f"posts cancelled: {POSTS_PER_AREA}") == len(AREAS)
         with promptly("collecting"):
             assert collect("shed") == list(range(len(posts)))
         for board in ["attic", "barn", "cellar", "den"]:
