@@ -1,7 +1,7 @@
-import server/scenarios { close, send_sigterm, start, write_file }
+import server/scenarios { checkpoint, close, run_command, send_sigterm, start, write_file }
 import ./club {
   bundle, call_in, collect, config_of, deliver, neighbor, post, relayed, say, with_club,
-  with_config,
+  with_config, with_hub,
 }
 
 with scenarios
@@ -85,6 +85,27 @@ test "a bundle that the neighbor refuses is kept" {
     _ = say("barn", "DONE\n")
     expect say("barn", "REFUSED my floppy is full\n") == "DONE\n"
     expect collect("barn") == relayed(1)
+  })
+}
+
+test "a refused bundle is offered again post by post, and only the post that's refused is kept" {
+  with_hub([neighbor("attic"), neighbor("barn").replace(":300,", ":400,")], () => {
+    deliver("attic", [post(1), post(2), post(3)])
+    since = checkpoint()
+    call_in("barn")
+    expect say("barn", "DONE\n") == bundle(1, [relayed(1), relayed(2), relayed(3)])
+    expect say("barn", "REFUSED rude\n") == bundle(2, [relayed(1)])
+    expect say("barn", "GOT 2\n") == bundle(3, [relayed(2)])
+    expect say("barn", "REFUSED rude\n") == bundle(4, [relayed(3)])
+    expect say("barn", "GOT 4\n") == "DONE\n"
+    expect since.log_lines().filter(line => line.starts_with("kept"))
+      == ["kept the post in c64 from attic with id 2, which barn refused"]
+    expect run_command("status --config hub.json --spool spool").stdout.lines()
+      == ["attic: 0 waiting; areas: c64", "barn: 1 waiting; areas: c64"]
+
+    call_in("barn")
+    expect say("barn", "DONE\n") == bundle(1, [relayed(2)])
+    expect say("barn", "REFUSED rude\n") == "DONE\n"
   })
 }
 
