@@ -6,7 +6,6 @@
 - **Should the hub dial just to collect mail?** Here it dials only when it has something to deliver. A board with mail to send calls in.
 - **Should the wait after a busy signal outlast a restart?** Here it doesn't, since it's only kept in memory. So a hub that's restarted may ring a board straight after a busy signal, which rule 6 otherwise forbids. If the wait were saved, correcting a phone number could take 30 minutes to have effect.
 - **May one board cancel another's mail?** Here every seen-by list is believed. So a neighbor that sends a waiting message's area, origin and id, even with other text, cancels it for any board that it lists. The hub could instead cancel it only for the sender.
-- **Should mail go past a bundle that a board always refuses?** Here it doesn't, to keep the order, so one such message stops all of that board's mail.
 - **Should mail be delivered while the disk is full?** Here a confirmation has to be saved. So each call gives a board its first bundle again and then drops, and a hub that has stopped can't start.
 - **Should a caller's use of the modems be limited?** Here a board keeps its modem for as long as it sends a byte now and then, and strangers that keep calling can hold them all. A limit could cut off a slow board.
 - **Is 300 seconds of silence enough by default?** The hub can't see a board reading what its own machine has buffered. At 2400 baud, one with bundles over about 70 KB is cut off every time, until `silence_seconds` is raised.
@@ -19,6 +18,7 @@
 5. My board never has two calls open with the hub, and the hub never has more calls than modems.
 6. My phone only rings during the hours that we agreed, and not straight after a busy signal.
 7. No edit of the config cancels my waiting mail unless the operator says so.
+8. A post that I refuse is neither lost nor keeps another from me.
 
 ## Other rules
 - Two messages are the same if they have the same area, origin and id. The hub remembers them forever, so a board must never reuse an id.
@@ -30,7 +30,8 @@
 - Unsubscribing cancels the board's waiting mail in that area, even mail that was sent on a dropped call. If it's the config that would do so, `run` needs `--cancel-mail`, and without it changes nothing. That includes posts that are held for their size, and a board that returns to the config with fewer areas.
 - A board that's taken out of the config gets no new mail, and what it had is kept for its return.
 - A bundle with a malformed message or an unknown field is refused whole, and the call goes on.
-- If a neighbor refuses a bundle, that bundle and the later ones wait for the next call.
+- A post that's refused alone keeps its place in the queue, and is logged with its area, origin and id. Later posts can so reach the board before it.
+- A dial on which a post was refused alone is a failed dial. Such a call from the board leaves its wait as it was. A call whose posts were all taken in the end is a good one.
 - Boards may call in at any hour. A call that's under way when the hours end is finished, even one that's still connecting, which can take 10 seconds.
 - After a busy signal or any other failed dial, the hub waits 1 to 2 minutes, and doubles that each time up to 15 to 30. A good call in either direction resets it, and so does a restart.
 - The hub looks for boards to dial every 5 seconds. When modems are short, the one that has been free to dial for longest goes first.

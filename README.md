@@ -41,6 +41,8 @@ Everything is a line of UTF-8. The protocol is the same in both directions, so a
 3. The caller sends each bundle as `BUNDLE n`, a line for each message, and `END`. It hears `GOT n` once the bundle is safely stored, or `REFUSED why`. After its last bundle it says `DONE`.
 4. The answerer sends its own bundles in the same way, and both hang up after its `DONE`.
 
+If a board refuses a bundle of several posts, the hub at once offers each of them in a bundle of its own, and then goes on with the later bundles. The numbers keep counting up. A post that's refused alone waits for the next call.
+
 A message is one of these. `author`, `subject` and `body` are optional. Names of boards and areas are lower-case letters, digits and `. - _ : /`.
 
     {"type":"public","area":"c64","origin":"attic","id":"1","seen_by":["attic"],"author":"Ann","subject":"SID","body":"Hello!"}
@@ -55,7 +57,8 @@ The rules are numbered as in NOTES.md. src/spool_rules.stet says exactly what a 
 
 Proved:
 - **Who gets a message (1, 2).** Every post of a bundle is unpacked, in order. A new post is queued for exactly the subscribed neighbors that aren't its sender, its origin or in its seen-by list, and a later copy adds it to nobody's queue. A request changes only its sender's subscription to that area, and the last one decides.
-- **What a board is given (3, 4).** A post joins the back of a queue, with nothing changed but its seen-by list, and keeps its text and its order there. A board's bundles hold all that was waiting when its turn began, oldest first, apart from any message that's over its limit. No bundle is over that limit. They're sent in order, until one is refused or the call fails.
+- **What a board is given (3, 4).** A post joins the back of a queue, with nothing changed but its seen-by list, and keeps its text and its order there. A board's bundles hold all that was waiting when its turn began, oldest first, apart from any message that's over its limit. No bundle is over that limit. They're all sent, in order and numbered from 1, unless the call fails.
+- **Refusals (8).** A refused bundle of several posts is offered again a post at a time, in order, and a post that's refused alone isn't offered again on that call. On a call that doesn't fail, every post in the board's bundles is either confirmed or refused alone.
 - **When mail leaves a queue (3).** Only when that board confirms it, unsubscribes from its area, has that area taken out of its config, or is shown by a later copy to have seen it. A hub that can't listen cancels no mail. A bundle counts as confirmed only if all of it was written to the line, and the next thing heard was `GOT` with its number.
 - **Edits of the config (7).** Without `--cancel-mail` on the command line, applying a config leaves every post waiting for the same boards. It's only turned down if it would cancel a post, and then nothing is recorded. The numbers of posts that are reported, and the exit code, are only tested.
 - **When the hub says `GOT` (3).** Only after the spool's log has taken the message on every line that was read up to `END`, under the name of the board on the call. The record that's logged is the one that's applied, and if the log fails, the queues stay as they were.

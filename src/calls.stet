@@ -234,7 +234,7 @@ fn dial(hub: Config, take outgoing: Outgoing) {
 }
 
 fn call_neighbor(hub: Config, neighbor: Neighbor) {
-  // A busy signal, a wrong number or a refused bundle is a failure.
+  // A busy signal, a wrong number or a refused post is a failure.
   claim if succeeds {
     Line.hear_exactly(expected: :connect(neighbor.name)) returned _
       and Line.hear returned :welcome
@@ -266,5 +266,5 @@ fn call_neighbor(hub: Config, neighbor: Neighbor) {
 
   took_all = give_bundles(edit line, neighbor)
   take_bundles(edit line, hub, neighbor)
-  if not took_all { fail error.other("it refused a bundle") }
+  if not took_all { fail error.other("it refused a post") }
 }

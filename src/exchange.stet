@@ -3,7 +3,7 @@ import net
 import ./bundles { Bundle }
 import ./config { Config, Neighbor }
 import ./line { Line, Phrase }
-import ./message { Message }
+import ./message { Message, PostKey }
 import ./spool { Spool }
 
 pub shared port Mail = Spool { receive, confirm, bundles_for, has_mail_for, compact }
@@ -110,36 +110,89 @@ fn read_bundle(edit line: Line, max_bytes: Size) -> List<Message> {
   messages
 }
 
-// Sends the mail that's waiting. Returns false if the neighbor refused a bundle, which is then kept
-// along with those after it.
+// Sends the mail that's waiting. Returns false if the neighbor refused a post, which is then kept.
 pub fn give_bundles(edit line: Line, neighbor: Neighbor) -> Bool {
   // The bundles are this neighbor's, packed for its limit. They go in order, and none is skipped.
   claim before Mail.bundles_for(board, max_bytes) {
     board == neighbor.name and max_bytes == neighbor.max_bundle_bytes
   }
 
-  claim before give_bundle(_, to, number, bundle) {
+  claim never uses give_bundle except [offer]
+  claim before offer(_, to, _, bundle) {
     to.name == neighbor.name
-      and number == give_bundle.calls.size + 1
-      and give_bundle never returned false
       and last Mail.bundles_for returned waiting
-      and waiting.get(number - 1) == bundle
+      and waiting.get(offer.calls.size) == bundle
   }
 
-  claim if succeeds and result {
-    last Mail.bundles_for returned waiting and give_bundle.calls.size == waiting.size
+  claim if succeeds {
+    last Mail.bundles_for returned waiting and offer.calls.size == waiting.size
   }
 
-  claim if succeeds { result == give_bundle never returned false }
+  claim before give_bundle(_, _, number, _) { number == give_bundle.calls.size + 1 }
+  claim if succeeds { result == offer never returned false }
 
-  var took_all = true
-  for at, bundle in Mail.bundles_for(neighbor.name, neighbor.max_bundle_bytes) {
-    took_all = give_bundle(edit line, neighbor, at + 1, bundle)
-    if not took_all { break }
+  var took_all = true, number = 0
+  for bundle in Mail.bundles_for(neighbor.name, neighbor.max_bundle_bytes) {
+    if not offer(edit line, neighbor, edit number, bundle) { took_all = false }
   }
 
   line.say(:done)
   took_all
+}
+
+// Offers a bundle, and then each of its posts alone if it's refused. Returns whether they were all
+// taken. `number` is that of the last bundle on this call.
+fn offer(edit line: Line, neighbor: Neighbor, edit number: Int, bundle: Bundle) -> Bool {
+  claim before give_bundle(_, to, _, offered) {
+    earlier = give_bundle.calls.size
+    to.name == neighbor.name
+      and if earlier == 0 {
+        offered == bundle
+      } else {
+        bundle.size > 1
+          and give_bundle.calls[0].result == false
+          and offered.size == 1
+          and bundle.get(earlier - 1) == offered[0]
+      }
+  }
+
+  // No post is left behind unless the neighbor has refused it alone.
+  claim if succeeds {
+    every letter in bundle {
+      any give_bundle(_, _, _, offered) returned taken {
+        offered.has(letter) and (taken or offered.size == 1)
+      }
+    }
+  }
+
+  claim if succeeds { result == has_refused_no_post() }
+
+  number += 1
+  if give_bundle(edit line, neighbor, number, bundle) { return true }
+
+  var took_all = true
+  for at, letter in bundle {
+    invariant if bundle.size > 1 {
+      took_all == has_refused_no_post()
+    } else {
+      took_all == (at == 0)
+    }
+
+    if bundle.size > 1 {
+      number += 1
+      if give_bundle(edit line, neighbor, number, [letter]) { continue }
+    }
+
+    PostKey { area, origin, id } = letter.key
+    Log.line("kept the post in {area} from {origin} with id {id}, which {neighbor.name} refused")
+    took_all = false
+  }
+
+  took_all
+}
+
+spec fn has_refused_no_post() -> Bool {
+  every give_bundle(_, _, _, offered) returned taken { taken or offered.size != 1 }
 }
 
 fn give_bundle(edit line: Line, neighbor: Neighbor, number: Int, bundle: Bundle) -> Bool {

@@ -98,7 +98,7 @@ test "a refused bundle is offered again post by post, and only the post that's r
     expect say("barn", "GOT 2\n") == bundle(3, [relayed(2)])
     expect say("barn", "REFUSED rude\n") == bundle(4, [relayed(3)])
     expect say("barn", "GOT 4\n") == "DONE\n"
-    expect since.log_lines().filter(line => line.starts_with("kept"))
+    expect since.log_lines().filter(line => line.starts_with("kept the post"))
       == ["kept the post in c64 from attic with id 2, which barn refused"]
     expect run_command("status --config hub.json --spool spool").stdout.lines()
       == ["attic: 0 waiting; areas: c64", "barn: 1 waiting; areas: c64"]
