@@ -1,9 +1,11 @@
 // Scenes in which the hub dials. They begin just after 09:00 UTC.
 import net
 import time
-import server/scenarios { checkpoint, close, listen_at, move_clock, wait, write_bytes_until }
+import server/scenarios {
+  checkpoint, close, kill, listen_at, move_clock, start, wait, write_bytes_until, write_file,
+}
 import ./club {
-  bundle, call_in, collect, deliver, neighbor, post, relayed, say, take_mail, with_hub,
+  bundle, call_in, collect, config_of, deliver, neighbor, post, relayed, say, take_mail, with_hub,
 }
 
 with scenarios
@@ -203,5 +205,41 @@ test "whoever calls and whatever is refused, the board gets the rest and loses n
     deliver("attic", [post(9)])
     expect (pick_up("barn's phone", 2401, "BUSY\n", 6s) is not none) == kept.is_empty()
     expect collect("barn") == kept.map(id => relayed(id)).join("") + relayed(9)
+  })
+}
+
+// Runs a scene from the point where barn, which has a post waiting, has given a busy signal.
+fn with_busy_barn(scene: fn()) {
+  with_hub([neighbor("attic"), dialed("barn", 2401)], () => {
+    deliver("attic", [post(1)])
+    expect pick_up("barn's phone", 2401, "BUSY\n", 6s) == ""
+    scene()
+  })
+}
+
+// Expects barn's phone to ring between these times from now, or at the next look, and be busy.
+fn expect_ring(earliest: Duration, latest: Duration, port: net.Port = 2401) {
+  if earliest > 1s {
+    expect pick_up("barn's phone", port, "BUSY\n", earliest - 1s) is none
+  }
+
+  expect pick_up("barn's phone", port, "BUSY\n", latest - earliest + 7s) == ""
+}
+
+fn restart_with(neighbors: [Text]) {
+  write_file("hub.json", config_of([neighbor("attic")] + neighbors))
+  start([])
+}
+
+test "the wait and its doubling outlast a kill, until the board's phone is changed" {
+  with_busy_barn(() => {
+    kill()
+    start([])
+    expect_ring(1m, 2m)
+    expect_ring(2m, 4m)
+
+    restart_with([dialed("barn", 2402)])
+    expect_ring(0s, 0s, 2402)
+    expect_ring(1m, 2m, 2402)
   })
 }
