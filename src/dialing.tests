@@ -2,7 +2,8 @@
 import net
 import time
 import server/scenarios {
-  checkpoint, close, kill, listen_at, move_clock, start, wait, write_bytes_until, write_file,
+  checkpoint, close, kill, listen_at, move_clock, power_loss, send_sigterm, start, wait,
+  write_bytes_until, write_file,
 }
 import ./club {
   bundle, call_in, collect, config_of, deliver, neighbor, post, relayed, say, take_mail, with_hub,
@@ -241,5 +242,59 @@ test "the wait and its doubling outlast a kill, until the board's phone is chang
     restart_with([dialed("barn", 2402)])
     expect_ring(0s, 0s, 2402)
     expect_ring(1m, 2m, 2402)
+  })
+}
+
+type Ending = stop | kill | power_cut
+type Change = nothing | good_call | new_phone | new_phone_and_back | left_out_and_back
+
+// What happens between two busy signals. The hub is down for less than the shortest wait.
+data Outage { change: Change, ending: Ending, down_seconds: Seconds }
+type Seconds = Int where 0 <= it <= 50
+type Outages = List<Outage> where it.size <= 4
+
+// Returns the last wait that the hub has logged, in whole seconds.
+fn logged_wait(since: scenarios.Checkpoint) -> Duration {
+  waits = since.log_lines().filter_map(line => (try line.cut_text("it for ").1).cut('s').0.to_int())
+  Duration.from_seconds(waits.last() else panic("a dial has failed"))
+}
+
+test "however the hub is restarted, a board is rung just when it would have been" (
+  outages: Outages,
+) {
+  with_hub([neighbor("attic"), dialed("barn", 2401)], () => {
+    since = checkpoint()
+    deliver("attic", [post(0)])
+    expect_ring(0s, 0s)
+    var port = 2401, shortest = 1m
+    for at, outage in outages {
+      match outage.change {
+        :nothing => {}
+        :good_call => {
+          _ = collect("barn")
+          restart_with([neighbor("barn", ",\"phone\":\"127.0.0.1:{port}\"")])
+          deliver("attic", [post(at + 1)])
+        }
+        :new_phone => port += 1
+        :new_phone_and_back => restart_with([neighbor("barn", `,"phone":"127.0.0.1:2400"`)])
+        :left_out_and_back => restart_with([])
+      }
+
+      match outage.ending {
+        :stop => send_sigterm()
+        :kill => kill()
+        :power_cut => power_loss()
+      }
+
+      down = Duration.from_seconds(outage.down_seconds)
+      wait(down)
+      is_reset = outage.change is not :nothing | :left_out_and_back
+      left = if is_reset { 0s } else { logged_wait(since) - down }
+      restart_with([dialed("barn", port)])
+      expect_ring(left, left, net.Port(port))
+
+      shortest = if is_reset { 1m } else { min(2 * shortest, 15m) }
+      expect shortest <= logged_wait(since) <= 2 * shortest
+    }
   })
 }
