@@ -4,7 +4,6 @@
 - **Is there private mail?** SPEC.md speaks of "a public message", but gives no address or route for any other kind. Here the only other messages are requests to subscribe and unsubscribe, which stop at the hub.
 - **What if one message is over a neighbor's size limit?** It can't be sent, and dropping it would lose mail. So it's held until the limit is raised, and later mail goes past it. Only `status` shows that. A message grows by some tens of bytes at the hub, so this can happen even where all the limits are equal.
 - **Should the hub dial just to collect mail?** Here it dials only when it has something to deliver. A board with mail to send calls in.
-- **Should the wait after a busy signal outlast a restart?** Here it doesn't, since it's only kept in memory. So a hub that's restarted may ring a board straight after a busy signal, which rule 6 otherwise forbids. If the wait were saved, correcting a phone number could take 30 minutes to have effect.
 - **May one board cancel another's mail?** Here every seen-by list is believed. So a neighbor that sends a waiting message's area, origin and id, even with other text, cancels it for any board that it lists. The hub could instead cancel it only for the sender.
 - **Should mail be delivered while the disk is full?** Here a confirmation has to be saved. So each call gives a board its first bundle again and then drops, and a hub that has stopped can't start.
 - **Should a caller's use of the modems be limited?** Here a board keeps its modem for as long as it sends a byte now and then, and strangers that keep calling can hold them all. A limit could cut off a slow board.
@@ -16,7 +15,7 @@
 3. No mail is lost. Once the hub confirms a message, it waits for every subscriber that hasn't seen it until that board confirms it, through dropped calls and power cuts.
 4. My board is never sent a bundle over its size limit.
 5. My board never has two calls open with the hub, and the hub never has more calls than modems.
-6. My phone only rings during the hours that we agreed, and not straight after a busy signal.
+6. My phone only rings during the hours that we agreed, and not straight after a busy signal, even if the hub restarts.
 7. No edit of the config cancels my waiting mail unless the operator says so.
 8. A post that I refuse is neither lost nor keeps another from me.
 
@@ -33,7 +32,10 @@
 - A post that's refused alone keeps its place in the queue, and is logged with its area, origin and id. Later posts can so reach the board before it.
 - A dial on which a post was refused alone is a failed dial. Such a call from the board leaves its wait as it was. A call whose posts were all taken in the end is a good one.
 - Boards may call in at any hour. A call that's under way when the hours end is finished, even one that's still connecting, which can take 10 seconds.
-- After a busy signal or any other failed dial, the hub waits 1 to 2 minutes, and doubles that each time up to 15 to 30. A good call in either direction resets it, and so does a restart.
+- After a busy signal or any other failed dial, the hub waits 1 to 2 minutes, and doubles that each time up to 15 to 30. A good call in either direction resets it, and so does a start at which the board's `phone` is written differently.
+- The wait and its doubling outlast a stop or a kill, and a spell out of the config. Time spent stopped counts, and at most 30 minutes remain at a start. Between runs the wait goes by the date, so setting the clock forward shortens it.
+- A wait is saved before it's logged, and a kill before then loses it. One that can't be saved is logged, and holds for that run.
+- Stopping the hub during a dial counts as a failed dial until the board has said `WELCOME`, since it could still be busy. After that it leaves the wait as it was.
 - The hub looks for boards to dial every 5 seconds. When modems are short, the one that has been free to dial for longest goes first.
 - Logging in has to take under 30 seconds.
 - The log names a caller that's turned away only if that name is in the config. It leaves out a board's reason for refusing the hub's login if that holds the password.

@@ -63,13 +63,15 @@ Proved:
 - **Edits of the config (7).** Without `--cancel-mail` on the command line, applying a config leaves every post waiting for the same boards. It's only turned down if it would cancel a post, and then nothing is recorded. The numbers of posts that are reported, and the exit code, are only tested.
 - **When the hub says `GOT` (3).** Only after the spool's log has taken the message on every line that was read up to `END`, under the name of the board on the call. The record that's logged is the one that's applied, and if the log fails, the queues stay as they were.
 - **Calls (5).** All calls share one table of modems. It has as many as the config says, never has one neighbor on two of them, and never hands out one that's in use. A caller exchanges mail only after it has given its own password and that table has admitted it, and a dialed board only after it has answered with its name. A call writes nothing after freeing its modem, and frees only its own.
-- **Dialing (6).** A board is dialed, at its own number, only after a check found that it was within its hours, its wait was over and there was a bundle for it. A busy signal or any other failed dial starts a wait of 1 to 30 minutes, which doubles as NOTES.md says. Only a call with that board changes it.
+- **Dialing (6).** A board is dialed, at its own number, only after a check found that it was within its hours, its wait was over and there was a bundle for it. A busy signal or any other failed dial starts a wait of 1 to 30 minutes, which doubles as NOTES.md says. Within a run, only a call with that board changes it.
+- **Waits across a restart (6).** The spool is given the wait that's in force after each failed dial. Before any dial, a start takes up each board's saved wait, with its doubling and with at most 30 minutes left, unless its phone has changed.
 
-The proofs stop at the line and the disk. They take on trust Stet's libraries for JSON, sockets, tasks and the log. They're about one run of the hub, and a restart forgets the waits.
+The proofs stop at the line and the disk. They take on trust Stet's libraries for JSON, sockets, tasks and the log. Each is about one run of the hub.
 
 Only tested:
-- That mail, its order, subscriptions and the memory of duplicates survive snapshots, kills, power cuts and a failing disk. What a record does once it's read back is proved, but not that it reads back.
+- That mail, its order, subscriptions, waits and the memory of duplicates survive snapshots, kills, power cuts and a failing disk. What a record does once it's read back is proved, but not that it reads back.
 - Splitting what's heard into lines and phrases, and which bundles and callers are refused. So it's only tested that a good bundle or password is accepted.
+- That a wait which a good call or a new phone has ended stays ended after a restart, and which stops count as failed dials.
 - That a board which is due does get dialed, in its turn, and straight after the check.
 - The time limits, including boards that read slowly or stop in the middle of a bundle.
 - That changes in bulk stay quick when much mail is waiting.

@@ -7,7 +7,8 @@ import ./config { Config, Neighbor }
 import ./exchange { Mail, give_bundles, take_bundles }
 import ./hours
 import ./line { Line }
-import ./redial { Redial }
+import ./message { Name }
+import ./redial { Redial, Wait }
 import ./switchboard { Switchboard }
 
 // A stranger can't hold a modem for longer than this.
@@ -20,12 +21,15 @@ const dial_interval = 5s
 const min_line_limit = 4096
 
 shared port Modems = Switchboard { answer, admit, dial, hang_up }
-shared port Redials = Redial { ready_at, note_success, note_failure }
+shared port Redials = Redial { ready_at, failures, resume, note_success, note_failure }
 
 // The modem is freed however its call ends.
 unique type Seized { modem: Size } cleanup Modems.hang_up(modem)
 
 type Outgoing { seized: Seized, neighbor: Neighbor }
+
+// The hub was stopped during a call that the board had accepted.
+data Interrupted {}
 
 // Works until the task is canceled.
 pub fn run(hub: Config, listener: net.Conn) {
@@ -41,17 +45,65 @@ pub fn run(hub: Config, listener: net.Conn) {
   claim never uses give_bundles except [serve_caller, call_neighbor]
   claim never uses take_bundles except [serve_caller, call_neighbor]
 
-  // All calls share one table of modems and one of waits, and only a call changes a wait.
+  // All calls share one table of modems and one of waits, and only a start or a call changes
+  // a wait.
   claim before Switchboard.new(count) { count == hub.modems }
   claim Switchboard.new.calls.size == 1 and Redial.new.calls.size == 1
   claim never uses Redials.note_success except [serve_caller, dial]
   claim never uses Redials.note_failure except [dial]
+  claim never uses Redials.resume except [resume_wait]
+  claim never uses Mail.save_wait except [resume_wait, serve_caller, dial]
+
+  // Every board's wait is back in force before any call.
+  claim before resume_wait(neighbor) {
+    hub.neighbors.get(resume_wait.calls.size) is some(next) and identical(next, neighbor)
+  }
+
+  claim before wait_to_dial(_) { resume_wait.calls.size == hub.neighbors.size }
 
   with Modems = Switchboard.new(hub.modems), Redials = Redial.new() {
+    for neighbor in hub.neighbors { resume_wait(neighbor) }
     _ = tasks.all(
       () => tasks.workers(() => listener.next_client(), connection => answer(hub, connection)),
       () => tasks.workers(() => wait_to_dial(hub), outgoing => dial(hub, outgoing)),
     )
+  }
+}
+
+fn resume_wait(neighbor: Neighbor) {
+  // The board is owed what's left of its saved wait, up to half an hour, unless its phone is new.
+  claim Mail.saved_wait(neighbor.name) returned _
+  claim every Mail.saved_wait(_) returned found {
+    Redials.resume.calls.size
+      == if found is some(saved) and neighbor.phone_text() == saved.phone { 1 } else { 0 }
+  }
+
+  claim before Redials.resume(board, failures, ready_at) {
+    board == neighbor.name
+      and last Mail.saved_wait returned some(saved)
+      and failures == saved.failures
+      and last Clock.now returned date
+      and last Clock.monotonic returned now
+      and ready_at == now + min(saved.until - date, 30m)
+  }
+
+  saved = Mail.saved_wait(neighbor.name) else return
+  date = Clock.now()
+  resumed = saved.at_start(neighbor.phone_text(), date)
+  if resumed is some(wait) {
+    Redials.resume(neighbor.name, wait.failures, Clock.monotonic() + (wait.until - date))
+  }
+
+  // Otherwise the next start could bring back a wait that this one has ended or cut short.
+  save_wait(neighbor.name, resumed)
+}
+
+// A wait that can't be saved still holds for this run.
+fn save_wait(board: Name, wait: Wait?) {
+  claim Mail.save_wait(board, wait) called
+
+  as_cleanup(() => Mail.save_wait(board, wait)) catch e {
+    Log.line("can't save the wait for {board}: {e}")
   }
 }
 
@@ -98,6 +150,8 @@ fn serve_caller(edit line: Line, hub: Config, modem: Size) {
     give_bundles returned true and any identify_caller returned caller { caller.name == board }
   }
 
+  claim before save_wait(board, wait) { wait is none and Redials.note_success(board) called }
+
   // A call that ends well has had both of its halves.
   claim if succeeds { take_bundles returned _ and give_bundles returned _ }
 
@@ -110,7 +164,11 @@ fn serve_caller(edit line: Line, hub: Config, modem: Size) {
   Log.line("modem {modem + 1}: answered {caller.name}")
   line.say(:welcome)
   take_bundles(edit line, hub, caller)
-  if give_bundles(edit line, caller) { Redials.note_success(caller.name, Clock.monotonic()) }
+  if give_bundles(edit line, caller) {
+    Redials.note_success(caller.name, Clock.monotonic())
+    save_wait(caller.name, none)
+  }
+
   Mail.compact()
   Log.line("modem {modem + 1}: finished with {caller.name}")
 }
@@ -204,7 +262,7 @@ fn dial(hub: Config, take outgoing: Outgoing) {
 
   // A dial that fails starts the board's wait, from the time when it failed. Only a good one ends
   // it.
-  claim after call_neighbor failed _ {
+  claim after call_neighbor failed error.Error(_) {
     any Redials.note_failure(board, at, _) returned _ {
       board == outgoing.neighbor.name and Clock.monotonic returned at
     }
@@ -215,6 +273,23 @@ fn dial(hub: Config, take outgoing: Outgoing) {
     board == outgoing.neighbor.name and call_neighbor returned _
   }
 
+  // The wait that's saved is the one that's in force.
+  claim after Redials.note_failure(board, _, _) returned delay {
+    any save_wait(saved_for, saved) returned _ {
+      saved_for == board
+        and saved is some(wait)
+        and outgoing.neighbor.phone_text() == wait.phone
+        and (any Redials.failures(asked) returned count {
+          asked == board and count == wait.failures
+        })
+        and any Clock.now returned date { wait.until == date + delay }
+    }
+  }
+
+  claim before save_wait(board, wait) {
+    board == outgoing.neighbor.name and (wait is not none or call_neighbor returned _)
+  }
+
   // It keeps its modem until the call is over, and then frees that one.
   claim before net.Conn.add(_, _) { Modems.hang_up never called }
   claim if succeeds { has_freed_only(outgoing.seized.modem) }
@@ -222,13 +297,21 @@ fn dial(hub: Config, take outgoing: Outgoing) {
   name = outgoing.neighbor.name
   modem = outgoing.seized.modem
   Log.line("modem {modem + 1}: dialing {name}")
-  call_neighbor(hub, outgoing.neighbor) catch e {
+  call_neighbor(hub, outgoing.neighbor) catch failure {
+    error.Error(e) = failure else {
+      Log.line("modem {modem + 1}: call to {name} was stopped")
+      return
+    }
+
     delay = Redials.note_failure(name, Clock.monotonic(), Random.below(1 << 30))
+    phone = outgoing.neighbor.phone_text() else panic("it has just been dialed")
+    save_wait(name, Wait { phone, failures: Redials.failures(name), until: Clock.now() + delay })
     Log.line("modem {modem + 1}: call to {name} failed: {e}; not dialing it for {delay.seconds()}s")
     return
   }
 
   Redials.note_success(name, Clock.monotonic())
+  save_wait(name, none)
   Mail.compact()
   Log.line("modem {modem + 1}: finished with {name}")
 }
@@ -240,6 +323,13 @@ fn call_neighbor(hub: Config, neighbor: Neighbor) {
       and Line.hear returned :welcome
       and give_bundles returned true
       and take_bundles returned _
+  }
+
+  // The only failure that starts no wait is a stop after the board's welcome.
+  claim if fails Interrupted(_) {
+    Line.hear returned :welcome
+      and (give_bundles failed error.Error { cause: :stopped, .. }
+        or take_bundles failed error.Error { cause: :stopped, .. })
   }
 
   // Nothing is said to a wrong number, and the mail is that of the board that was dialed.
@@ -264,7 +354,12 @@ fn call_neighbor(hub: Config, neighbor: Neighbor) {
     if reply != :welcome { fail reply.as_error() }
   })
 
-  took_all = give_bundles(edit line, neighbor)
-  take_bundles(edit line, hub, neighbor)
-  if not took_all { fail error.other("it refused a post") }
+  // From here on a stop isn't a failed dial. During the login, a busy signal could be on its way.
+  {
+    took_all = give_bundles(edit line, neighbor)
+    take_bundles(edit line, hub, neighbor)
+    if not took_all { fail error.other("it refused a post") }
+  } catch error.Error { cause: :stopped, .. } {
+    fail Interrupted {}
+  }
 }

@@ -67,6 +67,8 @@ pub fn Config.address(self) -> (net.Host, net.Port) {
 // Returns none for a board that only calls in.
 pub fn Neighbor.number(self) -> settings.Peer? { settings.parse_peer(try @phone) }
 
+pub fn Neighbor.phone_text(self) -> Text? { "{try @phone}" }
+
 pub fn Config.roster(self) -> Roster {
   claim every board: Name {
     result.neighbors.has(board) == @neighbors.any(neighbor => neighbor.name == board)

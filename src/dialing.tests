@@ -1,9 +1,10 @@
 // Scenes in which the hub dials. They begin just after 09:00 UTC.
 import net
+import tasks
 import time
 import server/scenarios {
-  checkpoint, close, kill, listen_at, move_clock, power_loss, send_sigterm, start, wait,
-  write_bytes_until, write_file,
+  checkpoint, close, kill, listen_at, move_clock, power_loss, run_command, send_sigterm,
+  set_disk_fault, start, wait, write_bytes_until, write_file,
 }
 import ./club {
   bundle, call_in, collect, config_of, deliver, neighbor, post, relayed, say, take_mail, with_hub,
@@ -239,6 +240,7 @@ test "the wait and its doubling outlast a kill, until the board's phone is chang
     expect_ring(1m, 2m)
     expect_ring(2m, 4m)
 
+    listen_at("barn's phone", 2402)
     restart_with([dialed("barn", 2402)])
     expect_ring(0s, 0s, 2402)
     expect_ring(1m, 2m, 2402)
@@ -290,11 +292,104 @@ test "however the hub is restarted, a board is rung just when it would have been
       wait(down)
       is_reset = outage.change is not :nothing | :left_out_and_back
       left = if is_reset { 0s } else { logged_wait(since) - down }
+      listen_at("barn's phone", net.Port(port))
       restart_with([dialed("barn", port)])
       expect_ring(left, left, net.Port(port))
 
       shortest = if is_reset { 1m } else { min(2 * shortest, 15m) }
       expect shortest <= logged_wait(since) <= 2 * shortest
     }
+  })
+}
+
+test "a clock that's set back leaves half an hour of the wait, and later starts don't renew it" {
+  with_busy_barn(() => {
+    send_sigterm()
+    move_clock(each(-1h, -24h * 365))
+    start([])
+    expect pick_up("barn's phone", 2401, "BUSY\n", 10m) is none
+    kill()
+    start([])
+    expect_ring(20m, 20m)
+    expect_ring(2m, 4m)
+  })
+}
+
+test "a wait that ran out while the hub was stopped still doubles" {
+  with_busy_barn(() => {
+    send_sigterm()
+    wait(3m)
+    start([])
+    expect_ring(0s, 0s)
+    expect_ring(2m, 4m)
+  })
+}
+
+test "a wait that can't be saved holds for that run" {
+  with_hub([neighbor("attic"), dialed("barn", 2401)], () => {
+    deliver("attic", [post(1)])
+    since = checkpoint()
+    set_disk_fault(each(:full, :error))
+    expect_ring(0s, 0s)
+    expect since.was_logged("can't save the wait for barn")
+    expect_ring(1m, 2m)
+    set_disk_fault(:ok)
+    expect_ring(2m, 4m)
+  })
+}
+
+test "a start that's refused doesn't end a wait, even with a new phone" {
+  with_busy_barn(() => {
+    send_sigterm()
+    write_file("hub.json", config_of([dialed("barn", 2402).replace("c64", "c46")]))
+    expect run_command("run --config hub.json --spool spool").exit_code == 2
+    restart_with([dialed("barn", 2401)])
+    expect_ring(1m, 2m)
+  })
+}
+
+test "a good dial ends the wait for later runs too" {
+  with_busy_barn(() => {
+    answer_as("barn", 2401, 2m + 6s)
+    expect take_mail("barn", "WELCOME\n") == relayed(1)
+    expect say("barn", "DONE\n") == ""
+    power_loss()
+    start([])
+    since = checkpoint()
+    deliver("attic", [post(2)])
+    expect_ring(0s, 0s)
+    expect logged_wait(since) <= 2m
+  })
+}
+
+test "stopping the hub during a dial starts a wait only if the board could still be busy" {
+  with_hub([neighbor("attic"), dialed("barn", 2401)], () => {
+    deliver("attic", [post(1)])
+    answer_as("barn", 2401)
+    is_accepted = each(false, true)
+    if is_accepted { expect say("barn", "WELCOME\n") == bundle(1, [relayed(1)]) }
+    send_sigterm()
+    close("barn")
+    listen_at("barn's phone", 2401)
+    start([])
+    if is_accepted { expect_ring(0s, 0s) } else { expect_ring(1m, 2m) }
+  })
+}
+
+test "two boards that are busy at once both keep their waits" {
+  with_hub([neighbor("attic"), dialed("barn", 2401), dialed("cellar", 2402)], () => {
+    phones = [("barn", net.Port(2401)), ("cellar", net.Port(2402))]
+    deliver("attic", [post(1)])
+    rings = simulate(only: [], () => tasks.map(phones, ((board, port)) => {
+      pick_up(board, port, "BUSY\n", 6s)
+    }))
+
+    expect rings.all(heard => heard == "")
+
+    power_loss()
+    since = checkpoint()
+    start([])
+    wait(50s)
+    expect not since.was_logged("dialing")
   })
 }

@@ -6,7 +6,15 @@ import ./line { Line, Phrase }
 import ./message { Message, PostKey }
 import ./spool { Spool }
 
-pub shared port Mail = Spool { receive, confirm, bundles_for, has_mail_for, compact }
+pub shared port Mail = Spool {
+  receive,
+  confirm,
+  bundles_for,
+  has_mail_for,
+  saved_wait,
+  save_wait,
+  compact,
+}
 
 // Why a bundle wasn't taken. Its sender is told, and keeps it.
 data Refusal { reason: LogLine }

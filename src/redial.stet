@@ -9,6 +9,23 @@ const longest_delay = 30m
 
 data LastCall { failures: Size, ready_at: MonotonicTime }
 
+// A board's wait, as it's kept between runs. Within a run it doesn't go by the date, which can
+// jump.
+pub data Wait { phone: Text, failures: Size, until: Moment }
+
+// Returns what a start makes of a saved wait, given the phone that the config now has.
+pub fn Wait.at_start(self, phone: Text?, now: Moment) -> Wait? {
+  claim (result is none) == (phone != @phone)
+  claim if result is some(resumed) {
+    resumed.phone == @phone
+      and resumed.failures == @failures
+      and resumed.until - now == min(@until - now, 30m)
+  }
+
+  if phone != @phone { return none }
+  Wait { ..self, until: min(@until, now + longest_delay) }
+}
+
 pub type Redial { last_calls: Map<Name, LastCall> = Map() }
 
 pub fn Redial.new() -> Redial { Redial {} }
@@ -19,7 +36,15 @@ pub fn Redial.ready_at(self, board: Name) -> MonotonicTime {
 }
 
 // Returns how many dials have failed since the last good call.
-fn Redial.failures(self, board: Name) -> Size { @last_calls.get(board)?.failures else 0 }
+pub fn Redial.failures(self, board: Name) -> Size { @last_calls.get(board)?.failures else 0 }
+
+// Carries on from an earlier run.
+pub fn Redial.resume(edit self, board: Name, failures: Size, ready_at: MonotonicTime) {
+  claim @ready_at(board) == ready_at and @failures(board) == failures
+  claim keeps_others(old self, self, board)
+
+  @last_calls[board] = LastCall { failures, ready_at }
+}
 
 pub fn Redial.note_success(edit self, board: Name, now: MonotonicTime) {
   claim @ready_at(board) == now and @failures(board) == 0

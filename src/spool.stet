@@ -1,5 +1,5 @@
-// Keeps the mailroom on disk. Each change is synced to a log before it's applied, so whatever the
-// hub has acted on survives a power cut.
+// Keeps the mailroom and the boards' waits on disk. Each change is synced to a log before it's
+// applied, so whatever the hub has acted on survives a power cut.
 part spool_rules, proofs/spool
 
 import backoff
@@ -9,18 +9,20 @@ import server/wal
 import ./bundles { Bundle }
 import ./mailroom { Mailroom, Subscription }
 import ./message { Message, Name, Post, PostKey, Request }
+import ./redial { Wait }
 
 // What the config says of the neighbors and their areas.
 pub data Roster { neighbors: Set<Name>, subscriptions: Set<Subscription> }
 
 // `listed` has the subscriptions of the last roster, to tell what the operator has edited since.
-data State { room: Mailroom, listed: Set<Subscription> }
+data State { room: Mailroom, listed: Set<Subscription>, waits: Map<Name, Wait> = Map() }
 
 type Record =
   | snapshot(State)
   | configured(Roster)
   | received(sender: Name, hub: Name, messages: List<Message>)
   | confirmed(receiver: Name, keys: List<PostKey>)
+  | rescheduled(board: Name, wait: Wait?)
 
 Record is Bytes { is_saved = true }
 
@@ -39,6 +41,8 @@ fn State.apply(edit self, take record: Record) {
     :configured(roster) => @configure(roster)
     :received(sender, hub, messages) => @unpack(sender, hub, messages)
     :confirmed(receiver, keys) => @room.confirm(receiver, keys)
+    :rescheduled(board, some(wait)) => @waits[board] = wait
+    :rescheduled(board, none) => _ = @waits.swap_remove(board)
   }
 }
 
@@ -260,6 +264,15 @@ pub fn Spool.has_mail_for(self, board: Name, max_bytes: Size) -> Bool {
   claim result == not @bundles_for(board, max_bytes).is_empty()
 
   @state.room.has_mail_for(board, max_bytes)
+}
+
+pub fn Spool.saved_wait(self, board: Name) -> Wait? { @state.waits.get(board) }
+
+// Writes nothing if that's already the board's wait, as none usually is after a good call.
+pub fn Spool.save_wait(edit self, board: Name, take wait: Wait?) fails error.Error {
+  claim if succeeds { has_rescheduled(old @state, @state, board, wait) }
+
+  if @state.waits.get(board) != wait { @commit(:rescheduled(board, wait)) }
 }
 
 // Frees the memory that delivered mail takes, and its disk space too if the log has grown enough.

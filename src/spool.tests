@@ -126,6 +126,7 @@ type Step =
   | unsubscribe(Board, Area)
   | confirm_newest(Board)
   | edit_config(Board, areas: List<Area>?)
+  | reschedule(Board, failures: u8?)
   | compact
   | power_cut(seed: u8)
 
@@ -172,6 +173,11 @@ test "a hub that restarts keeps up with one that never stops" (steps: Steps) {
         if areas is some(listed) { config[board] = listed } else { _ = config.swap_remove(board) }
         steady.apply_to_both(edit spool, :configured(roster_of(config)))
       }
+      :reschedule(board, failures) => {
+        wait =
+          failures.map(count => Wait { phone: "x:1", failures: count, until: Clock.now() + 1m })
+        steady.apply_to_both(edit spool, :rescheduled(board.name, wait))
+      }
       :compact => {
         spool.log.set_checkpoint_size(1)
         spool.compact()
@@ -185,7 +191,7 @@ test "a hub that restarts keeps up with one that never stops" (steps: Steps) {
     for state in [spool.state, read_state("spool")] {
       expect state.listed == steady.listed and state.room.neighbors == steady.room.neighbors
       expect state.room.subscriptions == steady.room.subscriptions
-      expect state.room.known == steady.room.known
+      expect state.room.known == steady.room.known and state.waits == steady.waits
       for board in Board.all {
         expect state.room.letters_for(board.name) == steady.room.letters_for(board.name)
       }

@@ -7,11 +7,13 @@ spec fn has_applied(before: State, after: State, record: Record) -> Bool {
     :configured(roster) => has_followed_roster(before, after, roster)
     :received(sender, hub, messages) => has_unpacked(before, after, sender, hub, messages)
     :confirmed(receiver, keys) => has_confirmed(before, after, receiver, keys)
+    :rescheduled(board, wait) => has_rescheduled(before, after, board, wait)
   }
 }
 
 spec fn has_followed_roster(before: State, after: State, roster: Roster) -> Bool {
   identical(after.room.neighbors, roster.neighbors)
+    and identical(after.waits, before.waits)
     and identical(after.room.known, before.room.known)
     and every subscription: Subscription {
       is_added = roster.subscriptions.has(subscription) and not before.listed.has(subscription)
@@ -49,6 +51,7 @@ spec fn has_unpacked(
 ) -> Bool {
   opaque
   identical(after.listed, before.listed)
+    and identical(after.waits, before.waits)
     and identical(after.room.neighbors, before.room.neighbors)
     and every key: PostKey {
       after.room.known.has(key) == (before.room.known.has(key) or has_copy(messages, key))
@@ -126,9 +129,18 @@ spec fn has_confirmed(before: State, after: State, receiver: Name, keys: [PostKe
   }
 }
 
+spec fn has_rescheduled(before: State, after: State, board: Name, wait: Wait?) -> Bool {
+  identical(after.room, before.room)
+    and identical(after.listed, before.listed)
+    and every other: Name {
+      after.waits.get(other) == if other == board { wait } else { before.waits.get(other) }
+    }
+}
+
 // Everything but the queues is as it was.
 spec fn has_same_books(before: State, after: State) -> Bool {
   identical(after.listed, before.listed)
+    and identical(after.waits, before.waits)
     and identical(after.room.neighbors, before.room.neighbors)
     and identical(after.room.subscriptions, before.room.subscriptions)
     and identical(after.room.known, before.room.known)

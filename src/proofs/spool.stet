@@ -9,6 +9,7 @@ spec fn has_followed_requests(
 ) -> Bool {
   opaque
   identical(after.listed, before.listed)
+    and identical(after.waits, before.waits)
     and identical(after.room.neighbors, before.room.neighbors)
     and identical(after.room.known, before.room.known)
     and every subscription: Subscription {
@@ -35,6 +36,7 @@ spec fn has_accepted_posts(
 ) -> Bool {
   opaque
   identical(after.listed, before.listed)
+    and identical(after.waits, before.waits)
     and identical(after.room.neighbors, before.room.neighbors)
     and identical(after.room.subscriptions, before.room.subscriptions)
     and every key: PostKey {
