@@ -1,6 +1,8 @@
 // Scenes in which a board is slow to read a bundle that's larger than the line can buffer.
 import server/scenarios { checkpoint, close, send_sigterm, start, wait, write_bytes_until }
-import ./club { bundle, call_in, collect, config_of, deliver, neighbor, post, say, with_config }
+import ./club {
+  bundle, call_in, collect, config_of, deliver, neighbor, post, relayed, say, with_config,
+}
 
 with scenarios
 
@@ -65,5 +67,28 @@ test "a bundle is kept if the board hangs up or the hub is stopped in the middle
     }
 
     expect collect("barn") == large_post("attic hub")
+  })
+}
+
+// Runs a scene from the point where barn has asked for its mail, which is one post of `bytes`.
+fn with_post_of(bytes: Int, silence_seconds: Int, baud: Int?, scene: fn()) {
+  speed = if baud is some(rate) { ",\"baud\":{rate}" } else { "" }
+  config = config_of([neighbor("attic"), neighbor("barn", speed)])
+    .replace(`_bytes":1000,`, "_bytes\":1000000,\"silence_seconds\":{silence_seconds},")
+    .replace(`_bytes":300,`, `_bytes":1000000,`)
+  with_config(config, () => {
+    deliver("attic", [post(1, body: "x".repeat(bytes - relayed(1).size))])
+    call_in("barn")
+    expect write_bytes_until("barn", "DONE\n", 0s, _ => true).body == ""
+    scene()
+  })
+}
+
+test "a board with a baud has time to take in a bundle before it answers" {
+  with_post_of(2880, 1, 9600, () => {
+    expect say("barn", "").starts_with("BUNDLE 1\n")
+    wait(3s)
+    expect say("barn", "GOT 1\n") == "DONE\n"
+    expect collect("barn") == ""
   })
 }
