@@ -92,3 +92,49 @@ test "a board with a baud has time to take in a bundle before it answers" {
     expect collect("barn") == ""
   })
 }
+
+// Expects the hub to keep barn's call for this long from now, and no longer. Each step of a scene
+// takes about 50 ms.
+fn expect_hang_up_after(time: Duration) {
+  since = checkpoint()
+  wait(time - 100ms)
+  expect not since.was_logged("call ended")
+  wait(500ms)
+  expect since.was_logged("call ended")
+}
+
+test "a board that says nothing is cut off when its time is up, and keeps its mail" {
+  (baud, time) = each<(Int?, Duration)>((9600, 4s), (none, 1s), (Int.max_value(), 1s), (1, 28801s))
+  with_post_of(2880, 1, baud, () => {
+    expect_hang_up_after(time)
+    expect collect("barn").size == 2880
+  })
+}
+
+type Silence = Int where 2 <= it <= 5
+type Speed = Int where 1200 <= it <= 1_000_000
+type Percent = Int where 0 <= it <= 75
+
+test "the hub waits for the bundle's time on the line, then for the silence limit, and no more" (
+  is_over_buffer: Bool,
+  silence_seconds: Silence,
+  baud: Speed?,
+  stirs_at: Percent?,
+) {
+  bytes = if is_over_buffer { body_bytes } else { 2880 }
+  transit = if baud is some(rate) { bytes * 10s / rate } else { 0s }
+  silence = Duration.from_seconds(silence_seconds)
+  with_post_of(bytes, silence_seconds, baud, () => {
+    // Partway through its time, barn may read the bundle and begin an answer that it never ends.
+    began = checkpoint()
+    if stirs_at is some(percent) {
+      wait((transit + silence) * percent / 100)
+      expect say("barn", "").ends_with("END\n")
+      _ = write_bytes_until("barn", "GO", 0s, _ => true)
+    }
+
+    elapsed = Duration.from_ms(checkpoint().at - began.at)
+    expect_hang_up_after(max(transit - elapsed, 0s) + silence)
+    expect collect("barn").size == bytes
+  })
+}
