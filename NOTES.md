@@ -7,7 +7,6 @@
 - **May one board cancel another's mail?** Here every seen-by list is believed. So a neighbor that sends a waiting message's area, origin and id, even with other text, cancels it for any board that it lists. The hub could instead cancel it only for the sender.
 - **Should mail be delivered while the disk is full?** Here a confirmation has to be saved. So each call gives a board its first bundle again and then drops, and a hub that has stopped can't start.
 - **Should a caller's use of the modems be limited?** Here a board keeps its modem for as long as it sends a byte now and then, and strangers that keep calling can hold them all. A limit could cut off a slow board.
-- **Is 300 seconds of silence enough by default?** The hub can't see a board reading what its own machine has buffered. At 2400 baud, one with bundles over about 70 KB is cut off every time, until `silence_seconds` is raised.
 
 ## Rules that must always hold
 1. My board is only queued messages from areas that it subscribes to, and never one that it has seen.

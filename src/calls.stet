@@ -40,6 +40,7 @@ pub fn run(hub: Config, listener: net.Conn) {
   }
 
   // Mail only comes and goes through the functions whose claims say how.
+  claim never uses Net.write except [Line.send]
   claim never uses Mail.confirm except [exchange.give_bundle]
   claim never uses Mail.receive except [exchange.take_bundle]
   claim never uses give_bundles except [serve_caller, call_neighbor]
@@ -123,7 +124,7 @@ fn answer(hub: Config, take connection: net.Conn) {
   }
 
   claim Modems.answer returned none or serve_caller called
-  claim before net.Conn.add(_, _) { Modems.hang_up never called }
+  claim before Line.send(_, _) { Modems.hang_up never called }
   claim if succeeds {
     every Modems.answer returned taken { has_freed_only(taken) }
   }
@@ -291,7 +292,7 @@ fn dial(hub: Config, take outgoing: Outgoing) {
   }
 
   // It keeps its modem until the call is over, and then frees that one.
-  claim before net.Conn.add(_, _) { Modems.hang_up never called }
+  claim before Line.send(_, _) { Modems.hang_up never called }
   claim if succeeds { has_freed_only(outgoing.seized.modem) }
 
   name = outgoing.neighbor.name
@@ -333,7 +334,7 @@ fn call_neighbor(hub: Config, neighbor: Neighbor) {
   }
 
   // Nothing is said to a wrong number, and the mail is that of the board that was dialed.
-  claim before net.Conn.add(_, _) {
+  claim before Line.send(_, _) {
     Line.hear_exactly(expected: :connect(neighbor.name)) returned _
   }
 

@@ -11,6 +11,7 @@ import ./spool { Roster }
 
 pub type ByteLimit = Size where it >= 1
 pub type ModemCount = Int where 1 <= it <= 1000
+pub type Baud = Int where it >= 1
 pub type Patience = time.Seconds where it >= 1s, "must be at least 1"
 
 // It's sent as one word of a line.
@@ -25,6 +26,7 @@ pub data Neighbor {
   areas: List<Name> = [],
   phone: system.Setting? = none,
   hours: List<Window> = [],
+  baud: Baud?? = none,  // The inner none is a null, which `problem` refuses.
 }
 
 pub data Config is Json {
@@ -48,6 +50,7 @@ fn Config.problem(self) -> LogLine? {
   var names = Set.of([@name])
   for neighbor in @neighbors {
     if not names.add(neighbor.name) { return "two boards are named {neighbor.name}" }
+    if neighbor.baud is some(none) { return "the baud of {neighbor.name} can't be null" }
     if neighbor.phone is some(phone) {
       if settings.parse_peer(phone) is none {
         return "the phone of {neighbor.name} must be HOST:PORT"
@@ -68,6 +71,12 @@ pub fn Config.address(self) -> (net.Host, net.Port) {
 pub fn Neighbor.number(self) -> settings.Peer? { settings.parse_peer(try @phone) }
 
 pub fn Neighbor.phone_text(self) -> Text? { "{try @phone}" }
+
+// Returns how long the bytes take to reach the board, at ten bits each, rounded up.
+pub fn Neighbor.transit_time(self, bytes: Size) -> Duration {
+  some(some(baud)) = @baud else return 0s
+  Duration.from_ms((bytes * 10 * 1000).ceil_div(baud))
+}
 
 pub fn Config.roster(self) -> Roster {
   claim every board: Name {

@@ -31,6 +31,11 @@ test "a mistake in the config is named" {
     (`"modems": 3`, `"silence_seconds": 0`, "must be at least 1"),
     (`"areas"`, `"arias"`, "arias"),
     (`512`, `0`, "max_bundle_bytes"),
+    (`512`, `512, "baud": 0`, "baud"),
+    (`512`, `512, "baud": -2400`, "baud"),
+    (`512`, `512, "baud": 2400.5`, "baud"),
+    (`512`, `512, "baud": "2400"`, "baud"),
+    (`512`, `512, "baud": null`, "baud"),
     (`"b"`, `"b b"`, "no spaces"),
     (`:2400`, "", "listen must be HOST:PORT"),
     (`:2401`, "", "the phone of attic must be HOST:PORT"),

@@ -1,5 +1,4 @@
 // The two halves of a call: taking a neighbor's bundles, and handing over ours.
-import net
 import ./bundles { Bundle }
 import ./config { Config, Neighbor }
 import ./line { Line, Phrase }
@@ -213,8 +212,8 @@ fn give_bundle(edit line: Line, neighbor: Neighbor, number: Int, bundle: Bundle)
   }
 
   // Before it listens for that, it has written the heading, these letters and END, and no more.
-  claim before net.Conn.add(_, written) {
-    match net.Conn.add.calls.size {
+  claim before Line.send(_, written) {
+    match Line.send.calls.size {
       0 => written == "BUNDLE {number}\n"
       1 => written == bundles.text_of(bundle)
       2 => written == "END\n"
@@ -222,15 +221,18 @@ fn give_bundle(edit line: Line, neighbor: Neighbor, number: Int, bundle: Bundle)
     }
   }
 
-  claim before Line.hear(_) { net.Conn.add.calls.size == 3 and net.Conn.add never failed }
+  claim before Line.hear(_) { Line.send.calls.size == 3 and Line.send never failed }
   claim if succeeds { result == Mail.confirm returned _ }
   claim if succeeds and not result { last Line.hear returned :refused(_) }
 
+  text = bundles.text_of(bundle)
+  line.set_grace(neighbor.transit_time(text.size))
   line.say(:bundle(number))
-  line.send(bundles.text_of(bundle))
+  line.send(text)
   line.say(:end)
 
   reply = line.hear()
+  line.set_grace(0s)
   if reply is :refused(reason) {
     Log.line("kept bundle {number}, which {neighbor.name} refused: {reason}")
     return false

@@ -5,6 +5,8 @@ import streams
 import tasks
 import ./message { Name }
 
+const chunk_bytes = 64 << 10
+
 pub type Phrase =
   | connect(answerer: Name)
   | busy
@@ -57,17 +59,44 @@ pub fn Phrase.as_error(self) -> error.Error {
 }
 
 // Dropping a Line hangs up.
-pub type Line { connection: net.Conn, lines: streams.LineReader, max_silence: Duration }
+pub type Line {
+  connection: net.Conn,
+  lines: streams.LineReader,
+  max_silence: Duration,
+  grace_ends: MonotonicTime = MonotonicTime.distant_past(),
+}
 
 pub fn Line.new(take connection: net.Conn, max_line_bytes: Size, max_silence: Duration) -> Line {
   Line { connection, lines: streams.LineReader.new(max_line_bytes), max_silence }
 }
 
+// Silence only begins to count once `grace` has passed. This replaces any earlier grace.
+pub fn Line.set_grace(edit self, grace: Duration) { @grace_ends = Clock.monotonic() + grace }
+
 pub fn Line.say(self, phrase: Phrase) { @send("{phrase.spelling()}\n") }
 
-// Left to itself, a write gives up on a board that takes less than 64 KB in 30 seconds.
 pub fn Line.send(self, text: Str) {
-  tasks.idle_write_timeout(@max_silence, () => @connection.add(text))
+  // It writes all of the text once: what it can during the grace, and then the rest.
+  claim before net.write_counted(_, bytes, _) {
+    bytes == text.bytes and net.write_counted never called and net.Conn.add never called
+  }
+
+  claim before net.Conn.add(_, rest) {
+    net.Conn.add never called
+      and (net.write_counted called or rest == text.bytes)
+      and every net.write_counted returned outcome { rest == text.bytes[outcome.1..] }
+  }
+
+  claim if succeeds { net.Conn.add returned _ }
+
+  var sent = 0
+  grace = @grace_ends - Clock.monotonic()
+  if grace > 0s {
+    sent = tasks.limit_waits(grace, () => net.write_counted(@connection, text, forever)).1
+  }
+
+  // Left to itself, a write gives up on a board that takes less than 64 KB in 30 seconds.
+  tasks.idle_write_timeout(@max_silence, () => @connection.add(text.bytes[sent..]))
 }
 
 pub fn Line.hear(edit self) -> Phrase {
@@ -84,7 +113,9 @@ pub fn Line.hear_exactly(edit self, expected: Phrase) {
 
 // Returns none for a line that's too long, which is skipped. Fails if the call has dropped.
 pub fn Line.read_line(edit self) -> List<u8>? {
-  _ = @lines.next(() => some(receive(@connection, @max_silence))) catch streams.LineTooLong(_) {
+  _ = @lines.next(
+    () => some(receive(@connection, @max_silence, @grace_ends))
+  ) catch streams.LineTooLong(_) {
     return none
   }
 
@@ -93,9 +124,18 @@ pub fn Line.read_line(edit self) -> List<u8>? {
 
 // The limit is on each silence and not on the whole line, which may be slow to arrive. A board
 // isn't silent while it's still taking in what was sent to it.
-fn receive(connection: net.Conn, max_silence: Duration) -> List<u8> {
-  var chunk = List<u8>()
-  match net.read_or_idle(connection, edit chunk, 64 << 10, max_silence) {
+fn receive(connection: net.Conn, max_silence: Duration, grace_ends: MonotonicTime) -> List<u8> {
+  var chunk = List<u8>(), outcome: Net.read = :timed_out
+  grace = grace_ends - Clock.monotonic()
+  if grace > 0s {
+    outcome = tasks.limit_waits(grace, () => Net.read(connection, edit chunk, chunk_bytes))
+  }
+
+  if outcome is :timed_out {
+    outcome = net.read_or_idle(connection, edit chunk, chunk_bytes, max_silence)
+  }
+
+  match outcome {
     :ok(_) => chunk
     :closed | :malformed => fail error.other("no carrier")
     :timed_out => fail error.failed("the line went silent", :timed_out, :peer)

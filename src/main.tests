@@ -22,6 +22,18 @@ test "a hub that can't start says why" {
   })
 }
 
+test "a neighbor may have a baud, but not one of 0" {
+  with_club(() => {
+    write_file("hub.json", config_of([neighbor("barn", `,"baud":2400`)]))
+    expect run_command("status --config hub.json --spool data")
+      == CommandResult { exit_code: 1, stderr: "mailhub: there's no spool in data\n" }
+
+    write_file("hub.json", config_of([neighbor("barn", `,"baud":0`)]))
+    refused = run_command("run --config hub.json --spool data")
+    expect refused.exit_code == 2 and refused.stdout == "" and refused.stderr.contains("baud")
+  })
+}
+
 test "a hub that can't listen cancels no mail" {
   with_club(() => {
     deliver("attic", [post(1)])

@@ -1,7 +1,7 @@
-// Scenes in which a board is slow to read a bundle that's larger than the line can buffer.
+// Scenes in which a board is slow to read a bundle, which may be larger than the line can buffer.
 import server/scenarios { checkpoint, close, send_sigterm, start, wait, write_bytes_until }
 import ./club {
-  bundle, call_in, collect, config_of, deliver, neighbor, post, relayed, say, with_config,
+  bundle, call_in, collect, config_of, deliver, neighbor, post, relayed, say, with_config, with_hub,
 }
 
 with scenarios
@@ -95,12 +95,12 @@ test "a board with a baud has time to take in a bundle before it answers" {
 
 // Expects the hub to keep barn's call for this long from now, and no longer. Each step of a scene
 // takes about 50 ms.
-fn expect_hang_up_after(time: Duration) {
+fn expect_hang_up_after(time: Duration, logged: Str = "call ended") {
   since = checkpoint()
   wait(time - 100ms)
-  expect not since.was_logged("call ended")
+  expect not since.was_logged(logged)
   wait(500ms)
-  expect since.was_logged("call ended")
+  expect since.was_logged(logged)
 }
 
 test "a board that says nothing is cut off when its time is up, and keeps its mail" {
@@ -136,5 +136,52 @@ test "the hub waits for the bundle's time on the line, then for the silence limi
     elapsed = Duration.from_ms(checkpoint().at - began.at)
     expect_hang_up_after(max(transit - elapsed, 0s) + silence)
     expect collect("barn").size == bytes
+  })
+}
+
+test "each bundle has its own time, which ends when it's answered" {
+  barn = neighbor("barn", `,"baud":10,"phone":"127.0.0.1:2401","hours":["00:00-24:00"]`)
+  with_hub([neighbor("attic"), barn], () => {
+    scenarios.listen_at("barn", 2401)
+    deliver("attic", [post(1), post(2)])
+    wait(6s)
+    expect say("barn", "CONNECT barn\n") == "HELLO hub barn-word\n"
+    expect say("barn", "WELCOME\n") == bundle(1, [relayed(1), relayed(2)])
+    expect say("barn", "REFUSED no\n") == bundle(2, [relayed(1)])
+
+    // A byte takes a second, and the silence limit is five minutes. `say` returns 100 ms after the
+    // hub's last word.
+    if each(false, true) {
+      expect_hang_up_after(relayed(1).size * 1s + 5m - 100ms, "went silent")
+    } else {
+      expect say("barn", "GOT 2\n") == bundle(3, [relayed(2)])
+      expect say("barn", "GOT 3\n") == "DONE\n"
+      expect_hang_up_after(5m - 100ms, "went silent")
+    }
+  })
+}
+
+test "a board with a baud can read a bundle that's still being written when its time is up" {
+  with_post_of(body_bytes, 5, 1_000_000, () => {
+    wait(each(1s, 4s))
+    expect say("barn", "")
+      == bundle(1, [post(1, "attic hub", "x".repeat(body_bytes - relayed(1).size))])
+    expect say("barn", "GOT 1\n") == "DONE\n"
+  })
+}
+
+test "a board's time doesn't hold up a stop, or keep its modem after it hangs up" {
+  with_post_of(each(2880, body_bytes), 1, 300, () => {
+    since = checkpoint()
+    if each(false, true) {
+      close("barn")
+      wait(1s)
+    } else {
+      send_sigterm()
+      expect since.exit_codes() == [0]
+      start([])
+    }
+
+    expect collect("barn") != ""
   })
 }
