@@ -1,12 +1,7 @@
 # Notes
 
 ## Open questions
-- **Is there private mail?** SPEC.md speaks of "a public message", but gives no address or route for any other kind. Here the only other messages are requests to subscribe and unsubscribe, which stop at the hub.
-- **What if one message is over a neighbor's size limit?** It can't be sent, and dropping it would lose mail. So it's held until the limit is raised, and later mail goes past it. Only `status` shows that. A message grows by some tens of bytes at the hub, so this can happen even where all the limits are equal.
-- **Should the hub dial just to collect mail?** Here it dials only when it has something to deliver. A board with mail to send calls in.
-- **May one board cancel another's mail?** Here every seen-by list is believed. So a neighbor that sends a waiting message's area, origin and id, even with other text, cancels it for any board that it lists. The hub could instead cancel it only for the sender.
-- **Should mail be delivered while the disk is full?** Here a confirmation has to be saved. So each call gives a board its first bundle again and then drops, and a hub that has stopped can't start.
-- **Should a caller's use of the modems be limited?** Here a board keeps its modem for as long as it sends a byte now and then, and strangers that keep calling can hold them all. A limit could cut off a slow board.
+None.
 
 ## Rules that must always hold
 1. My board is only queued messages from areas that it subscribes to, and never one that it has seen.
@@ -19,9 +14,13 @@
 8. A post that I refuse is neither lost nor keeps another from me.
 
 ## Other rules
+- There's no private mail. The only other messages are requests to subscribe and unsubscribe, which stop at the hub.
 - Two messages are the same if they have the same area, origin and id. The hub remembers them forever, so a board must never reuse an id.
 - The hub adds a message's origin, its sender and itself to the seen-by list. It doesn't add the boards that it's forwarding to, since they haven't seen it yet. It fills in a missing author, subject or body as empty.
 - A second copy cancels the first for its sender and for the boards in its seen-by list, unless the hub has already begun its turn on a call with them.
+- Every seen-by list is believed. So a neighbor that sends a waiting message's area, origin and id, even with other text, cancels it for any board that it lists.
+- A post that's over a board's size limit is held until the limit is raised, and later mail goes past it. Only `status` shows that. A post grows by some tens of bytes at the hub, so this can happen even where all the limits are equal.
+- A confirmation has to be saved, even on a full disk. So while the disk is full, a call drops at the board's first `GOT`, and a hub that has stopped can't start.
 - A bundle whose confirmation was lost is sent again, so boards have to ignore duplicates too. Bundles are built afresh for each call, so it may then have more mail in it.
 - Any neighbor may post in, or subscribe to, any area. A new subscriber gets no earlier messages.
 - Adding an area to a neighbor's config subscribes it at the next start that succeeds, and removing one unsubscribes it. Otherwise a restart leaves the board's own requests in force.
@@ -30,13 +29,14 @@
 - A bundle with a malformed message or an unknown field is refused whole, and the call goes on.
 - A post that's refused alone keeps its place in the queue, and is logged with its area, origin and id. Later posts can so reach the board before it.
 - A dial on which a post was refused alone is a failed dial. Such a call from the board leaves its wait as it was. A call whose posts were all taken in the end is a good one.
+- The hub dials only when it has something to deliver. A board with mail to send calls in.
 - Boards may call in at any hour. A call that's under way when the hours end is finished, even one that's still connecting, which can take 10 seconds.
 - After a busy signal or any other failed dial, the hub waits 1 to 2 minutes, and doubles that each time up to 15 to 30. A good call in either direction resets it, and so does a start at which the board's `phone` is written differently.
 - The wait and its doubling outlast a stop or a kill, and a spell out of the config. Time spent stopped counts, and at most 30 minutes remain at a start. Between runs the wait goes by the date, so setting the clock forward shortens it.
 - A wait is saved before it's logged, and a kill before then loses it. One that can't be saved is logged, and holds for that run.
 - Stopping the hub during a dial counts as a failed dial until the board has said `WELCOME`, since it could still be busy. After that it leaves the wait as it was.
 - The hub looks for boards to dial every 5 seconds. When modems are short, the one that has been free to dial for longest goes first.
-- Logging in has to take under 30 seconds.
+- Logging in has to take under 30 seconds. A caller's time on a modem has no further limit, so a board keeps its modem for as long as it sends a byte now and then, and strangers that keep calling can hold them all.
 - The log names a caller that's turned away only if that name is in the config. It leaves out a board's reason for refusing the hub's login if that holds the password.
 - Outside a bundle, a line ends the call if it's over both 4096 bytes and the hub's `max_bundle_bytes`, counting its newline.
 - The program exits with 2 for a bad command line or config or a start that would cancel mail, 1 if it can't use the spool or listen, and 0 when it's stopped by a signal.
