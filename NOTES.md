@@ -27,7 +27,7 @@ None.
 - Unsubscribing cancels the board's waiting mail in that area, even mail that was sent on a dropped call. If it's the config that would do so, `run` needs `--cancel-mail`, and without it changes nothing. That includes posts that are held for their size, and a board that returns to the config with fewer areas.
 - A board that's taken out of the config gets no new mail, and what it had is kept for its return.
 - A bundle with a malformed message or an unknown field is refused whole, and the call goes on.
-- A post that's refused alone keeps its place in the queue, and is logged with its area, origin and id. Later posts can so reach the board before it.
+- A post that's refused alone keeps its place in the queue, and is logged with its area, origin and id. So later posts can reach the board before it.
 - A dial on which a post was refused alone is a failed dial. Such a call from the board leaves its wait as it was. A call whose posts were all taken in the end is a good one.
 - The hub dials only when it has something to deliver. A board with mail to send calls in.
 - Boards may call in at any hour. A call that's under way when the hours end is finished, even one that's still connecting, which can take 10 seconds.

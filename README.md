@@ -24,7 +24,7 @@ It's read at startup. demo/hub.json is an example.
 | `name`, `listen` | The hub's name, and its own phone number |
 | `modems` | Calls at once, in and out together. 2 by default |
 | `max_bundle_bytes` | The largest bundle that the hub takes. 16 MiB by default |
-| `silence_seconds` | How long a call is kept open while the board neither sends nor reads. 300 by default. |
+| `silence_seconds` | How long a call is kept open while the board neither sends nor reads. 300 by default |
 | `neighbors[].name`, `password` | The password is used whichever side calls. It's sent in the clear, so keep to a network that you trust |
 | `neighbors[].max_bundle_bytes` | The largest bundle that it takes, counting the message lines and their newlines |
 | `neighbors[].baud` | Its speed, as a whole number of at least 1. From when the hub starts to send it a bundle until it answers, silence only begins to count after bytes × 10 ÷ `baud` seconds |
@@ -34,6 +34,8 @@ It's read at startup. demo/hub.json is an example.
 Set `baud` for a board that could take longer than `silence_seconds` to read a bundle. TCP buffers 128 KB or more, and the hub can't see a board reading that, so it would hang up before the `GOT` on every call. With the default limit, that's a 2400-baud board whose bundles are over about 70 KB.
 
 If you take away an area in which a board has mail waiting, `run` exits with 2, and lists each such board and area with its number of posts. If that's what you meant, start once with `run --cancel-mail`. Every area that's taken away is logged, with the number of posts that were cancelled.
+
+The spool also holds each board's wait after a failed dial. Spools from builds before that still open, but those builds can't read a spool once a wait has been saved in it.
 
 ## A call
 
@@ -74,6 +76,7 @@ The proofs stop at the line and the disk. They take on trust Stet's libraries fo
 Only tested:
 - That mail, its order, subscriptions, waits and the memory of duplicates survive snapshots, kills, power cuts and a failing disk. What a record does once it's read back is proved, but not that it reads back.
 - Splitting what's heard into lines and phrases, and which bundles and callers are refused. So it's only tested that a good bundle or password is accepted.
+- That a post which is refused alone is logged, and what that does to redialing.
 - That a wait which a good call or a new phone has ended stays ended after a restart, and which stops count as failed dials.
 - That a board which is due does get dialed, in its turn, and straight after the check.
 - The time limits, including the time that `baud` gives, and boards that read slowly or stop in the middle of a bundle.
