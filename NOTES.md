@@ -1,30 +1,32 @@
 # Notes
 
 ## Open questions
-None.
+- Should the hub refuse a private message that gives the hub itself as its origin? The ticket doesn't, so a board can send one with the `to`, origin and id of a return that the hub has yet to make. That return would be ignored as a later copy, which would break rule 10. So for now the hub holds the original in place of returning it.
 
 ## Rules that must always hold
-1. My board is only queued messages from areas that it subscribes to, and never one that it has seen.
+1. My board is only queued posts from areas that it subscribes to, and never one that it has seen.
 2. A message that reaches the hub by two routes is forwarded once.
-3. No mail is lost. Once the hub confirms a message, it waits for every subscriber that hasn't seen it until that board confirms it, through dropped calls and power cuts.
+3. No mail is lost. Once the hub confirms a post, it waits for every subscriber that hasn't seen it until that board confirms it, through dropped calls and power cuts.
 4. My board is never sent a bundle over its size limit.
 5. My board never has two calls open with the hub, and the hub never has more calls than modems.
 6. My phone only rings during the hours that we agreed, and not straight after a busy signal, even if the hub restarts.
 7. No edit of the config cancels my waiting mail unless the operator says so.
-8. A post that I refuse is neither lost nor keeps another from me.
+8. A message that I refuse is neither lost nor keeps another from me.
+9. My private message is given to no board but its next hop, and never circles the network.
+10. Once the hub confirms my private message, it or its one return is kept until a next hop confirms it, through dropped calls, power cuts and config edits.
 
 ## Other rules
-- There's no private mail. The only other messages are requests to subscribe and unsubscribe, which stop at the hub.
-- Two messages are the same if they have the same area, origin and id. The hub remembers them forever, so a board must never reuse an id.
+- Requests to subscribe and unsubscribe stop at the hub.
+- Two posts are the same if they have the same area, origin and id. The hub remembers them forever, so a board must never reuse an id.
 - The hub adds a message's origin, its sender and itself to the seen-by list. It doesn't add the boards that it's forwarding to, since they haven't seen it yet. It fills in a missing author, subject or body as empty.
-- A second copy cancels the first for its sender and for the boards in its seen-by list, unless the hub has already begun its turn on a call with them.
-- Every seen-by list is believed. So a neighbor that sends a waiting message's area, origin and id, even with other text, cancels it for any board that it lists.
+- A second copy of a post cancels the first for its sender and for the boards in its seen-by list, unless the hub has already begun its turn on a call with them.
+- Every seen-by list is believed. So a neighbor that sends a waiting post's area, origin and id, even with other text, cancels it for any board that it lists.
 - A post that's over a board's size limit is held until the limit is raised, and later mail goes past it. Only `status` shows that. A post grows by some tens of bytes at the hub, so this can happen even where all the limits are equal.
 - A confirmation has to be saved, even on a full disk. So while the disk is full, a call drops at the board's first `GOT`, and a hub that has stopped can't start.
 - A bundle whose confirmation was lost is sent again, so boards have to ignore duplicates too. Bundles are built afresh for each call, so it may then have more mail in it.
 - Any neighbor may post in, or subscribe to, any area. A new subscriber gets no earlier messages.
 - Adding an area to a neighbor's config subscribes it at the next start that succeeds, and removing one unsubscribes it. Otherwise a restart leaves the board's own requests in force.
-- Unsubscribing cancels the board's waiting mail in that area, even mail that was sent on a dropped call. If it's the config that would do so, `run` needs `--cancel-mail`, and without it changes nothing. That includes posts that are held for their size, and a board that returns to the config with fewer areas.
+- Unsubscribing cancels the board's waiting posts in that area, even those that were sent on a dropped call. If it's the config that would do so, `run` needs `--cancel-mail`, and without it changes nothing. That includes posts that are held for their size, and a board that returns to the config with fewer areas.
 - A board that's taken out of the config gets no new mail, and what it had is kept for its return.
 - A bundle with a malformed message or an unknown field is refused whole, and the call goes on.
 - A post that's refused alone keeps its place in the queue, and is logged with its area, origin and id. So later posts can reach the board before it.
@@ -40,3 +42,14 @@ None.
 - The log names a caller that's turned away only if that name is in the config. It leaves out a board's reason for refusing the hub's login if that holds the password.
 - Outside a bundle, a line ends the call if it's over both 4096 bytes and the hub's `max_bundle_bytes`, counting its newline.
 - The program exits with 2 for a bad command line or config or a start that would cancel mail, 1 if it can't use the spool or listen, and 0 when it's stopped by a signal.
+
+### Private mail
+- Two private messages are the same if they have the same `to`, origin and id, and none is the same as a post. A later copy is confirmed and changes nothing, whatever its seen-by list says, and even if the first was returned.
+- A private message is stamped as a post is, and a missing recipient is filled in as empty too. It waits among its next hop's posts in order of arrival, and bundles, size limits, refusals, dialing and the counts in `status` treat it as one of them. Unsubscribing and `--cancel-mail` never cancel it.
+- A message to the hub itself has no next hop, even with a default route. One to its own sender is returned as a loop.
+- A return takes its original's place in the order of arrival. It's never itself returned, whoever made it. A `returned` that isn't `no route` or `loop` is malformed, even if it's null.
+- Each start that succeeds routes every waiting or held private message again, in its old place in the order. One that can't go on is then held, and never returned. One that's waiting for its own `to` board stays there, even if that board has left the config or is now in another's `routes`.
+- `status` shows the routes of the last start, and not those of a config that has been edited since.
+- The log gives `to`, origin and id when a private message is returned, becomes held or is refused alone. One that's still held isn't logged again at the next start.
+- The log never has a private message's subject or body. So it leaves out a board's reason for refusing a bundle with private mail in it, which could quote them.
+- One neighbor's `routes` may name a board twice.
