@@ -18,6 +18,10 @@ pub fn config_of(neighbors: [Text], name: Str = "hub") -> Text {
     .replace("LIST", neighbors.join(","))
 }
 
+pub fn add_default_route(config: Str, board: Str) -> Text {
+  config.replace(`"neighbors"`, `"default_route":"BOARD","neighbors"`.replace("BOARD", board))
+}
+
 pub fn with_hub(neighbors: [Text], scene: fn()) { with_config(config_of(neighbors), scene) }
 
 pub fn with_config(config: Str, scene: fn()) {

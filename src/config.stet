@@ -7,6 +7,7 @@ import time
 import ./hours { Window }
 import ./mailroom { Subscription }
 import ./message { Name }
+import ./routes { Routes }
 import ./spool { Roster }
 
 pub type ByteLimit = Size where it >= 1
@@ -24,6 +25,7 @@ pub data Neighbor {
   password: Password,
   max_bundle_bytes: ByteLimit,
   areas: List<Name> = [],
+  routes: List<Name> = [],
   phone: system.Setting? = none,
   hours: List<Window> = [],
   baud: Baud?? = none,  // The inner none is a null, which `problem` refuses.
@@ -36,6 +38,7 @@ pub data Config is Json {
   max_bundle_bytes: ByteLimit = 16 << 20,
   silence_seconds: Patience = 5m,
   neighbors: List<Neighbor>,
+  default_route: Text? = none,  // It isn't a Name, so that any misspelling is quoted in the error.
 }
 
 // Has to be called inside `settings.load`, which lets the program reach the addresses in the file.
@@ -60,6 +63,26 @@ fn Config.problem(self) -> LogLine? {
     }
   }
 
+  @route_problem(names)
+}
+
+// `names` are those of the hub and its neighbors.
+fn Config.route_problem(self, names: Set<Name>) -> LogLine? {
+  var routed = Set<Name>()
+  for neighbor in @neighbors {
+    for board in Set.of(neighbor.routes) {
+      if names.has(board) {
+        return "the routes of {neighbor.name} can't have {board}, which is the hub or a neighbor"
+      }
+
+      if not routed.add(board) { return "two neighbors have {board} in their routes" }
+    }
+  }
+
+  if @default_route is some(board) and not @neighbors.any(neighbor => neighbor.name == board) {
+    return "the default_route, {board}, isn't a neighbor"
+  }
+
   none
 }
 
@@ -76,6 +99,17 @@ pub fn Neighbor.phone_text(self) -> Text? { "{try @phone}" }
 pub fn Neighbor.transit_time(self, bytes: Size) -> Duration {
   some(some(baud)) = @baud else return 0s
   Duration.from_ms((bytes * 10 * 1000).ceil_div(baud))
+}
+
+fn Config.routes(self) -> Routes {
+  var hops = Map<Name, Name>()
+  for neighbor in @neighbors {
+    for board in neighbor.routes { hops[board] = neighbor.name }
+  }
+
+  for neighbor in @neighbors { hops[neighbor.name] = neighbor.name }
+  fallback = @neighbors.first_where(neighbor => @default_route == neighbor.name)
+  Routes { hub: @name, hops, default_route: fallback?.name }
 }
 
 pub fn Config.roster(self) -> Roster {
@@ -96,5 +130,6 @@ pub fn Config.roster(self) -> Roster {
   Roster {
     neighbors: Set.of(@neighbors.map(neighbor => neighbor.name)),
     subscriptions: Set.of(subscriptions),
+    routes: @routes(),
   }
 }

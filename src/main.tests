@@ -2,7 +2,8 @@ import server/scenarios {
   CommandResult, checkpoint, run_command, send_sigterm, start, start_command, write_file,
 }
 import ./club {
-  collect, config_of, deliver, neighbor, post, relayed, with_club, with_config, with_hub,
+  add_default_route, collect, config_of, deliver, neighbor, post, relayed, with_club, with_config,
+  with_hub,
 }
 
 with scenarios
@@ -31,6 +32,29 @@ test "a neighbor may have a baud, but not one of 0" {
     write_file("hub.json", config_of([neighbor("barn", `,"baud":0`)]))
     refused = run_command("run --config hub.json --spool data")
     expect refused.exit_code == 2 and refused.stdout == "" and refused.stderr.contains("baud")
+  })
+}
+
+test "a config may have routes and a default route" {
+  with_club(() => {
+    config = config_of([neighbor("attic"), neighbor("barn", `,"routes":["far","moon"]`)])
+    write_file("hub.json", add_default_route(config, "attic"))
+    expect run_command("status --config hub.json --spool data")
+      == CommandResult { exit_code: 1, stderr: "mailhub: there's no spool in data\n" }
+  })
+}
+
+test "a bad route stops the hub, and the error names the board" {
+  barn = neighbor("barn", `,"routes":["far","moon"]`)
+  (config, board) = each(
+    (config_of([neighbor("attic", `,"routes":["moon"]`), barn]), "moon"),
+    (config_of([neighbor("attic"), barn.replace("moon", "attic")]), "attic"),
+    (add_default_route(config_of([neighbor("attic"), neighbor("barn")]), "cellar"), "cellar"),
+  )
+  with_club(() => {
+    write_file("hub.json", config)
+    refused = run_command("run --config hub.json --spool data")
+    expect refused.exit_code == 2 and refused.stdout == "" and refused.stderr.contains(board)
   })
 }
 

@@ -10,9 +10,14 @@ import ./bundles { Bundle }
 import ./mailroom { Mailroom, Subscription }
 import ./message { Message, Name, Post, PostKey, Request }
 import ./redial { Wait }
+import ./routes { Routes }
 
-// What the config says of the neighbors and their areas.
-pub data Roster { neighbors: Set<Name>, subscriptions: Set<Subscription> }
+// What the config says of the neighbors, their areas and their routes.
+pub data Roster {
+  neighbors: Set<Name>,
+  subscriptions: Set<Subscription>,
+  routes: Routes = Routes {},
+}
 
 // `listed` has the subscriptions of the last roster, to tell what the operator has edited since.
 data State { room: Mailroom, listed: Set<Subscription>, waits: Map<Name, Wait> = Map() }
