@@ -1,3 +1,4 @@
+import codec
 import error
 import system { Disks, FakeDisk, FakeLog, OpenFile }
 import ./message { Post, Request }
@@ -114,6 +115,34 @@ test "a record that can't be read stops the hub and status, and isn't skipped" {
   Disk.restart(0)
   expect inspect("spool") fails error.Error { cause: :damaged, .. }
   expect open_with(["c64"]) fails error.Error { cause: :damaged, .. }
+}
+
+// The last build without private mail wrote these records: a snapshot in which barn has confirmed
+// post 1 and is waiting for 2 and 3, a start, the arrival of post 4, and barn's confirmation of 3.
+const old_records: List<Text> = [
+  "wS6hg4cFyzYjwYTEPlmGn9cd/GODMEPYXUu6RWF0dGljQTFDYzY0gzBD2F1LukVhdHRpY0EyQ2M2NIMwQ9hdS7pF"
+    + "YXR0aWNBM0NjNjRkgzBD2F1LukVhdHRpY0EyQ2M2NIL8AZXlWHZ7InR5cGUiOiJwdWJsaWMiLCJhcmVhIjoiYzY0"
+    + "Iiwib3JpZ2luIjoiYXR0aWMiLCJpZCI6IjIiLCJzZWVuX2J5IjpbImF0dGljIiwiaHViIl0sImF1dGhvciI6IiIs"
+    + "InN1YmplY3QiOiIiLCJib2R5IjoiIn0KYURiYXJugzBD2F1LukVhdHRpY0EzQ2M2NIL8AZXlWHZ7InR5cGUiOiJw"
+    + "dWJsaWMiLCJhcmVhIjoiYzY0Iiwib3JpZ2luIjoiYXR0aWMiLCJpZCI6IjMiLCJzZWVuX2J5IjpbImF0dGljIiwi"
+    + "aHViIl0sImF1dGhvciI6IiIsInN1YmplY3QiOiIiLCJib2R5IjoiIn0KYURiYXJuYkVhdHRpY0RiYXJuYYK5EUu6"
+    + "RGJhcm5DYzY0YGGCuRFLukRiYXJuQ2M2NA==",
+  "waoRgp/XHfxiRWF0dGljRGJhcm5hgrkRS7pEYmFybkNjNjQ=",
+  "wx42RWF0dGljQ2h1YmHBEF+HMEPYXVN336JLuiz17PZFYXR0aWNBNEBAQ2M2NEBg",
+  "wq5XRGJhcm6hAzBD2F1LukVhdHRpY0EzQ2M2NA==",
+]
+
+test "a spool from before private mail opens as it is" {
+  var spool = open_with([])
+  for record in old_records {
+    spool.log.append(codec.from_base64(record) else panic("it's valid"))
+  }
+
+  Disk.restart(0)
+
+  var upgraded = open_with(["c64"])
+  for id in 1..=5 { upgraded.post("c64", id) }
+  expect upgraded.waiting() == "2 4 5"
 }
 
 // There are few of each, so that generated steps often meet.
