@@ -1,8 +1,8 @@
 // Packs a neighbor's mail into bundles that are within its size limit.
-import ./message { PostKey }
+import ./message { MailKey }
 
 // A post, and the line that stands for it in a bundle.
-pub data Letter { key: PostKey, line: Text }
+pub data Letter { key: MailKey, line: Text }
 
 pub type Bundle = List<Letter>
 

@@ -1,5 +1,5 @@
 fn packed_sizes(sizes: [u8], max_bytes: Size) -> List<List<Int>> {
-  key = PostKey { area: "c64", origin: "attic", id: "1" }
+  key = MailKey { address: :area("c64"), origin: "attic", id: "1" }
   letters = sizes.map(size => Letter { key, line: "x".repeat(size) })
   pack(letters, max_bytes).map(bundle => bundle.map(letter => Int(letter.line.size)))
 }

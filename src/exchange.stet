@@ -2,7 +2,7 @@
 import ./bundles { Bundle }
 import ./config { Config, Neighbor }
 import ./line { Line, Phrase }
-import ./message { Message, PostKey }
+import ./message { Message, MailKey }
 import ./spool { Spool }
 
 pub shared port Mail = Spool {
@@ -190,8 +190,7 @@ fn offer(edit line: Line, neighbor: Neighbor, edit number: Int, bundle: Bundle) 
       if give_bundle(edit line, neighbor, number, [letter]) { continue }
     }
 
-    PostKey { area, origin, id } = letter.key
-    Log.line("kept the post in {area} from {origin} with id {id}, which {neighbor.name} refused")
+    Log.line("kept {letter.key.describe()}, which {neighbor.name} refused")
     took_all = false
   }
 

@@ -4,7 +4,7 @@ part proofs/mailroom
 
 import bytes { Bytes }
 import ./bundles { Letter }
-import ./message { Name, Post, PostKey }
+import ./message { Name, Post, MailKey }
 
 pub data Subscription { board: Name, area: Name }
 
@@ -16,15 +16,17 @@ pub type Mailroom {
   pub readonly subscriptions: Set<Subscription> = Set(),
   // Every post that has ever arrived. None is forgotten, since a board may be off the air for
   // months and then send what it was holding.
-  pub readonly known: Set<PostKey> = Set(),
+  pub readonly known: Set<MailKey> = Set(),
   // These are in the order that they arrived.
-  parcels: Map<PostKey, Parcel> = Map(),
+  parcels: Map<MailKey, Parcel> = Map(),
 }
   claim every key, _ in @parcels { @known.has(key) }
 
-  // Mail only waits for a board while it subscribes to the area.
+  // A post only waits for a board while it subscribes to the area.
   claim every key, parcel in @parcels {
-    every board in parcel.queued_for { @subscriptions.has(Subscription { board, area: key.area }) }
+    if key.address is :area(area) {
+      every board in parcel.queued_for { @subscriptions.has(Subscription { board, area }) }
+    }
   }
 
   claim every method { never_queues_again(old self, self) }
@@ -37,9 +39,14 @@ pub type Mailroom {
 
 pub Mailroom is Bytes
 
+// It's a post, and one of these subscriptions is the board's to its area.
+pub spec fn is_under(subscriptions: Set<Subscription>, key: MailKey, board: Name) -> Bool {
+  key.address is :area(area) and subscriptions.has(Subscription { board, area })
+}
+
 // A post that has arrived is remembered, and is never again added to anybody's queue.
 spec fn never_queues_again(before: Mailroom, after: Mailroom) -> Bool {
-  every key: PostKey, board: Name {
+  every key: MailKey, board: Name {
     if before.known.has(key) {
       after.known.has(key) and (before.is_queued(key, board) or not after.is_queued(key, board))
     }
@@ -47,7 +54,7 @@ spec fn never_queues_again(before: Mailroom, after: Mailroom) -> Bool {
 }
 
 // No queue gains a letter, and those that stay in it keep their text and their order.
-spec fn only_takes_out(before: Map<PostKey, Parcel>, after: Map<PostKey, Parcel>) -> Bool {
+spec fn only_takes_out(before: Map<MailKey, Parcel>, after: Map<MailKey, Parcel>) -> Bool {
   every board: Name {
     queue_in(after.entry_list(), board) == queue_in(before.entry_list(), board)
       .filter(letter => is_queued_in(after, letter.key, board))
@@ -57,7 +64,7 @@ spec fn only_takes_out(before: Map<PostKey, Parcel>, after: Map<PostKey, Parcel>
 // The letters that are waiting for a board, from the front of its queue to the back.
 pub spec fn Mailroom.queue(self, board: Name) -> [Letter] { queue_in(@parcels.entry_list(), board) }
 
-spec fn queue_in(entries: [MapEntry<PostKey, Parcel>], board: Name) -> [Letter] {
+spec fn queue_in(entries: [MapEntry<MailKey, Parcel>], board: Name) -> [Letter] {
   entries
     .filter(entry => entry.value.queued_for.has(board))
     .map(entry => Letter { key: entry.key, line: entry.value.line })
@@ -65,11 +72,11 @@ spec fn queue_in(entries: [MapEntry<PostKey, Parcel>], board: Name) -> [Letter] 
 
 pub fn Mailroom.new() -> Mailroom { Mailroom {} }
 
-pub fn Mailroom.is_queued(self, key: PostKey, board: Name) -> Bool {
+pub fn Mailroom.is_queued(self, key: MailKey, board: Name) -> Bool {
   is_queued_in(@parcels, key, board)
 }
 
-fn is_queued_in(parcels: Map<PostKey, Parcel>, key: PostKey, board: Name) -> Bool {
+fn is_queued_in(parcels: Map<MailKey, Parcel>, key: MailKey, board: Name) -> Bool {
   parcels.get(key) is some(parcel) and parcel.queued_for.has(board)
 }
 
@@ -79,7 +86,7 @@ pub fn Mailroom.letters_for(self, board: Name) -> List<Letter> {
 
   // It has each post that's queued for the board once, and nothing else.
   claim every letter in result { @is_queued(letter.key, board) }
-  claim every key: PostKey {
+  claim every key: MailKey {
     if @is_queued(key, board) { result.any(letter => letter.key == key) }
   }
 
@@ -101,42 +108,45 @@ pub fn Mailroom.has_mail_for(self, board: Name, max_bytes: Size) -> Bool {
 
 // Counts the posts that are waiting under each of these subscriptions, leaving out any with none.
 pub fn Mailroom.count_waiting(self, asked: Set<Subscription>) -> Map<Subscription, Int> {
-  claim every key: PostKey, board: Name {
-    subscription = Subscription { board, area: key.area }
-    if @is_queued(key, board) and asked.has(subscription) { result.has(subscription) }
+  claim every key: MailKey, board: Name {
+    if @is_queued(key, board) and is_under(asked, key, board) { is_counted(result, key, board) }
   }
 
   claim every subscription, _ in result {
-    asked.has(subscription) and any key: PostKey {
-      key.area == subscription.area and @is_queued(key, subscription.board)
+    asked.has(subscription) and any key: MailKey {
+      key.address == :area(subscription.area) and @is_queued(key, subscription.board)
     }
   }
 
   var counts = Map<Subscription, Int>()
   areas = Set.of(asked.map(subscription => subscription.area))
   for key, parcel in @parcels {
-    invariant every done: PostKey, board: Name {
-      subscription = Subscription { board, area: done.area }
-      if @is_queued(done, board) and asked.has(subscription) {
-        _rest.has(done) or counts.has(subscription)
+    invariant every done: MailKey, board: Name {
+      if @is_queued(done, board) and is_under(asked, done, board) {
+        _rest.has(done) or is_counted(counts, done, board)
       }
     }
 
-    if not areas.has(key.area) { continue }
+    :area(area) = key.address else continue
+    if not areas.has(area) { continue }
     spec before = counts
     for board in parcel.queued_for {
       invariant every counted, _ in before { counts.has(counted) }
       invariant every done in parcel.queued_for {
-        counted = Subscription { board: done, area: key.area }
+        counted = Subscription { board: done, area }
         _rest.has(done) or not asked.has(counted) or counts.has(counted)
       }
 
-      subscription = Subscription { board, area: key.area }
+      subscription = Subscription { board, area }
       if asked.has(subscription) { counts.increment(subscription) }
     }
   }
 
   counts
+}
+
+spec fn is_counted(counts: Map<Subscription, Int>, key: MailKey, board: Name) -> Bool {
+  key.address is :area(area) and counts.has(Subscription { board, area })
 }
 
 // Sets the boards that new posts are queued for. One that's left out keeps the mail that it has,
@@ -165,25 +175,23 @@ pub fn Mailroom.unsubscribe(edit self, ended: Set<Subscription>) {
   }
 
   // It cancels the mail that was waiting under those subscriptions, and no other.
-  claim every key: PostKey, board: Name {
-    @is_queued(key, board)
-      == ((old self).is_queued(key, board)
-        and not ended.has(Subscription { board, area: key.area }))
+  claim every key: MailKey, board: Name {
+    @is_queued(key, board) == ((old self).is_queued(key, board) and not is_under(ended, key, board))
   }
 
   if not @subscriptions.has_any(ended) { return }
   areas = Set.of(ended.map(subscription => subscription.area))
   for key, edit parcel in @parcels {
-    invariant every other: PostKey, board: Name {
+    invariant every other: MailKey, board: Name {
       is_queued_in(@parcels, other, board)
         == (is_queued_in(old @parcels, other, board)
-          and (_rest.has(other) or not ended.has(Subscription { board, area: other.area })))
+          and (_rest.has(other) or not is_under(ended, other, board)))
     }
 
     invariant is_narrowed(old @parcels.entry_list(), @parcels.entry_list())
 
-    if areas.has(key.area) {
-      parcel.queued_for.retain(board => not ended.has(Subscription { board, area: key.area }))
+    if key.address is :area(area) and areas.has(area) {
+      parcel.queued_for.retain(board => not ended.has(Subscription { board, area }))
     }
   }
 
@@ -224,12 +232,12 @@ pub fn Mailroom.accept(edit self, post: Post) {
   claim every board in post.seen_by { not @is_queued(post.key(), board) }
 
   // No other post becomes known, so none that's still to come will be taken for a second copy.
-  claim every key: PostKey {
+  claim every key: MailKey {
     key == post.key() or @known.has(key) == (old @known).has(key)
   }
 
   // Nobody loses mail that they haven't seen.
-  claim every key: PostKey, board: Name {
+  claim every key: MailKey, board: Name {
     if (old self).is_queued(key, board) {
       @is_queued(key, board) or (key == post.key() and post.seen_by.has(board))
     }
@@ -251,14 +259,14 @@ pub fn Mailroom.accept(edit self, post: Post) {
 }
 
 // Notes that `receiver` has these posts.
-pub fn Mailroom.confirm(edit self, receiver: Name, keys: [PostKey]) {
-  claim every key: PostKey, board: Name {
+pub fn Mailroom.confirm(edit self, receiver: Name, keys: [MailKey]) {
+  claim every key: MailKey, board: Name {
     @is_queued(key, board)
       == ((old self).is_queued(key, board) and not (board == receiver and keys.has(key)))
   }
 
   for at, confirmed in keys {
-    invariant every key: PostKey, board: Name {
+    invariant every key: MailKey, board: Name {
       is_queued_in(@parcels, key, board)
         == (is_queued_in(old @parcels, key, board)
           and not (board == receiver and keys[..at].has(key)))
@@ -275,7 +283,7 @@ pub fn Mailroom.confirm(edit self, receiver: Name, keys: [PostKey]) {
 // Frees the posts that nobody is waiting for. It visits them all, so `confirm` doesn't call it.
 pub fn Mailroom.discard_delivered(edit self) {
   claim every _, parcel in @parcels { not parcel.queued_for.is_empty() }
-  claim every key: PostKey, board: Name {
+  claim every key: MailKey, board: Name {
     @is_queued(key, board) == (old self).is_queued(key, board)
   }
 

@@ -138,10 +138,11 @@ test "the queues match a plain list of deliveries" (steps: List<Step>) {
     }
 
     for board in Board.all {
-      expected =
-        owed.filter(delivery => delivery.0 == board).map(((_, area, number)) => "{area} {number}")
-      expect room.letters_for(board.name).map(letter => "{letter.key.area} {letter.key.id}")
-        == expected
+      expected = owed.filter(delivery => delivery.0 == board).map(((_, area, number)) => {
+        MailKey { address: :area(area.name), origin: "far", id: number.name }
+      })
+
+      expect room.letters_for(board.name).map(letter => letter.key) == expected
     }
   }
 }

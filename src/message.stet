@@ -1,4 +1,5 @@
 // The messages that boards exchange. Each is one line of JSON in a bundle.
+import bytes { Bytes }
 import json { Json }
 
 // The name of a board or an area. Capitals are ruled out so that a name has only one spelling, or
@@ -23,8 +24,24 @@ pub data Post {
   body: Text = "",
 }
 
-// What two copies of a post have in common, whichever routes they took.
-pub data PostKey { area: Name, origin: Name, id: Id }
+// A post is written to an area, and a private message to a board.
+pub type Address = area(Name) | board(Name)
+
+// What two copies of a message have in common, whichever routes they took.
+pub data MailKey { address: Address, origin: Name, id: Id }
+
+pub MailKey is Bytes {
+  version = 2
+
+  fn upgrade(take old: PostKey) -> MailKey {
+    MailKey { address: :area(old.area), origin: old.origin, id: old.id }
+  }
+}
+
+// The key in a spool from before private mail.
+data PostKey { area: Name, origin: Name, id: Id }
+
+pub PostKey is Bytes
 
 // A neighbor's request about one of its own subscriptions.
 pub data Request { area: Name }
@@ -33,10 +50,10 @@ pub type Message = public(Post) | subscribe(Request) | unsubscribe(Request)
 
 pub Message is Json { tag = :member("type") }
 
-pub fn Post.key(self) -> PostKey {
-  claim result.area == @area and result.origin == @origin and result.id == @id
+pub fn Post.key(self) -> MailKey {
+  claim result.address == :area(@area) and result.origin == @origin and result.id == @id
 
-  PostKey { area: @area, origin: @origin, id: @id }
+  MailKey { address: :area(@area), origin: @origin, id: @id }
 }
 
 // Notes that the post has come from `sender` to `hub`. They and its origin have all seen it,
@@ -59,6 +76,14 @@ pub fn Post.line(self) -> Text {
   claim result.ends_with("\n") and parse(result[..result.size - 1]) == :public(self)
 
   json.encode(Message.public(self)) + "\n"
+}
+
+// Names the message for the log.
+pub fn MailKey.describe(self) -> LogLine {
+  match @address {
+    :area(area) => "the post in {area} from {@origin} with id {@id}"
+    :board(to) => "the private message to {to} from {@origin} with id {@id}"
+  }
 }
 
 // An unknown field is an error, since the hub would otherwise forward the message without it.

@@ -8,7 +8,7 @@ import error
 import server/wal
 import ./bundles { Bundle }
 import ./mailroom { Mailroom, Subscription }
-import ./message { Message, Name, Post, PostKey, Request }
+import ./message { Message, Name, Post, MailKey, Request }
 import ./redial { Wait }
 import ./routes { Routes }
 
@@ -26,7 +26,7 @@ type Record =
   | snapshot(State)
   | configured(Roster)
   | received(sender: Name, hub: Name, messages: List<Message>)
-  | confirmed(receiver: Name, keys: List<PostKey>)
+  | confirmed(receiver: Name, keys: List<MailKey>)
   | rescheduled(board: Name, wait: Wait?)
 
 Record is Bytes { is_saved = true }
@@ -191,15 +191,14 @@ pub fn Spool.open(folder: Path, take roster: Roster, may_cancel_mail: Bool = fal
 
 fn Spool.configure(edit self, take roster: Roster, may_cancel_mail: Bool) {
   // Unless the operator has said otherwise, every post waits for the same boards as before.
-  claim may_cancel_mail or every key: PostKey, board: Name {
+  claim may_cancel_mail or every key: MailKey, board: Name {
     @state.room.is_queued(key, board) == (old @state).room.is_queued(key, board)
   }
 
   // A roster is only turned down to save some mail, and then nothing is recorded.
   claim if fails WouldCancelMail(_) {
-    not may_cancel_mail and wal.BlockingLog.append never called and any key: PostKey, board: Name {
-      @state.room.is_queued(key, board)
-        and is_struck_out(@state.listed, roster, Subscription { board, area: key.area })
+    not may_cancel_mail and wal.BlockingLog.append never called and any key: MailKey, board: Name {
+      @state.room.is_queued(key, board) and cancels(roster, @state.listed, key, board)
     }
   }
 
@@ -243,7 +242,7 @@ pub fn Spool.receive(edit self, sender: Name, hub: Name, take messages: List<Mes
   @commit(:received(sender, hub, messages))
 }
 
-pub fn Spool.confirm(edit self, receiver: Name, take keys: List<PostKey>) fails error.Error {
+pub fn Spool.confirm(edit self, receiver: Name, take keys: List<MailKey>) fails error.Error {
   claim if succeeds { has_confirmed(old @state, @state, receiver, keys) }
   claim if fails {
     wal.BlockingLog.append failed _ and identical(@state, old @state)

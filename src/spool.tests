@@ -23,7 +23,7 @@ test "mail, confirmations and known posts outlast a power cut, with or without a
   var spool = open_with(["c64"])
   spool.log.set_checkpoint_size(each(1, 1 << 20))
   for id in 1..=3 { spool.post("c64", id) }
-  spool.confirm("barn", [PostKey { area: "c64", origin: "attic", id: "1" }])
+  spool.confirm("barn", [MailKey { address: :area("c64"), origin: "attic", id: "1" }])
   spool.compact()
   Disk.restart(each(0..4))
 

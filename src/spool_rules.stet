@@ -24,11 +24,14 @@ spec fn has_followed_roster(before: State, after: State, roster: Roster) -> Bool
           == (is_added or (before.listed.has(subscription) and not is_removed))
     }
     // A new config queues nothing, and cancels only the mail in the areas that were struck out.
-    and every key: PostKey, board: Name {
+    and every key: MailKey, board: Name {
       after.room.is_queued(key, board)
-        == (before.room.is_queued(key, board)
-          and not is_struck_out(before.listed, roster, Subscription { board, area: key.area }))
+        == (before.room.is_queued(key, board) and not cancels(roster, before.listed, key, board))
     }
+}
+
+spec fn cancels(roster: Roster, listed: Set<Subscription>, key: MailKey, board: Name) -> Bool {
+  key.address is :area(area) and is_struck_out(listed, roster, Subscription { board, area })
 }
 
 // The config listed this area for the board. It still has the board, but without the area.
@@ -53,7 +56,7 @@ spec fn has_unpacked(
   identical(after.listed, before.listed)
     and identical(after.waits, before.waits)
     and identical(after.room.neighbors, before.room.neighbors)
-    and every key: PostKey {
+    and every key: MailKey {
       after.room.known.has(key) == (before.room.known.has(key) or has_copy(messages, key))
     }
     // A board's requests only affect its own subscriptions.
@@ -68,8 +71,8 @@ spec fn has_unpacked(
     }
     // A new post is owed to each subscribed neighbor. What's owed waits for a board, unless some
     // copy shows that the board has seen it, or the board itself has just unsubscribed.
-    and every key: PostKey, board: Name {
-      is_canceled = board == sender and messages.has(:unsubscribe(Request { area: key.area }))
+    and every key: MailKey, board: Name {
+      is_canceled = board == sender and leaves_area(messages, key)
       after.room.is_queued(key, board)
         == ((before.room.is_queued(key, board) or is_newly_owed(before.room, messages, key, board))
           and not shows_seen(messages, sender, hub, key, board)
@@ -77,18 +80,22 @@ spec fn has_unpacked(
     }
 }
 
-spec fn is_newly_owed(room: Mailroom, messages: [Message], key: PostKey, board: Name) -> Bool {
+spec fn leaves_area(messages: [Message], key: MailKey) -> Bool {
+  key.address is :area(area) and messages.has(:unsubscribe(Request { area }))
+}
+
+spec fn is_newly_owed(room: Mailroom, messages: [Message], key: MailKey, board: Name) -> Bool {
   has_copy(messages, key)
     and not room.known.has(key)
     and room.neighbors.has(board)
-    and room.subscriptions.has(Subscription { board, area: key.area })
+    and mailroom.is_under(room.subscriptions, key, board)
 }
 
 spec fn shows_seen(
   messages: [Message],
   sender: Name,
   hub: Name,
-  key: PostKey,
+  key: MailKey,
   board: Name,
 ) -> Bool {
   messages.any(message => {
@@ -100,12 +107,12 @@ spec fn posts_in(messages: [Message]) -> [Post] {
   messages.filter_map(message => if message is :public(post) { some(post) } else { none })
 }
 
-spec fn has_copy(messages: [Message], key: PostKey) -> Bool {
+spec fn has_copy(messages: [Message], key: MailKey) -> Bool {
   messages.any(message => message is :public(post) and is_copy_of(post, key))
 }
 
-spec fn is_copy_of(post: Post, key: PostKey) -> Bool {
-  post.area == key.area and post.origin == key.origin and post.id == key.id
+spec fn is_copy_of(post: Post, key: MailKey) -> Bool {
+  key.address == :area(post.area) and post.origin == key.origin and post.id == key.id
 }
 
 spec fn has_seen(post: Post, sender: Name, hub: Name, board: Name) -> Bool {
@@ -122,8 +129,8 @@ spec fn wants_area(had: Bool, messages: [Message], area: Name) -> Bool {
   }
 }
 
-spec fn has_confirmed(before: State, after: State, receiver: Name, keys: [PostKey]) -> Bool {
-  has_same_books(before, after) and every key: PostKey, board: Name {
+spec fn has_confirmed(before: State, after: State, receiver: Name, keys: [MailKey]) -> Bool {
+  has_same_books(before, after) and every key: MailKey, board: Name {
     after.room.is_queued(key, board)
       == (before.room.is_queued(key, board) and not (board == receiver and keys.has(key)))
   }

@@ -3,8 +3,8 @@ part of mailroom
 
 // The same posts are in the same places, and none is queued for a board that it wasn't before.
 spec fn is_narrowed(
-  before: [MapEntry<PostKey, Parcel>],
-  after: [MapEntry<PostKey, Parcel>],
+  before: [MapEntry<MailKey, Parcel>],
+  after: [MapEntry<MailKey, Parcel>],
 ) -> Bool {
   after.size == before.size and every at in 0..before.size {
     after[at].key == before[at].key
@@ -15,7 +15,7 @@ spec fn is_narrowed(
   }
 }
 
-proof fn narrowing_only_takes_out(before: Map<PostKey, Parcel>, after: Map<PostKey, Parcel>) {
+proof fn narrowing_only_takes_out(before: Map<MailKey, Parcel>, after: Map<MailKey, Parcel>) {
   require is_narrowed(before.entry_list(), after.entry_list())
   claim only_takes_out(before, after)
 
@@ -28,9 +28,9 @@ proof fn narrowing_only_takes_out(before: Map<PostKey, Parcel>, after: Map<PostK
 }
 
 proof fn narrowing_filters_queue(
-  before: [MapEntry<PostKey, Parcel>],
-  after: [MapEntry<PostKey, Parcel>],
-  parcels: Map<PostKey, Parcel>,
+  before: [MapEntry<MailKey, Parcel>],
+  after: [MapEntry<MailKey, Parcel>],
+  parcels: Map<MailKey, Parcel>,
   board: Name,
 ) {
   require is_narrowed(before, after)
@@ -46,12 +46,12 @@ proof fn narrowing_filters_queue(
   }
 }
 
-proof fn empty_parcels_are_in_no_queue(entries: [MapEntry<PostKey, Parcel>], board: Name) {
+proof fn empty_parcels_are_in_no_queue(entries: [MapEntry<MailKey, Parcel>], board: Name) {
   claim queue_in(entries.filter(entry => not entry.value.queued_for.is_empty()), board)
     == queue_in(entries, board)
 }
 
-proof fn discarding_changes_no_queue(before: Map<PostKey, Parcel>, after: Map<PostKey, Parcel>) {
+proof fn discarding_changes_no_queue(before: Map<MailKey, Parcel>, after: Map<MailKey, Parcel>) {
   require identical(
     after.entry_list(),
     before.entry_list().filter(entry => not entry.value.queued_for.is_empty()),
@@ -66,9 +66,9 @@ proof fn discarding_changes_no_queue(before: Map<PostKey, Parcel>, after: Map<Po
 }
 
 proof fn new_parcel_goes_last(
-  before: Map<PostKey, Parcel>,
-  after: Map<PostKey, Parcel>,
-  key: PostKey,
+  before: Map<MailKey, Parcel>,
+  after: Map<MailKey, Parcel>,
+  key: MailKey,
 ) {
   require after.has(key)
   require identical(after.entry_list(), before.entry_list() + [MapEntry { key, value: after[key] }])
@@ -83,14 +83,16 @@ proof fn new_parcel_goes_last(
   }
 }
 
-proof fn only_subscribers_wait(parcels: Map<PostKey, Parcel>, subscriptions: Set<Subscription>) {
-  require every key: PostKey, board: Name {
-    if is_queued_in(parcels, key, board) {
-      subscriptions.has(Subscription { board, area: key.area })
+proof fn only_subscribers_wait(parcels: Map<MailKey, Parcel>, subscriptions: Set<Subscription>) {
+  require every key: MailKey, board: Name {
+    if key.address is :area(area) and is_queued_in(parcels, key, board) {
+      subscriptions.has(Subscription { board, area })
     }
   }
 
   claim every key, parcel in parcels {
-    every board in parcel.queued_for { subscriptions.has(Subscription { board, area: key.area }) }
+    if key.address is :area(area) {
+      every board in parcel.queued_for { subscriptions.has(Subscription { board, area }) }
+    }
   }
 }

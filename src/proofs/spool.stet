@@ -21,8 +21,8 @@ spec fn has_followed_requests(
           had
         }
     }
-    and every key: PostKey, board: Name {
-      is_canceled = board == sender and messages.has(:unsubscribe(Request { area: key.area }))
+    and every key: MailKey, board: Name {
+      is_canceled = board == sender and leaves_area(messages, key)
       after.room.is_queued(key, board) == (before.room.is_queued(key, board) and not is_canceled)
     }
 }
@@ -39,10 +39,10 @@ spec fn has_accepted_posts(
     and identical(after.waits, before.waits)
     and identical(after.room.neighbors, before.room.neighbors)
     and identical(after.room.subscriptions, before.room.subscriptions)
-    and every key: PostKey {
+    and every key: MailKey {
       after.room.known.has(key) == (before.room.known.has(key) or has_copy(messages, key))
     }
-    and every key: PostKey, board: Name {
+    and every key: MailKey, board: Name {
       after.room.is_queued(key, board)
         == ((before.room.is_queued(key, board) or is_newly_owed(before.room, messages, key, board))
           and not shows_seen(messages, sender, hub, key, board))
