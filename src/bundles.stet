@@ -1,7 +1,7 @@
 // Packs a neighbor's mail into bundles that are within its size limit.
 import ./message { MailKey }
 
-// A post, and the line that stands for it in a bundle.
+// A message, and the line that stands for it in a bundle.
 pub data Letter { key: MailKey, line: Text }
 
 pub type Bundle = List<Letter>

@@ -1,20 +1,37 @@
-// Decides which neighbors each post is queued for, and keeps it until they've all confirmed it.
+// Decides which neighbors each message is queued for, and keeps it until they've all confirmed it.
 // It knows nothing about calls or files.
 part proofs/mailroom
 
 import bytes { Bytes }
 import ./bundles { Letter }
-import ./message { Name, Post, MailKey }
+import ./message { Name, Post, Private, MailKey }
+import ./routes { Routes }
 
 pub data Subscription { board: Name, area: Name }
 
-// A post that's ready to send. One copy serves all the neighbors that it's queued for.
-data Parcel { line: Text, queued_for: Set<Name> }
+// A message that's ready to send. One copy serves all the neighbors that it's queued for.
+data Parcel {
+  line: Text,
+  queued_for: Set<Name>,
+  // These are only for a private message, which is held while it can't go on.
+  seen_by: List<Name> = [],
+  is_held: Bool = false,
+}
+
+fn Parcel.is_owed(self) -> Bool { @is_held or not @queued_for.is_empty() }
+
+fn Parcel.route(edit self, to: Name, routes: Routes) {
+  way = routes.way(to, @seen_by)
+  @queued_for.clear()
+  if way is :via(hop) { @queued_for.add(hop) }
+  @is_held = way is :blocked(_)
+}
 
 pub type Mailroom {
   pub readonly neighbors: Set<Name> = Set(),
   pub readonly subscriptions: Set<Subscription> = Set(),
-  // Every post that has ever arrived. None is forgotten, since a board may be off the air for
+  pub readonly routes: Routes = Routes {},
+  // Every message that has ever arrived. None is forgotten, since a board may be off the air for
   // months and then send what it was holding.
   pub readonly known: Set<MailKey> = Set(),
   // These are in the order that they arrived.
@@ -30,9 +47,12 @@ pub type Mailroom {
   }
 
   claim every method { never_queues_again(old self, self) }
-  claim every method except [accept] { only_takes_out(old @parcels, @parcels) }
-  claim every method except [accept] { identical(@known, old @known) }
+  claim every method except [accept, accept_private, keep] {
+    only_takes_out(old @parcels, @parcels)
+  }
+  claim every method except [accept, accept_private, keep] { identical(@known, old @known) }
   claim every method except [set_neighbors] { identical(@neighbors, old @neighbors) }
+  claim every method except [set_routes] { identical(@routes, old @routes) }
   claim every method except [subscribe, unsubscribe] {
     identical(@subscriptions, old @subscriptions)
   }
@@ -44,7 +64,7 @@ pub spec fn is_under(subscriptions: Set<Subscription>, key: MailKey, board: Name
   key.address is :area(area) and subscriptions.has(Subscription { board, area })
 }
 
-// A post that has arrived is remembered, and is never again added to anybody's queue.
+// A message that has arrived is remembered, and is never again added to anybody's queue.
 spec fn never_queues_again(before: Mailroom, after: Mailroom) -> Bool {
   every key: MailKey, board: Name {
     if before.known.has(key) {
@@ -84,7 +104,7 @@ fn is_queued_in(parcels: Map<MailKey, Parcel>, key: MailKey, board: Name) -> Boo
 pub fn Mailroom.letters_for(self, board: Name) -> List<Letter> {
   claim result == @queue(board)
 
-  // It has each post that's queued for the board once, and nothing else.
+  // It has each message that's queued for the board once, and nothing else.
   claim every letter in result { @is_queued(letter.key, board) }
   claim every key: MailKey {
     if @is_queued(key, board) { result.any(letter => letter.key == key) }
@@ -104,6 +124,23 @@ pub fn Mailroom.has_mail_for(self, board: Name, max_bytes: Size) -> Bool {
   claim result == @queue(board).any(letter => letter.line.size <= max_bytes)
 
   @parcels.any((_, parcel) => parcel.line.size <= max_bytes and parcel.queued_for.has(board))
+}
+
+// Returns the boards that have any mail waiting, whether or not they're still neighbors.
+pub fn Mailroom.boards_with_mail(self) -> Set<Name> {
+  var boards = Set<Name>()
+  for _, parcel in @parcels { boards.add_all(parcel.queued_for) }
+  boards
+}
+
+// Counts the private messages that are held, by the board that they're written to.
+pub fn Mailroom.count_held(self) -> Map<Name, Int> {
+  var counts = Map<Name, Int>()
+  for key, parcel in @parcels {
+    if parcel.is_held and key.address is :board(to) { counts.increment(to) }
+  }
+
+  counts
 }
 
 // Counts the posts that are waiting under each of these subscriptions, leaving out any with none.
@@ -156,6 +193,8 @@ pub fn Mailroom.set_neighbors(edit self, take neighbors: Set<Name>) {
 
   @neighbors = neighbors
 }
+
+pub fn Mailroom.set_routes(edit self, take routes: Routes) { @routes = routes }
 
 pub fn Mailroom.subscribe(edit self, added: Set<Subscription>) {
   claim identical(@parcels, old @parcels)
@@ -258,7 +297,21 @@ pub fn Mailroom.accept(edit self, post: Post) {
   }
 }
 
-// Notes that `receiver` has these posts.
+// Takes in a private message that has been stamped. A later copy changes nothing.
+pub fn Mailroom.accept_private(edit self, message: Private) {
+  if @known.has(message.key()) { return }
+  @keep(message)
+}
+
+// Queues a new private message for its next hop, or holds it.
+fn Mailroom.keep(edit self, message: Private) {
+  var parcel = Parcel { line: message.line(), queued_for: Set(), seen_by: message.seen_by }
+  parcel.route(message.to, @routes)
+  @known.add(message.key())
+  @parcels[message.key()] = parcel
+}
+
+// Notes that `receiver` has these messages.
 pub fn Mailroom.confirm(edit self, receiver: Name, keys: [MailKey]) {
   claim every key: MailKey, board: Name {
     @is_queued(key, board)
@@ -280,15 +333,15 @@ pub fn Mailroom.confirm(edit self, receiver: Name, keys: [MailKey]) {
   proof narrowing_only_takes_out(old @parcels, @parcels)
 }
 
-// Frees the posts that nobody is waiting for. It visits them all, so `confirm` doesn't call it.
+// Frees the messages that are owed to nobody. It visits them all, so `confirm` doesn't call it.
 pub fn Mailroom.discard_delivered(edit self) {
-  claim every _, parcel in @parcels { not parcel.queued_for.is_empty() }
+  claim every _, parcel in @parcels { parcel.is_held or not parcel.queued_for.is_empty() }
   claim every key: MailKey, board: Name {
     @is_queued(key, board) == (old self).is_queued(key, board)
   }
 
   claim every board: Name { @queue(board) == (old self).queue(board) }
 
-  @parcels.retain((_, parcel) => not parcel.queued_for.is_empty())
+  @parcels.retain((_, parcel) => parcel.is_owed())
   proof discarding_changes_no_queue(old @parcels, @parcels)
 }

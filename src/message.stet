@@ -24,6 +24,31 @@ pub data Post {
   body: Text = "",
 }
 
+// Why a private message can't go on.
+pub table Obstacle | words: Str {
+  no_route         | "no route"
+  circular         | "loop"
+}
+
+pub Obstacle is Json {
+  fn written_as(self) -> Text { @words }
+}
+
+// A message for one person, on the board `to`. Only a return has `returned`.
+pub data Private {
+  to: Name,
+  origin: Name,
+  id: Id,
+  seen_by: List<Name>,
+  recipient: Text = "",
+  author: Text = "",
+  subject: Text = "",
+  body: Text = "",
+  returned: Obstacle? = none,
+}
+
+pub Private is Json { null_is_none = false }
+
 // A post is written to an area, and a private message to a board.
 pub type Address = area(Name) | board(Name)
 
@@ -46,7 +71,7 @@ pub PostKey is Bytes
 // A neighbor's request about one of its own subscriptions.
 pub data Request { area: Name }
 
-pub type Message = public(Post) | subscribe(Request) | unsubscribe(Request)
+pub type Message = public(Post) | private(Private) | subscribe(Request) | unsubscribe(Request)
 
 pub Message is Json { tag = :member("type") }
 
@@ -56,8 +81,6 @@ pub fn Post.key(self) -> MailKey {
   MailKey { address: :area(@area), origin: @origin, id: @id }
 }
 
-// Notes that the post has come from `sender` to `hub`. They and its origin have all seen it,
-// whether or not the sender said so.
 pub fn Post.stamp(edit self, sender: Name, hub: Name) {
   claim every board: Name {
     @seen_by.has(board)
@@ -66,9 +89,15 @@ pub fn Post.stamp(edit self, sender: Name, hub: Name) {
 
   claim self == Post { ..old self, seen_by: @seen_by }
 
-  @seen_by.push_unique(@origin)
-  @seen_by.push_unique(sender)
-  @seen_by.push_unique(hub)
+  add_stamp(edit @seen_by, @origin, sender, hub)
+}
+
+// Notes that a message has come from `sender` to `hub`. They and its origin have all seen it,
+// whether or not the sender said so.
+fn add_stamp(edit seen_by: List<Name>, origin: Name, sender: Name, hub: Name) {
+  seen_by.push_unique(origin)
+  seen_by.push_unique(sender)
+  seen_by.push_unique(hub)
 }
 
 // Returns the post as it's sent in a bundle, with its line ending.
@@ -76,6 +105,22 @@ pub fn Post.line(self) -> Text {
   claim result.ends_with("\n") and parse(result[..result.size - 1]) == :public(self)
 
   json.encode(Message.public(self)) + "\n"
+}
+
+pub fn Private.key(self) -> MailKey {
+  claim result.address == :board(@to) and result.origin == @origin and result.id == @id
+
+  MailKey { address: :board(@to), origin: @origin, id: @id }
+}
+
+pub fn Private.stamp(edit self, sender: Name, hub: Name) {
+  add_stamp(edit @seen_by, @origin, sender, hub)
+}
+
+pub fn Private.line(self) -> Text {
+  claim result.ends_with("\n") and parse(result[..result.size - 1]) == :private(self)
+
+  json.encode(Message.private(self)) + "\n"
 }
 
 // Names the message for the log.

@@ -31,6 +31,41 @@ test "any post takes one line, and reads back" (post: Post) {
   expect parse(post.line()) == :public(post)
 }
 
+const private_sample = `{"type":"private","to":"barn","origin":"attic","id":"7","seen_by":[],"recipient":"Bob","author":"Ann","subject":"Disk","body":"Still for sale?"}`
+
+test "a private message or a return is written as it was read" {
+  text = private_sample.replace("}", each("}", `,"returned":"no route"}`, `,"returned":"loop"}`))
+  :private(private) = parse(text) else panic("it's private")
+  expect private.line() == "{text}\n"
+}
+
+test "a private message needs only its address, origin, id and seen-by list" {
+  expect parse(`{"type":"private","to":"barn","origin":"attic","id":"7","seen_by":[]}`)
+    == :private(Private { to: "barn", origin: "attic", id: "7", seen_by: [] })
+}
+
+test "a private message that's incomplete or ambiguous is refused" {
+  (from, to) = each(
+    (`"to":"barn",`, ""),
+    (`"barn"`, `"Barn"`),
+    (`"7"`, `""`),
+    (`"seen_by":[],`, ""),
+    (`"recipient"`, `"area"`),
+  )
+  expect parse(private_sample.replace(from, to)) fails json.Error { .. }
+}
+
+test "no other value of `returned` is taken, and a post can't have one" {
+  value = each(`null`, `""`, `"no_route"`, `"circular"`, `"Loop"`, `false`, `0`, `{"loop":[]}`)
+  expect parse(private_sample.replace("}", `,"returned":` + value + "}")) fails json.Error { .. }
+  expect parse(sample.replace("}", `,"returned":"loop"}`)) fails json.Error { .. }
+}
+
+test "any private message takes one line, and reads back" (private: Private) {
+  expect private.line().count("\n") == 1
+  expect parse(private.line()) == :private(private)
+}
+
 test "a stamp adds the origin, the sender and the hub, once each" {
   var post = Post { area: "c64", origin: "attic", id: "1", seen_by: ["barn"] }
   post.stamp("barn", "hub")

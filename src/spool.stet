@@ -36,8 +36,8 @@ fn State.new() -> State { State { room: Mailroom.new(), listed: Set() } }
 fn State.apply(edit self, take record: Record) {
   claim has_applied(old self, self, record)
 
-  // The posts that are accepted are the record's, with their text and in their order.
-  claim before State.accept_posts(_, _, _, accepted) {
+  // The messages that are accepted are the record's, with their text and in their order.
+  claim before State.accept_mail(_, _, _, accepted) {
     record is :received(_, _, messages) and accepted == messages
   }
 
@@ -62,6 +62,7 @@ fn State.configure(edit self, take roster: Roster) {
   @listed.retain(subscription => not roster.neighbors.has(subscription.board))
   @listed.add_all(roster.subscriptions)
   @room.set_neighbors(roster.neighbors)
+  @room.set_routes(roster.routes)
 }
 
 // Returns the areas that the operator has taken away from boards that are still in the roster.
@@ -74,7 +75,7 @@ fn State.unpack(edit self, sender: Name, hub: Name, take messages: List<Message>
 
   // The requests can all go first, since a board's own posts are never queued for it.
   @follow_requests(sender, messages)
-  @accept_posts(sender, hub, messages)
+  @accept_mail(sender, hub, messages)
 }
 
 fn State.follow_requests(edit self, sender: Name, messages: [Message]) {
@@ -95,7 +96,7 @@ fn State.follow_requests(edit self, sender: Name, messages: [Message]) {
     }
 
     match message {
-      :public(_) => {}
+      :public(_) | :private(_) => {}
       :subscribe(request) => added.add(Subscription { board: sender, area: request.area })
       :unsubscribe(request) => {
         subscription = Subscription { board: sender, area: request.area }
@@ -109,24 +110,23 @@ fn State.follow_requests(edit self, sender: Name, messages: [Message]) {
   @room.subscribe(added)
 }
 
-fn State.accept_posts(edit self, sender: Name, hub: Name, take messages: List<Message>) {
-  claim has_accepted_posts(old self, self, sender, hub, messages)
+fn State.accept_mail(edit self, sender: Name, hub: Name, take messages: List<Message>) {
+  claim has_accepted_mail(old self, self, sender, hub, messages)
 
-  // Each post is accepted once, in order, as coming from this sender.
-  claim State.accept_post.calls.size == posts_in(messages).size
-  claim before State.accept_post(_, from, to, post) {
-    from == sender and to == hub and posts_in(messages).get(State.accept_post.calls.size) == post
+  // Each message is accepted once, in order, as coming from this sender.
+  claim State.accept.calls.size == messages.size
+  claim before State.accept(_, from, to, message) {
+    from == sender and to == hub and messages.get(State.accept.calls.size) == message
   }
 
   for at, message in take messages {
-    invariant State.accept_post.calls.size == posts_in((old messages)[..at]).size
+    invariant State.accept.calls.size == at
 
     // The state is as it would be if the bundle ended here.
-    invariant has_accepted_posts(old self, self, sender, hub, (old messages)[..at])
+    invariant has_accepted_mail(old self, self, sender, hub, (old messages)[..at])
 
     spec before = self
-    proof posts_keep_their_order(old messages, at)
-    if take message is :public(post) { @accept_post(sender, hub, post) }
+    @accept(sender, hub, message)
     proof accepting_adds_up(
       old self,
       before,
@@ -139,18 +139,31 @@ fn State.accept_posts(edit self, sender: Name, hub: Name, take messages: List<Me
   }
 }
 
-fn State.accept_post(edit self, sender: Name, hub: Name, take post: Post) {
-  claim has_accepted_posts(old self, self, sender, hub, [:public(post)])
+fn State.accept(edit self, sender: Name, hub: Name, take message: Message) {
+  claim has_accepted_mail(old self, self, sender, hub, [message])
 
-  // What's queued is the post that arrived, with nothing changed but the stamp in its seen-by list.
+  // What's queued is what arrived, with nothing changed but the stamp in its seen-by list.
   claim before Mailroom.accept(_, stamped) {
-    stamped == Post { ..post, seen_by: stamped.seen_by } and every board: Name {
-      stamped.seen_by.has(board) == has_seen(post, sender, hub, board)
-    }
+    message is :public(post)
+      and stamped == Post { ..post, seen_by: stamped.seen_by }
+      and every board: Name {
+        stamped.seen_by.has(board) == has_seen(post, sender, hub, board)
+      }
   }
 
-  post.stamp(sender, hub)
-  @room.accept(post)
+  match take message {
+    :public(arrived) => {
+      var post = arrived
+      post.stamp(sender, hub)
+      @room.accept(post)
+    }
+    :private(arrived) => {
+      var private = arrived
+      private.stamp(sender, hub)
+      @room.accept_private(private)
+    }
+    :subscribe(_) | :unsubscribe(_) => {}
+  }
 }
 
 fn State.replay(edit self, saved: [u8]) -> Bool {

@@ -103,10 +103,6 @@ spec fn shows_seen(
   })
 }
 
-spec fn posts_in(messages: [Message]) -> [Post] {
-  messages.filter_map(message => if message is :public(post) { some(post) } else { none })
-}
-
 spec fn has_copy(messages: [Message], key: MailKey) -> Bool {
   messages.any(message => message is :public(post) and is_copy_of(post, key))
 }

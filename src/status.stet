@@ -3,15 +3,21 @@ import ./config { Neighbor }
 import ./mailroom { Mailroom }
 import ./message { Name }
 
-// Returns a line for each neighbor, and for each former neighbor that still has mail.
+// Returns a line for each neighbor, for each former neighbor that still has mail, and for each
+// board whose private mail is held.
 pub fn report(room: Mailroom, neighbors: [Neighbor]) -> List<Text> {
   var lines = neighbors.map(neighbor => describe(room, neighbor))
-  for board in Set.of(room.subscriptions.map(subscription => subscription.board)) {
+  subscribers = Set.of(room.subscriptions.map(subscription => subscription.board))
+  for board in subscribers.union(room.boards_with_mail()) {
     if neighbors.any(neighbor => neighbor.name == board) { continue }
     waiting = room.letters_for(board).size
     if waiting > 0 {
       lines.push("{board}: {waiting} waiting, but it isn't in the config")
     }
+  }
+
+  for (to, held) in room.count_held().into_list().sorted() {
+    lines.push("no route to {to}: {held} held")
   }
 
   lines

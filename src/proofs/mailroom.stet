@@ -47,15 +47,11 @@ proof fn narrowing_filters_queue(
 }
 
 proof fn empty_parcels_are_in_no_queue(entries: [MapEntry<MailKey, Parcel>], board: Name) {
-  claim queue_in(entries.filter(entry => not entry.value.queued_for.is_empty()), board)
-    == queue_in(entries, board)
+  claim queue_in(entries.filter(entry => entry.value.is_owed()), board) == queue_in(entries, board)
 }
 
 proof fn discarding_changes_no_queue(before: Map<MailKey, Parcel>, after: Map<MailKey, Parcel>) {
-  require identical(
-    after.entry_list(),
-    before.entry_list().filter(entry => not entry.value.queued_for.is_empty()),
-  )
+  require identical(after.entry_list(), before.entry_list().filter(entry => entry.value.is_owed()))
   claim every board: Name {
     queue_in(after.entry_list(), board) == queue_in(before.entry_list(), board)
   } by {

@@ -1,4 +1,4 @@
-// What a bundle's requests and its posts each do, and lemmas that lead from one post to them all.
+// What a bundle's requests and its mail each do, and a lemma from one message to them all.
 part of spool
 
 spec fn has_followed_requests(
@@ -27,7 +27,7 @@ spec fn has_followed_requests(
     }
 }
 
-spec fn has_accepted_posts(
+spec fn has_accepted_mail(
   before: State,
   after: State,
   sender: Name,
@@ -58,16 +58,7 @@ proof fn accepting_adds_up(
   earlier: [Message],
   message: Message,
 ) {
-  require has_accepted_posts(first, second, sender, hub, earlier)
-  require has_accepted_posts(second, third, sender, hub, [message])
-  claim has_accepted_posts(first, third, sender, hub, earlier + [message])
-}
-
-proof fn posts_keep_their_order(messages: [Message], at: Int) {
-  require 0 <= at < messages.size
-  claim if messages[at] is :public(post) {
-    posts_in(messages).get(posts_in(messages[..at]).size) == post
-  }
-
-  if at < messages.size - 1 { posts_keep_their_order(messages[..messages.size - 1], at) }
+  require has_accepted_mail(first, second, sender, hub, earlier)
+  require has_accepted_mail(second, third, sender, hub, [message])
+  claim has_accepted_mail(first, third, sender, hub, earlier + [message])
 }

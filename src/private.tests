@@ -1,0 +1,100 @@
+// Scenes with private mail.
+import server/scenarios { run_command, send_sigterm, start, write_file }
+import ./club {
+  add_default_route, bundle, call_in, collect, config_of, deliver, neighbor, post, relayed, say,
+  take_mail, with_config,
+}
+
+with scenarios
+
+// Far is reached through barn. Each board has room for one private message in a bundle.
+fn club() -> Text {
+  config_of([neighbor("attic"), neighbor("barn", `,"routes":["far"]`), neighbor("den")])
+}
+
+// Returns the line of a private message. `seen_by` has spaces between its names.
+fn private(to: Str, id: Str, seen_by: Str = "", origin: Str = "attic") -> Text {
+  `{"type":"private","to":"TO","origin":"ORIGIN","id":"ID","seen_by":[SEEN],"recipient":"Bob","author":"Ann","subject":"Disk","body":"Still for sale?"}`
+      .replace("TO", to)
+      .replace("ORIGIN", origin)
+      .replace("ID", id)
+      .replace("SEEN", seen_by.words().map(board => "\"{board}\"").join(","))
+    + "\n"
+}
+
+// Returns a message from attic as the hub forwards it.
+fn forwarded(to: Str, id: Str) -> Text { private(to, id, "attic hub") }
+
+fn as_return(line: Str, reason: Str) -> Text { line.replace("}", ",\"returned\":\"{reason}\"}") }
+
+// Returns the lines of `status`, without the boards' areas.
+fn status() -> Text {
+  report = run_command("status --config hub.json --spool spool").stdout
+  report.lines().map(line => line.cut(';').0).join("; ")
+}
+
+fn restart_with(config: Str) {
+  send_sigterm()
+  write_file("hub.json", config)
+  start([])
+}
+
+test "a private message waits for its next hop alone, whatever the subscriptions" {
+  with_config(club(), () => {
+    for _ in 0..2 {
+      deliver("attic", [post(1), private("barn", "1"), private("far", "1")])
+    }
+
+    expect status() == "attic: 0 waiting; barn: 3 waiting; den: 1 waiting"
+
+    call_in("barn")
+    expect say("barn", bundle(1, [`{"type":"unsubscribe","area":"c64"}` + "\n"])) == "GOT 1\n"
+    expect take_mail("barn", "DONE\n") == forwarded("barn", "1") + forwarded("far", "1")
+    expect collect("den") == relayed(1)
+  })
+}
+
+test "private mail goes among the posts in order of arrival, and isn't taken for one" {
+  with_config(add_default_route(club(), "barn"), () => {
+    deliver("attic", [post(1), private("c64", "1"), post(2), private("c64", "3"), post(3)])
+    expect collect("barn")
+      == relayed(1) + forwarded("c64", "1") + relayed(2) + forwarded("c64", "3") + relayed(3)
+  })
+}
+
+test "a later copy changes nothing, even one that the next hop has seen" {
+  with_config(club(), () => {
+    deliver("attic", [private("far", "1")])
+    deliver("den", [private("far", "1", "barn").replace("Disk", "Tape")])
+    expect collect("barn") == forwarded("far", "1")
+    deliver("attic", [private("far", "1")])
+    expect status() == "attic: 0 waiting; barn: 0 waiting; den: 0 waiting"
+  })
+}
+
+test "a private message over its next hop's limit waits, and later mail goes past it" {
+  with_config(club(), () => {
+    deliver("attic", [private("far", "1").replace("Disk", "x".repeat(200)), private("far", "2")])
+    expect collect("barn") == forwarded("far", "2")
+    size = forwarded("far", "1").size - "Disk".size + 200
+    expect status().contains("barn: 1 waiting (1 over its size limit, up to {size} bytes)")
+  })
+}
+
+test "status ends with the held mail, sorted by name" {
+  with_config(club(), () => {
+    stuck = [private("moon", "1"), private("far", "1", "barn"), private("moon", "2")]
+    deliver("attic", stuck.map(line => as_return(line, "loop")))
+    expect status()
+      == "attic: 0 waiting; barn: 0 waiting; den: 0 waiting; "
+        + "no route to far: 1 held; no route to moon: 2 held"
+  })
+}
+
+test "status lists a former neighbor that has private mail and no areas" {
+  with_config(club().replace(`"c64"`, ""), () => {
+    deliver("attic", [private("barn", "1")])
+    restart_with(config_of([neighbor("attic")]))
+    expect status() == "attic: 0 waiting; barn: 1 waiting, but it isn't in the config"
+  })
+}
