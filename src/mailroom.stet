@@ -50,7 +50,7 @@ pub type Mailroom {
   claim every method except [accept, accept_private, keep] {
     only_takes_out(old @parcels, @parcels)
   }
-  claim every method except [accept, accept_private, keep] { identical(@known, old @known) }
+  claim every method except [accept, accept_private] { identical(@known, old @known) }
   claim every method except [set_neighbors] { identical(@neighbors, old @neighbors) }
   claim every method except [set_routes] { identical(@routes, old @routes) }
   claim every method except [subscribe, unsubscribe] {
@@ -297,9 +297,17 @@ pub fn Mailroom.accept(edit self, post: Post) {
   }
 }
 
-// Takes in a private message that has been stamped. A later copy changes nothing.
-pub fn Mailroom.accept_private(edit self, message: Private) {
-  if @known.has(message.key()) { return }
+// Takes in a stamped private message, and returns it if it can't go on. A later copy changes
+// nothing.
+pub fn Mailroom.accept_private(edit self, message: Private, hub: Name) {
+  if not @known.add(message.key()) { return }
+  if message.returned is none and @routes.way(message.to, message.seen_by) is :blocked(obstacle) {
+    // If a board has used the return's key, the return would be ignored as a later copy. The
+    // original is then held, so that it isn't lost.
+    reply = message.as_return(hub, obstacle)
+    if @known.add(reply.key()) { return @keep(reply) }
+  }
+
   @keep(message)
 }
 
@@ -307,7 +315,6 @@ pub fn Mailroom.accept_private(edit self, message: Private) {
 fn Mailroom.keep(edit self, message: Private) {
   var parcel = Parcel { line: message.line(), queued_for: Set(), seen_by: message.seen_by }
   parcel.route(message.to, @routes)
-  @known.add(message.key())
   @parcels[message.key()] = parcel
 }
 

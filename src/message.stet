@@ -117,6 +117,18 @@ pub fn Private.stamp(edit self, sender: Name, hub: Name) {
   add_stamp(edit @seen_by, @origin, sender, hub)
 }
 
+// Returns what `hub` sends back in this message's place.
+pub fn Private.as_return(self, hub: Name, obstacle: Obstacle) -> Private {
+  Private {
+    ..self,
+    to: @origin,
+    origin: hub,
+    id: "{@to} {@id}",
+    seen_by: [hub],
+    returned: obstacle,
+  }
+}
+
 pub fn Private.line(self) -> Text {
   claim result.ends_with("\n") and parse(result[..result.size - 1]) == :private(self)
 

@@ -1,5 +1,5 @@
 // Scenes with private mail.
-import server/scenarios { run_command, send_sigterm, start, write_file }
+import server/scenarios { kill, run_command, send_sigterm, start, write_file }
 import ./club {
   add_default_route, bundle, call_in, collect, config_of, deliver, neighbor, post, relayed, say,
   take_mail, with_config,
@@ -26,6 +26,11 @@ fn private(to: Str, id: Str, seen_by: Str = "", origin: Str = "attic") -> Text {
 fn forwarded(to: Str, id: Str) -> Text { private(to, id, "attic hub") }
 
 fn as_return(line: Str, reason: Str) -> Text { line.replace("}", ",\"returned\":\"{reason}\"}") }
+
+// Returns the hub's return of a message, where `id` has the original's `to` and id.
+fn returned(to: Str, id: Str, reason: Str) -> Text {
+  as_return(private(to, id, "hub", "hub"), reason)
+}
 
 // Returns the lines of `status`, without the boards' areas.
 fn status() -> Text {
@@ -96,5 +101,58 @@ test "status lists a former neighbor that has private mail and no areas" {
     deliver("attic", [private("barn", "1")])
     restart_with(config_of([neighbor("attic")]))
     expect status() == "attic: 0 waiting; barn: 1 waiting, but it isn't in the config"
+  })
+}
+
+test "a message with no route is returned on the same call, and only once" {
+  with_config(club(), () => {
+    call_in("attic")
+    expect say("attic", bundle(1, [private("moon", "7")])) == "GOT 1\n"
+    expect take_mail("attic", "DONE\n")
+      == `{"type":"private","to":"attic","origin":"hub","id":"moon 7","seen_by":["hub"],"recipient":"Bob","author":"Ann","subject":"Disk","body":"Still for sale?","returned":"no route"}`
+        + "\n"
+
+    kill()
+    start([])
+    deliver("attic", [private("moon", "7")])
+    expect status() == "attic: 0 waiting; barn: 0 waiting; den: 0 waiting"
+  })
+}
+
+test "a message that would loop is returned, and a return that would is held" {
+  with_config(add_default_route(club(), "barn"), () => {
+    deliver("attic", [private("moon", "1")])
+    call_in("barn")
+    expect say("barn", bundle(1, [private("moon", "2", origin: "far")])) == "GOT 1\n"
+    expect take_mail("barn", "DONE\n") == forwarded("moon", "1") + returned("far", "moon 2", "loop")
+
+    deliver("barn", [as_return(private("moon", "3", origin: "far"), "no route")])
+    expect status() == "attic: 0 waiting; barn: 0 waiting; den: 0 waiting; no route to moon: 1 held"
+  })
+}
+
+test "a message to the hub or to its own sender is returned, even with a default route" {
+  with_config(add_default_route(club(), "barn"), () => {
+    call_in("attic")
+    expect say("attic", bundle(1, [private("hub", "1"), private("attic", "1")])) == "GOT 1\n"
+    expect take_mail("attic", "DONE\n")
+      == returned("attic", "hub 1", "no route") + returned("attic", "attic 1", "loop")
+  })
+}
+
+test "another hub's return is passed on, and the hub's own is held if it has no route" {
+  with_config(club(), () => {
+    deliver("attic", [as_return(private("far", "1"), "loop"), private("moon", "1", origin: "mars")])
+    expect collect("barn") == as_return(forwarded("far", "1"), "loop")
+    expect status().ends_with("den: 0 waiting; no route to mars: 1 held")
+  })
+}
+
+test "a message isn't lost to a board that has used the key of its return" {
+  with_config(club(), () => {
+    deliver("den", [private("attic", "moon 7", origin: "hub")])
+    expect collect("attic") == private("attic", "moon 7", "hub den", "hub")
+    deliver("attic", [private("moon", "7")])
+    expect status().ends_with("den: 0 waiting; no route to moon: 1 held")
   })
 }

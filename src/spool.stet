@@ -160,7 +160,7 @@ fn State.accept(edit self, sender: Name, hub: Name, take message: Message) {
     :private(arrived) => {
       var private = arrived
       private.stamp(sender, hub)
-      @room.accept_private(private)
+      @room.accept_private(private, hub)
     }
     :subscribe(_) | :unsubscribe(_) => {}
   }
