@@ -1,5 +1,6 @@
 // Helpers for scenes, which run the real main on a simulated machine and play its neighbors.
-import server/scenarios { write_bytes_until }
+import net
+import server/scenarios { listen_at, write_bytes_until }
 import ./main
 
 // Returns a neighbor's entry in the config. It takes c64, and two of `post`'s lines in a bundle.
@@ -86,4 +87,20 @@ pub fn take_mail(line: Str, cue: Str) -> Text {
 pub fn collect(board: Str) -> Text {
   call_in(board)
   take_mail(board, "DONE\n")
+}
+
+pub fn dialed(name: Str, port: Int, hours: Str = "00:00-24:00") -> Text {
+  neighbor(name, ",\"phone\":\"127.0.0.1:{port}\",\"hours\":[\"{hours}\"]")
+}
+
+// Picks up at `port` with a greeting, and returns what the hub says. Returns none if the phone
+// doesn't ring in time.
+pub fn pick_up(line: Str, port: net.Port, greeting: Str, patience: Duration) -> Text? {
+  listen_at(line, port)
+  heard = write_bytes_until(line, greeting, patience, reply => reply.body.ends_with("\n"))
+  if heard.end is :refused { none } else { heard.body }
+}
+
+pub fn answer_as(board: Str, port: net.Port, patience: Duration = 6s) {
+  expect pick_up(board, port, "CONNECT {board}\n", patience) == "HELLO hub {board}-word\n"
 }

@@ -7,26 +7,11 @@ import server/scenarios {
   set_disk_fault, start, wait, write_bytes_until, write_file,
 }
 import ./club {
-  bundle, call_in, collect, config_of, deliver, neighbor, post, relayed, say, take_mail, with_hub,
+  answer_as, bundle, call_in, collect, config_of, deliver, dialed, neighbor, pick_up, post, relayed,
+  say, take_mail, with_hub,
 }
 
 with scenarios
-
-fn dialed(name: Str, port: Int, hours: Str = "00:00-24:00") -> Text {
-  neighbor(name, ",\"phone\":\"127.0.0.1:{port}\",\"hours\":[\"{hours}\"]")
-}
-
-// Picks up at `port` with a greeting, and returns what the hub says. Returns none if the phone
-// doesn't ring in time.
-fn pick_up(line: Str, port: net.Port, greeting: Str, patience: Duration) -> Text? {
-  listen_at(line, port)
-  heard = write_bytes_until(line, greeting, patience, reply => reply.body.ends_with("\n"))
-  if heard.end is :refused { none } else { heard.body }
-}
-
-fn answer_as(board: Str, port: net.Port, patience: Duration = 6s) {
-  expect pick_up(board, port, "CONNECT {board}\n", patience) == "HELLO hub {board}-word\n"
-}
 
 test "the hub dials when there's mail, and takes the neighbor's in the same call" {
   with_hub([neighbor("attic"), dialed("barn", 2401)], () => {

@@ -194,7 +194,16 @@ pub fn Mailroom.set_neighbors(edit self, take neighbors: Set<Name>) {
   @neighbors = neighbors
 }
 
-pub fn Mailroom.set_routes(edit self, take routes: Routes) { @routes = routes }
+// Routes every waiting or held private message again, unless it's waiting for its own board.
+pub fn Mailroom.set_routes(edit self, take routes: Routes) {
+  for key, edit parcel in @parcels {
+    if key.address is :board(to) and parcel.is_owed() and not parcel.queued_for.has(to) {
+      parcel.route(to, routes)
+    }
+  }
+
+  @routes = routes
+}
 
 pub fn Mailroom.subscribe(edit self, added: Set<Subscription>) {
   claim identical(@parcels, old @parcels)

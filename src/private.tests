@@ -1,8 +1,8 @@
 // Scenes with private mail.
-import server/scenarios { kill, run_command, send_sigterm, start, write_file }
+import server/scenarios { kill, listen_at, run_command, send_sigterm, start, write_file }
 import ./club {
-  add_default_route, bundle, call_in, collect, config_of, deliver, neighbor, post, relayed, say,
-  take_mail, with_config,
+  add_default_route, answer_as, bundle, call_in, collect, config_of, deliver, dialed, neighbor,
+  post, relayed, say, take_mail, with_config,
 }
 
 with scenarios
@@ -154,5 +154,49 @@ test "a message isn't lost to a board that has used the key of its return" {
     expect collect("attic") == private("attic", "moon 7", "hub den", "hub")
     deliver("attic", [private("moon", "7")])
     expect status().ends_with("den: 0 waiting; no route to moon: 1 held")
+  })
+}
+
+test "a start routes private mail again, unless it's waiting for its own board" {
+  with_config(club(), () => {
+    deliver("attic", [private("far", "1"), private("barn", "1")])
+    restart_with(config_of([neighbor("attic"), neighbor("den")]))
+    expect status()
+      == "attic: 0 waiting; den: 0 waiting; "
+        + "barn: 1 waiting, but it isn't in the config; no route to far: 1 held"
+
+    listen_at("den", 2401)
+    restart_with(add_default_route(config_of([neighbor("attic"), dialed("den", 2401)]), "den"))
+    answer_as("den", 2401)
+    expect take_mail("den", "WELCOME\n") == forwarded("far", "1")
+
+    restart_with(club())
+    expect collect("barn") == forwarded("barn", "1")
+  })
+}
+
+test "mail that's routed again keeps its place, and is held if its new hop has seen it" {
+  with_config(club(), () => {
+    deliver("attic", [post(1), private("far", "1"), private("far", "2", "den"), post(2)])
+    restart_with(config_of([neighbor("attic"), neighbor("den", `,"routes":["far"]`)]))
+    expect collect("den") == relayed(1) + forwarded("far", "1") + relayed(2)
+    expect collect("attic") == "" and status().ends_with("no route to far: 1 held")
+
+    restart_with(club())
+    expect collect("barn") == relayed(1) + private("far", "2", "den attic hub") + relayed(2)
+  })
+}
+
+test "--cancel-mail keeps private mail, and a start that's refused doesn't route it again" {
+  with_config(club(), () => {
+    deliver("attic", [post(1), private("barn", "1"), private("far", "1")])
+    send_sigterm()
+    boards = [neighbor("attic"), neighbor("barn"), neighbor("den", `,"routes":["far"]`)]
+    write_file("hub.json", config_of(boards).replace("c64", "pet"))
+    expect run_command("run --config hub.json --spool spool").exit_code == 2
+    expect status() == "attic: 0 waiting; barn: 3 waiting; den: 1 waiting"
+
+    start(["run", "--cancel-mail", "--config", "hub.json", "--spool", "spool"])
+    expect collect("barn") == forwarded("barn", "1") and collect("den") == forwarded("far", "1")
   })
 }
