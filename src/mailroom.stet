@@ -4,7 +4,7 @@ part proofs/mailroom
 
 import bytes { Bytes }
 import ./bundles { Letter }
-import ./message { Name, Post, Private, MailKey }
+import ./message { Name, Obstacle, Post, Private, MailKey }
 import ./routes { Routes }
 
 pub data Subscription { board: Name, area: Name }
@@ -20,12 +20,23 @@ data Parcel {
 
 fn Parcel.is_owed(self) -> Bool { @is_held or not @queued_for.is_empty() }
 
-fn Parcel.route(edit self, to: Name, routes: Routes) {
-  way = routes.way(to, @seen_by)
+// Returns the obstacle if the message is held, and wasn't before.
+fn Parcel.route(edit self, to: Name, routes: Routes) -> Obstacle? {
   @queued_for.clear()
-  if way is :via(hop) { @queued_for.add(hop) }
-  @is_held = way is :blocked(_)
+  was_held = replace(edit @is_held, false)
+  match routes.way(to, @seen_by) {
+    :via(hop) => @queued_for.add(hop)
+    :blocked(obstacle) => {
+      @is_held = true
+      if not was_held { return obstacle }
+    }
+  }
+
+  none
 }
+
+// What the operator is told of a private message that can't go on.
+pub type Notice = returned(MailKey, Obstacle) | held(MailKey, Obstacle)
 
 pub type Mailroom {
   pub readonly neighbors: Set<Name> = Set(),
@@ -195,14 +206,16 @@ pub fn Mailroom.set_neighbors(edit self, take neighbors: Set<Name>) {
 }
 
 // Routes every waiting or held private message again, unless it's waiting for its own board.
-pub fn Mailroom.set_routes(edit self, take routes: Routes) {
+pub fn Mailroom.set_routes(edit self, take routes: Routes) -> List<Notice> {
+  var notices = List<Notice>()
   for key, edit parcel in @parcels {
     if key.address is :board(to) and parcel.is_owed() and not parcel.queued_for.has(to) {
-      parcel.route(to, routes)
+      if parcel.route(to, routes) is some(obstacle) { notices.push(:held(key, obstacle)) }
     }
   }
 
   @routes = routes
+  notices
 }
 
 pub fn Mailroom.subscribe(edit self, added: Set<Subscription>) {
@@ -308,23 +321,26 @@ pub fn Mailroom.accept(edit self, post: Post) {
 
 // Takes in a stamped private message, and returns it if it can't go on. A later copy changes
 // nothing.
-pub fn Mailroom.accept_private(edit self, message: Private, hub: Name) {
-  if not @known.add(message.key()) { return }
+pub fn Mailroom.accept_private(edit self, message: Private, hub: Name) -> List<Notice> {
+  if not @known.add(message.key()) { return [] }
   if message.returned is none and @routes.way(message.to, message.seen_by) is :blocked(obstacle) {
     // If a board has used the return's key, the return would be ignored as a later copy. The
     // original is then held, so that it isn't lost.
     reply = message.as_return(hub, obstacle)
-    if @known.add(reply.key()) { return @keep(reply) }
+    if @known.add(reply.key()) {
+      return [Notice.returned(message.key(), obstacle)] + @keep(reply)
+    }
   }
 
   @keep(message)
 }
 
 // Queues a new private message for its next hop, or holds it.
-fn Mailroom.keep(edit self, message: Private) {
+fn Mailroom.keep(edit self, message: Private) -> List<Notice> {
   var parcel = Parcel { line: message.line(), queued_for: Set(), seen_by: message.seen_by }
-  parcel.route(message.to, @routes)
+  held_for = parcel.route(message.to, @routes)
   @parcels[message.key()] = parcel
+  if held_for is some(obstacle) { [:held(message.key(), obstacle)] } else { [] }
 }
 
 // Notes that `receiver` has these messages.

@@ -1,5 +1,7 @@
 // Scenes with private mail.
-import server/scenarios { kill, listen_at, run_command, send_sigterm, start, write_file }
+import server/scenarios {
+  checkpoint, kill, listen_at, run_command, send_sigterm, start, write_file,
+}
 import ./club {
   add_default_route, answer_as, bundle, call_in, collect, config_of, deliver, dialed, neighbor,
   post, relayed, say, take_mail, with_config,
@@ -198,5 +200,54 @@ test "--cancel-mail keeps private mail, and a start that's refused doesn't route
 
     start(["run", "--cancel-mail", "--config", "hub.json", "--spool", "spool"])
     expect collect("barn") == forwarded("barn", "1") and collect("den") == forwarded("far", "1")
+  })
+}
+
+test "a message is logged once when it's returned or becomes held, without its text" {
+  with_config(club(), () => {
+    since = checkpoint()
+    stuck = [private("far", "1"), private("far", "2", "barn"), private("moon", "3", origin: "mars")]
+    for _ in 0..2 { deliver("den", stuck) }
+    for _ in 0..2 { restart_with(config_of([neighbor("attic")])) }
+    expect since.log_lines().filter(line => line.contains("private")) == [
+      `returned the private message to far from attic with id 2: loop`,
+      `returned the private message to moon from mars with id 3: "no route"`,
+      `holding the private message to mars from hub with id "moon 3": "no route"`,
+      `holding the private message to far from attic with id 1: "no route"`,
+    ]
+    expect run_command("status --config hub.json --spool spool").stderr == ""
+    expect not since.was_logged("Disk") and not since.was_logged("sale")
+  })
+}
+
+test "a private message that's refused alone is kept and logged, but not a reason that quotes it" {
+  with_config(club(), () => {
+    deliver("attic", [private("far", "7"), post(1)])
+    since = checkpoint()
+    call_in("barn")
+    expect say("barn", "DONE\n") == bundle(1, [forwarded("far", "7"), relayed(1)])
+    expect say("barn", "REFUSED {forwarded("far", "7")}") == bundle(2, [forwarded("far", "7")])
+    expect say("barn", "REFUSED nothing is for sale\n") == bundle(3, [relayed(1)])
+    expect say("barn", "REFUSED rude\n") == "DONE\n"
+    expect since.log_lines().filter(line => line.starts_with("kept")) == [
+      "kept bundle 1, which has private mail, and which barn refused",
+      "kept bundle 2, which has private mail, and which barn refused",
+      "kept the private message to far from attic with id 7, which barn refused",
+      "kept bundle 3, which barn refused: rude",
+      "kept the post in c64 from attic with id 1, which barn refused",
+    ]
+    expect collect("barn") == forwarded("far", "7") + relayed(1)
+  })
+}
+
+test "the text of a malformed private message isn't logged" {
+  body = each(`["sale"]`, `{"sale":1}`, `sale`, `"for "sale""`, `"a","sale":"b"`, `"sale\q"`)
+  with_config(club(), () => {
+    since = checkpoint()
+    call_in("attic")
+    bad = private("far", "1").replace(`"Still for sale?"`, body)
+    expect say("attic", bundle(1, [bad])).starts_with("REFUSED message 1: ")
+    expect since.was_logged("refused bundle 1")
+    expect not since.was_logged("Disk") and not since.was_logged("sale")
   })
 }

@@ -7,7 +7,7 @@ import bytes { Bytes }
 import error
 import server/wal
 import ./bundles { Bundle }
-import ./mailroom { Mailroom, Subscription }
+import ./mailroom { Mailroom, Notice, Subscription }
 import ./message { Message, Name, Post, MailKey, Request }
 import ./redial { Wait }
 import ./routes { Routes }
@@ -33,7 +33,7 @@ Record is Bytes { is_saved = true }
 
 fn State.new() -> State { State { room: Mailroom.new(), listed: Set() } }
 
-fn State.apply(edit self, take record: Record) {
+fn State.apply(edit self, take record: Record) -> List<Notice> {
   claim has_applied(old self, self, record)
 
   // The messages that are accepted are the record's, with their text and in their order.
@@ -43,15 +43,17 @@ fn State.apply(edit self, take record: Record) {
 
   match take record {
     :snapshot(state) => self = state
-    :configured(roster) => @configure(roster)
-    :received(sender, hub, messages) => @unpack(sender, hub, messages)
+    :configured(roster) => return @configure(roster)
+    :received(sender, hub, messages) => return @unpack(sender, hub, messages)
     :confirmed(receiver, keys) => @room.confirm(receiver, keys)
     :rescheduled(board, some(wait)) => @waits[board] = wait
     :rescheduled(board, none) => _ = @waits.swap_remove(board)
   }
+
+  []
 }
 
-fn State.configure(edit self, take roster: Roster) {
+fn State.configure(edit self, take roster: Roster) -> List<Notice> {
   claim has_followed_roster(old self, self, roster)
 
   // Only the edits are applied, so a restart doesn't undo a board's own requests.
@@ -70,7 +72,7 @@ fn State.removals(self, roster: Roster) -> Set<Subscription> {
   @listed.difference(roster.subscriptions).filter(removed => roster.neighbors.has(removed.board))
 }
 
-fn State.unpack(edit self, sender: Name, hub: Name, take messages: List<Message>) {
+fn State.unpack(edit self, sender: Name, hub: Name, take messages: List<Message>) -> List<Notice> {
   claim has_unpacked(old self, self, sender, hub, messages)
 
   // The requests can all go first, since a board's own posts are never queued for it.
@@ -110,7 +112,12 @@ fn State.follow_requests(edit self, sender: Name, messages: [Message]) {
   @room.subscribe(added)
 }
 
-fn State.accept_mail(edit self, sender: Name, hub: Name, take messages: List<Message>) {
+fn State.accept_mail(
+  edit self,
+  sender: Name,
+  hub: Name,
+  take messages: List<Message>,
+) -> List<Notice> {
   claim has_accepted_mail(old self, self, sender, hub, messages)
 
   // Each message is accepted once, in order, as coming from this sender.
@@ -119,6 +126,7 @@ fn State.accept_mail(edit self, sender: Name, hub: Name, take messages: List<Mes
     from == sender and to == hub and messages.get(State.accept.calls.size) == message
   }
 
+  var notices = List<Notice>()
   for at, message in take messages {
     invariant State.accept.calls.size == at
 
@@ -126,7 +134,7 @@ fn State.accept_mail(edit self, sender: Name, hub: Name, take messages: List<Mes
     invariant has_accepted_mail(old self, self, sender, hub, (old messages)[..at])
 
     spec before = self
-    @accept(sender, hub, message)
+    notices.append(@accept(sender, hub, message))
     proof accepting_adds_up(
       old self,
       before,
@@ -137,9 +145,11 @@ fn State.accept_mail(edit self, sender: Name, hub: Name, take messages: List<Mes
       (old messages)[at],
     )
   }
+
+  notices
 }
 
-fn State.accept(edit self, sender: Name, hub: Name, take message: Message) {
+fn State.accept(edit self, sender: Name, hub: Name, take message: Message) -> List<Notice> {
   claim has_accepted_mail(old self, self, sender, hub, [message])
 
   // What's queued is what arrived, with nothing changed but the stamp in its seen-by list.
@@ -160,10 +170,12 @@ fn State.accept(edit self, sender: Name, hub: Name, take message: Message) {
     :private(arrived) => {
       var private = arrived
       private.stamp(sender, hub)
-      @room.accept_private(private, hub)
+      return @room.accept_private(private, hub)
     }
     :subscribe(_) | :unsubscribe(_) => {}
   }
+
+  []
 }
 
 fn State.replay(edit self, saved: [u8]) -> Bool {
@@ -173,7 +185,8 @@ fn State.replay(edit self, saved: [u8]) -> Bool {
     not result
   }
 
-  @apply(bytes.try_decode<Record>(saved) else return false)
+  // Its notices were logged when the record was written.
+  _ = @apply(bytes.try_decode<Record>(saved) else return false)
   true
 }
 
@@ -314,5 +327,10 @@ fn Spool.commit(edit self, take record: Record) {
   }
 
   @log.append(bytes.encode(record))
-  @state.apply(record)
+  for notice in @state.apply(record) {
+    match notice {
+      :returned(key, obstacle) => Log.line("returned {key.describe()}: {obstacle.words}")
+      :held(key, obstacle) => Log.line("holding {key.describe()}: {obstacle.words}")
+    }
+  }
 }

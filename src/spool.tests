@@ -175,13 +175,13 @@ fn roster_of(config: Map<Board, List<Area>>) -> Roster {
 
 fn State.apply_to_both(edit self, edit spool: Spool, take record: Record) {
   spool.commit(record)
-  @apply(record)
+  _ = @apply(record)
 }
 
 test "a hub that restarts keeps up with one that never stops" (steps: Steps) {
   var config = Map.of(Board.all, board => (board, Area.all.map(area => area)))
   var spool = Spool.open("spool", roster_of(config)), steady = State.new()
-  steady.configure(roster_of(config))
+  _ = steady.configure(roster_of(config))
   for step in steps {
     match step {
       :post(from, area, id) => {
