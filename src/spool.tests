@@ -1,7 +1,7 @@
 import codec
 import error
 import system { Disks, FakeDisk, FakeLog, OpenFile }
-import ./message { Post, Request }
+import ./message { Obstacle, Post, Private, Request }
 
 with Fs, Disk, Disks, FileInfo, FileControl = FakeDisk.new(), Log = FakeLog.new()
 
@@ -223,6 +223,134 @@ test "a hub that restarts keeps up with one that never stops" (steps: Steps) {
       expect state.room.known == steady.room.known and state.waits == steady.waits
       for board in Board.all {
         expect state.room.letters_for(board.name) == steady.room.letters_for(board.name)
+      }
+    }
+  }
+}
+
+type Site = attic | barn | far | hub
+
+// The neighbors of a config, and which of them have the route to far and the default route.
+data Wiring { boards: List<Board>, to_far: Board?, fallback: Board? }
+
+fn Wiring.next_hop(self, to: Str) -> Board? {
+  if to == "hub" { return none }
+  for board in @boards {
+    if board.name == to { return board }
+  }
+
+  if to == "far" and @to_far is some(board) and @boards.has(board) { return board }
+  if @fallback is some(board) and @boards.has(board) { return board }
+  none
+}
+
+fn Wiring.roster(self) -> Roster {
+  var roster = roster_of(Map.of(@boards, board => (board, List<Area>())))
+  roster.routes = Routes { hub: "hub", default_route: @next_hop("anywhere")?.name }
+  for board in @boards { roster.routes.hops[board.name] = board.name }
+  if @to_far is some(board) and @boards.has(board) { roster.routes.hops["far"] = board.name }
+  roster
+}
+
+// A plain list of the private mail, in the ticket's words. A message with no board is held.
+data Ledger { wiring: Wiring, arrived: List<Text> = [], kept: List<(Private, Board?)> = [] }
+
+fn Ledger.is_new(edit self, private: Private) -> Bool {
+  name = "{private.to}|{private.origin}|{private.id}"
+  if @arrived.has(name) { return false }
+  @arrived.push(name)
+  true
+}
+
+fn Wiring.place(self, private: Private) -> Board? {
+  hop = try @next_hop(private.to)
+  if private.seen_by.has(hop.name) { none } else { hop }
+}
+
+fn Ledger.take_in(edit self, sender: Board, take private: Private) {
+  if not @is_new(private) { return }
+  for board in [copy private.origin, Name(sender.name), "hub"] {
+    if not private.seen_by.has(board) { private.seen_by.push(board) }
+  }
+
+  if @wiring.place(private) is none and private.returned is none {
+    reply = Private {
+      to: private.origin,
+      origin: "hub",
+      id: private.to + " " + private.id,
+      seen_by: ["hub"],
+      body: private.body,
+      returned: if @wiring.next_hop(private.to) is none { :no_route } else { :circular },
+    }
+
+    if @is_new(reply) { private = reply }
+  }
+
+  @kept.push((private, @wiring.place(private)))
+}
+
+fn Ledger.restart(edit self, take wiring: Wiring) {
+  for edit entry in @kept {
+    if entry.1?.name != entry.0.to { entry.1 = wiring.place(entry.0) }
+  }
+
+  @wiring = wiring
+}
+
+// `mimics` makes the id that of a return.
+data Draft { to: Site, origin: Site, id: Bool, mimics: Site?, seen_by: Board?, returned: Obstacle? }
+
+fn Draft.message(self, body: Str) -> Private {
+  Private {
+    to: @to.name,
+    origin: @origin.name,
+    id: if @mimics is some(site) { "{site.name} {@id}" } else { "{@id}" },
+    seen_by: if @seen_by is some(board) { [board.name] } else { [] },
+    body,
+    returned: @returned,
+  }
+}
+
+type Event = send(Board, Draft) | confirm_oldest(Board) | snapshot | restart(Wiring, seed: u8)
+type Events = List<Event> where it.size <= 30
+
+test "private mail matches a plain list, through snapshots, power cuts and edits of the routes" (
+  first: Wiring,
+  events: Events,
+) {
+  var spool = Spool.open("spool", first.roster()), ledger = Ledger { wiring: first }
+  for at, event in events {
+    match event {
+      :send(sender, draft) => {
+        spool.receive(sender.name, "hub", [:private(draft.message("step {at}"))])
+        ledger.take_in(sender, draft.message("step {at}"))
+      }
+      :confirm_oldest(board) => {
+        letters = spool.state.room.letters_for(board.name)
+        spool.confirm(board.name, letters.first_items(1).map(letter => letter.key))
+        if ledger.kept.find_where(entry => entry.1 == board) is some(i) { ledger.kept.remove(i) }
+      }
+      :snapshot => {
+        spool.log.set_checkpoint_size(1)
+        spool.compact()
+      }
+      :restart(wiring, seed) => {
+        Disk.restart(seed)
+        spool = Spool.open("spool", wiring.roster())
+        ledger.restart(wiring)
+      }
+    }
+
+    var held = Map<Name, Int>()
+    for (private, place) in ledger.kept {
+      if place is none { held.increment(private.to) }
+    }
+
+    for room in [spool.state.room, inspect("spool")] {
+      expect room.count_held() == held
+      for board in Board.all {
+        expect room.letters_for(board.name).map(letter => letter.line)
+          == ledger.kept.filter(entry => entry.1 == board).map(entry => entry.0.line())
       }
     }
   }
