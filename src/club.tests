@@ -47,6 +47,28 @@ pub fn post(id: Int, seen_by: Str = "attic", body: Str = "") -> Text {
 // Returns `post(id)` as the hub forwards it.
 pub fn relayed(id: Int) -> Text { post(id, "attic hub") }
 
+// Returns the line of a private message. `seen_by` has spaces between its names.
+pub fn private(to: Str, id: Str, seen_by: Str = "", origin: Str = "attic") -> Text {
+  `{"type":"private","to":"TO","origin":"ORIGIN","id":"ID","seen_by":[SEEN],"recipient":"Bob","author":"Ann","subject":"Disk","body":"Still for sale?"}`
+      .replace("TO", to)
+      .replace("ORIGIN", origin)
+      .replace("ID", id)
+      .replace("SEEN", seen_by.words().map(board => "\"{board}\"").join(","))
+    + "\n"
+}
+
+// Returns a message from attic as the hub forwards it.
+pub fn forwarded(to: Str, id: Str) -> Text { private(to, id, "attic hub") }
+
+pub fn as_return(line: Str, reason: Str) -> Text {
+  line.replace("}", ",\"returned\":\"{reason}\"}")
+}
+
+// Returns the hub's return of a message, where `id` has the original's `to` and id.
+pub fn returned(to: Str, id: Str, reason: Str) -> Text {
+  as_return(private(to, id, "hub", "hub"), reason)
+}
+
 pub fn bundle(number: Int, lines: [Text]) -> Text { "BUNDLE {number}\n{lines.join("")}END\n" }
 
 // Sends text on the named line, and returns the hub's reply.

@@ -2,7 +2,8 @@
 import tasks
 import server/scenarios { host, main_host, power_loss, send_sigterm, set_disk_fault, start, wait }
 import ./club {
-  bundle, call_in, collect, config_of, deliver, neighbor, post, relayed, say, with_club, with_hub,
+  add_default_route, as_return, bundle, call_in, collect, config_of, deliver, neighbor, post,
+  private, relayed, returned, say, with_club, with_config, with_hub,
 }
 
 with scenarios
@@ -45,6 +46,22 @@ test "whatever fails during a call, the bundle that wasn't confirmed is kept" {
     mail = collect("barn")
     went_on = replies[1] == bundle(2, [relayed(3)])
     expect mail == relayed(3) or (not went_on and mail == relayed(1) + relayed(2) + relayed(3))
+  })
+}
+
+test "whatever fails while two boards send the same private mail, it's passed on or returned once" {
+  with_club(() => {
+    lines = [private("cellar", "1", "attic barn"), private("moon", "2", "attic barn")]
+    senders = ["attic", "barn"]
+    replies = simulate(() => tasks.map(senders, board => try_call(board, [bundle(1, lines)])))
+    power_loss()
+    start([])
+
+    if not replies.any(reply => reply == ["GOT 1\n"]) { deliver("barn", lines) }
+    expect collect("cellar") == private("cellar", "1", "attic barn hub")
+    expect collect("attic") == returned("attic", "moon 2", "no route")
+    deliver("barn", lines)
+    expect waiting_at(main_host()) == "attic: 0 barn: 0 cellar: 0"
   })
 }
 
@@ -97,6 +114,27 @@ test "a post doesn't circle a ring of hubs that all dial each other" {
       expect waiting_at(host("west")) == "hub: 0 east: 0 leaf: 1"
     },
   )
+}
+
+test "private mail crosses a ring of hubs, and comes back in place of circling it" {
+  // Each hub's default route is the next one, and no hub has heard of moon.
+  ring = [neighbor("attic"), link_to("east", "east"), link_to("west", "west")]
+  with_config(add_default_route(config_of(ring), "east"), () => {
+    for (name, other, next) in [("east", "west", "west"), ("west", "east", "hub")] {
+      links = [link_to("hub", "server"), link_to(other, other), neighbor("{name}-leaf")]
+      config = config_of(links, name)
+      host(name).write_file("hub.json", add_default_route(config, next))
+      host(name).start_service("run --config hub.json --spool spool")
+    }
+
+    deliver("attic", [private("west-leaf", "1"), private("moon", "2")])
+    simulate(only: [], () => wait(8m))
+
+    expect collect("attic") == as_return(private("attic", "moon 2", "west hub", "west"), "loop")
+    expect waiting_at(main_host()) == "attic: 0 east: 0 west: 0"
+    expect waiting_at(host("east")) == "hub: 0 west: 0 east-leaf: 0"
+    expect waiting_at(host("west")) == "hub: 0 east: 0 west-leaf: 1"
+  })
 }
 
 fn waiting_at(machine: scenarios.TestHost) -> Text {

@@ -3,8 +3,8 @@ import server/scenarios {
   checkpoint, kill, listen_at, run_command, send_sigterm, start, write_file,
 }
 import ./club {
-  add_default_route, answer_as, bundle, call_in, collect, config_of, deliver, dialed, neighbor,
-  post, relayed, say, take_mail, with_config,
+  add_default_route, answer_as, as_return, bundle, call_in, collect, config_of, deliver, dialed,
+  forwarded, neighbor, post, private, relayed, returned, say, take_mail, with_config,
 }
 
 with scenarios
@@ -12,26 +12,6 @@ with scenarios
 // Far is reached through barn. Each board has room for one private message in a bundle.
 fn club() -> Text {
   config_of([neighbor("attic"), neighbor("barn", `,"routes":["far"]`), neighbor("den")])
-}
-
-// Returns the line of a private message. `seen_by` has spaces between its names.
-fn private(to: Str, id: Str, seen_by: Str = "", origin: Str = "attic") -> Text {
-  `{"type":"private","to":"TO","origin":"ORIGIN","id":"ID","seen_by":[SEEN],"recipient":"Bob","author":"Ann","subject":"Disk","body":"Still for sale?"}`
-      .replace("TO", to)
-      .replace("ORIGIN", origin)
-      .replace("ID", id)
-      .replace("SEEN", seen_by.words().map(board => "\"{board}\"").join(","))
-    + "\n"
-}
-
-// Returns a message from attic as the hub forwards it.
-fn forwarded(to: Str, id: Str) -> Text { private(to, id, "attic hub") }
-
-fn as_return(line: Str, reason: Str) -> Text { line.replace("}", ",\"returned\":\"{reason}\"}") }
-
-// Returns the hub's return of a message, where `id` has the original's `to` and id.
-fn returned(to: Str, id: Str, reason: Str) -> Text {
-  as_return(private(to, id, "hub", "hub"), reason)
 }
 
 // Returns the lines of `status`, without the boards' areas.
