@@ -101,13 +101,50 @@ pub fn Neighbor.transit_time(self, bytes: Size) -> Duration {
   Duration.from_ms((bytes * 10 * 1000).ceil_div(baud))
 }
 
+spec fn Config.is_next_hop(self, to: Name, hop: Name?) -> Bool {
+  if to == @name {
+    hop is none
+  } else if @neighbors.any(neighbor => neighbor.name == to) {
+    hop == to
+  } else if @neighbors.any(neighbor => neighbor.routes.has(to)) {
+    @neighbors.any(neighbor => neighbor.routes.has(to) and hop == neighbor.name)
+  } else if hop is some(board) {
+    @default_route == board
+  } else {
+    not @neighbors.any(neighbor => @default_route == neighbor.name)
+  }
+}
+
 fn Config.routes(self) -> Routes {
+  claim every to: Name { @is_next_hop(to, result.next_hop(to)) }
+
   var hops = Map<Name, Name>()
-  for neighbor in @neighbors {
+  for at, neighbor in @neighbors {
+    invariant every board: Name {
+      hops.has(board) == @neighbors[..at].any(done => done.routes.has(board))
+    }
+
+    invariant every board, hop in hops {
+      @neighbors.any(other => other.routes.has(board) and hop == other.name)
+    }
+
     for board in neighbor.routes { hops[board] = neighbor.name }
   }
 
-  for neighbor in @neighbors { hops[neighbor.name] = neighbor.name }
+  spec routed = hops
+  for at, neighbor in @neighbors {
+    invariant every board: Name {
+      hops.get(board)
+        == if @neighbors[..at].any(done => done.name == board) {
+          some(board)
+        } else {
+          routed.get(board)
+        }
+    }
+
+    hops[neighbor.name] = neighbor.name
+  }
+
   fallback = @neighbors.first_where(neighbor => @default_route == neighbor.name)
   Routes { hub: @name, hops, default_route: fallback?.name }
 }
@@ -122,6 +159,8 @@ pub fn Config.roster(self) -> Roster {
       neighbor.name == subscription.board and neighbor.areas.has(subscription.area)
     })
   }
+
+  claim every to: Name { @is_next_hop(to, result.routes.next_hop(to)) }
 
   subscriptions = @neighbors.flat_map(neighbor => {
     neighbor.areas.map(area => Subscription { board: neighbor.name, area })

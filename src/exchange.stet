@@ -234,7 +234,7 @@ fn give_bundle(edit line: Line, neighbor: Neighbor, number: Int, bundle: Bundle)
   line.set_grace(0s)
   if reply is :refused(reason) {
     // The reason could quote a private message, in whole or in part.
-    if bundle.any(letter => letter.key.address is :board(_)) {
+    if bundle.any(letter => letter.key.is_private()) {
       Log.line("kept bundle {number}, which has private mail, and which {neighbor.name} refused")
     } else {
       Log.line("kept bundle {number}, which {neighbor.name} refused: {reason}")

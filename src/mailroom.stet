@@ -4,7 +4,7 @@ part proofs/mailroom
 
 import bytes { Bytes }
 import ./bundles { Letter }
-import ./message { Name, Obstacle, Post, Private, MailKey }
+import ./message { Name, Obstacle, Post, Private, MailKey, is_return_of }
 import ./routes { Routes }
 
 pub data Subscription { board: Name, area: Name }
@@ -22,6 +22,8 @@ fn Parcel.is_owed(self) -> Bool { @is_held or not @queued_for.is_empty() }
 
 // Returns the obstacle if the message is held, and wasn't before.
 fn Parcel.route(edit self, to: Name, routes: Routes) -> Obstacle? {
+  claim is_routed(self, routes.next_hop(to)) and @line == old @line and @seen_by == old @seen_by
+
   @queued_for.clear()
   was_held = replace(edit @is_held, false)
   match routes.way(to, @seen_by) {
@@ -57,11 +59,16 @@ pub type Mailroom {
     }
   }
 
+  claim every key, parcel in @parcels { is_well_placed(key, parcel, @routes) }
+
   claim every method { never_queues_again(old self, self) }
-  claim every method except [accept, accept_private, keep] {
+  claim every method { keeps_text(old self, self) }
+  claim every method except [confirm] { loses_no_private(old self, self) }
+  claim every method except [confirm, set_routes] { moves_no_private(old self, self) }
+  claim every method except [accept, accept_private, keep, set_routes] {
     only_takes_out(old @parcels, @parcels)
   }
-  claim every method except [accept, accept_private] { identical(@known, old @known) }
+  claim every method except [accept, accept_private, keep] { identical(@known, old @known) }
   claim every method except [set_neighbors] { identical(@neighbors, old @neighbors) }
   claim every method except [set_routes] { identical(@routes, old @routes) }
   claim every method except [subscribe, unsubscribe] {
@@ -75,13 +82,80 @@ pub spec fn is_under(subscriptions: Set<Subscription>, key: MailKey, board: Name
   key.address is :area(area) and subscriptions.has(Subscription { board, area })
 }
 
-// A message that has arrived is remembered, and is never again added to anybody's queue.
+// A private message waits for one board at most, which hasn't seen it, and which is its next hop
+// or its own. It's only held while it can't go on.
+spec fn is_well_placed(key: MailKey, parcel: Parcel, routes: Routes) -> Bool {
+  :board(to) = key.address else return not parcel.is_held
+  hop = routes.next_hop(to)
+  if parcel.is_held {
+    parcel.queued_for.is_empty() and not can_go(hop, parcel.seen_by)
+  } else {
+    parcel.queued_for.size <= 1 and every board in parcel.queued_for {
+      not parcel.seen_by.has(board) and (hop == board or board == to)
+    }
+  }
+}
+
+spec fn can_go(hop: Name?, seen_by: [Name]) -> Bool {
+  hop is some(board) and not seen_by.has(board)
+}
+
+// A message that has arrived is remembered. A post is never again added to anybody's queue, and
+// nor is a private message that has been delivered or returned.
 spec fn never_queues_again(before: Mailroom, after: Mailroom) -> Bool {
   every key: MailKey, board: Name {
     if before.known.has(key) {
-      after.known.has(key) and (before.is_queued(key, board) or not after.is_queued(key, board))
+      after.known.has(key)
+        and if key.is_private() {
+          before.is_kept(key) or not after.is_kept(key)
+        } else {
+          before.is_queued(key, board) or not after.is_queued(key, board)
+        }
     }
   }
+}
+
+spec fn keeps_text(before: Mailroom, after: Mailroom) -> Bool {
+  every key: MailKey {
+    if before.parcels.get(key) is some(was) and after.parcels.get(key) is some(now) {
+      now.line == was.line and now.seen_by == was.seen_by
+    }
+  }
+}
+
+spec fn loses_no_private(before: Mailroom, after: Mailroom) -> Bool {
+  every key: MailKey {
+    if key.is_private() and before.is_kept(key) { after.is_kept(key) }
+  }
+}
+
+spec fn moves_no_private(before: Mailroom, after: Mailroom) -> Bool {
+  every key: MailKey {
+    if key.is_private() and before.known.has(key) { is_unmoved(before, after, key) }
+  }
+}
+
+pub spec fn is_unmoved(before: Mailroom, after: Mailroom, key: MailKey) -> Bool {
+  after.is_held(key) == before.is_held(key)
+    and every board: Name { after.is_queued(key, board) == before.is_queued(key, board) }
+}
+
+pub spec fn Mailroom.is_held(self, key: MailKey) -> Bool {
+  @parcels.get(key) is some(parcel) and parcel.is_held
+}
+
+// It's held, or it's waiting for some board.
+pub spec fn Mailroom.is_kept(self, key: MailKey) -> Bool {
+  @parcels.get(key) is some(parcel) and (parcel.is_held or not parcel.queued_for.is_empty())
+}
+
+// It waits for its next hop alone if it can go on, and otherwise it's held.
+spec fn is_routed(parcel: Parcel, hop: Name?) -> Bool {
+  parcel.is_held == not can_go(hop, parcel.seen_by)
+    and parcel.queued_for.size == (if parcel.is_held { 0 } else { 1 })
+    and every board: Name {
+      parcel.queued_for.has(board) == (hop == board and not parcel.is_held)
+    }
 }
 
 // No queue gains a letter, and those that stay in it keep their text and their order.
@@ -207,8 +281,27 @@ pub fn Mailroom.set_neighbors(edit self, take neighbors: Set<Name>) {
 
 // Routes every waiting or held private message again, unless it's waiting for its own board.
 pub fn Mailroom.set_routes(edit self, take routes: Routes) -> List<Notice> {
+  claim identical(@routes, routes)
+
+  // Every message keeps its place in the order of arrival, and none is added.
+  claim @parcels.keys() == (old @parcels).keys()
+  claim every key, was in old @parcels { is_rerouted(key, was, @parcels[key], routes) }
+  claim every key: MailKey {
+    @is_kept(key) == (old self).is_kept(key)
+      and (key.is_private() or is_unmoved(old self, self, key))
+  }
+
   var notices = List<Notice>()
   for key, edit parcel in @parcels {
+    invariant every other, now in @parcels {
+      (old @parcels).get(other) is some(was)
+        and if _rest.has(other) {
+          identical(now, was)
+        } else {
+          is_rerouted(other, was, now, routes)
+        }
+    }
+
     if key.address is :board(to) and parcel.is_owed() and not parcel.queued_for.has(to) {
       if parcel.route(to, routes) is some(obstacle) { notices.push(:held(key, obstacle)) }
     }
@@ -216,6 +309,15 @@ pub fn Mailroom.set_routes(edit self, take routes: Routes) -> List<Notice> {
 
   @routes = routes
   notices
+}
+
+spec fn is_rerouted(key: MailKey, was: Parcel, now: Parcel, routes: Routes) -> Bool {
+  is_kept = was.is_held or not was.queued_for.is_empty()
+  if key.address is :board(to) and is_kept and not was.queued_for.has(to) {
+    is_routed(now, routes.next_hop(to)) and now.line == was.line and now.seen_by == was.seen_by
+  } else {
+    identical(now, was)
+  }
 }
 
 pub fn Mailroom.subscribe(edit self, added: Set<Subscription>) {
@@ -322,29 +424,89 @@ pub fn Mailroom.accept(edit self, post: Post) {
 // Takes in a stamped private message, and returns it if it can't go on. A later copy changes
 // nothing.
 pub fn Mailroom.accept_private(edit self, message: Private, hub: Name) -> List<Notice> {
-  if not @known.add(message.key()) { return [] }
+  claim if (old @known).has(message.key()) { identical(self, old self) }
+
+  // A new message is kept, or else its return is, and never both.
+  claim if not (old @known).has(message.key()) {
+    hop = @routes.next_hop(message.to)
+    reply = message.as_return(hub, if hop is none { :no_route } else { :circular })
+    if can_go(hop, message.seen_by)
+        or message.returned is not none
+        or (old @known).has(reply.key()) {
+      has_added(old self, self, message, message.line())
+    } else {
+      has_added(old self, self, reply, reply.line()) and not @is_kept(message.key())
+    }
+  }
+
+  claim has_taken_in(old self, self, message.key(), hub)
+
+  if @known.has(message.key()) { return [] }
   if message.returned is none and @routes.way(message.to, message.seen_by) is :blocked(obstacle) {
     // If a board has used the return's key, the return would be ignored as a later copy. The
     // original is then held, so that it isn't lost.
     reply = message.as_return(hub, obstacle)
-    if @known.add(reply.key()) {
-      return [Notice.returned(message.key(), obstacle)] + @keep(reply)
+    if not @known.has(reply.key()) {
+      notices = @keep(reply)
+      @known.add(message.key())
+      return [Notice.returned(message.key(), obstacle)] + notices
     }
   }
 
   @keep(message)
 }
 
+// The message is routed, and joins the back of its next hop's queue. No other queue changes.
+spec fn has_added(before: Mailroom, after: Mailroom, message: Private, line: Text) -> Bool {
+  key = message.key()
+  after.parcels.get(key) is some(parcel)
+    and parcel.line == line
+    and parcel.seen_by == message.seen_by
+    and is_routed(parcel, after.routes.next_hop(message.to))
+    and identical(
+      after.parcels.entry_list(),
+      before.parcels.entry_list() + [MapEntry { key, value: parcel }],
+    )
+}
+
+// The private message with this key is now known. If it's new, it's kept or its return is.
+spec fn has_taken_in(before: Mailroom, after: Mailroom, arrived: MailKey, hub: Name) -> Bool {
+  after.known.has(arrived) and every key: MailKey {
+    if after.known.has(key) and not before.known.has(key) {
+      (key == arrived or is_return_of(key, arrived, hub))
+        and is_answered_for(before, after, key, hub)
+    } else {
+      is_unmoved(before, after, key)
+    }
+  }
+}
+
+// The message is kept, or the hub has made a return of it, which is.
+pub spec fn is_answered_for(before: Mailroom, after: Mailroom, key: MailKey, hub: Name) -> Bool {
+  after.is_kept(key) or any reply: MailKey {
+    is_return_of(reply, key, hub) and not before.known.has(reply) and after.is_kept(reply)
+  }
+}
+
 // Queues a new private message for its next hop, or holds it.
 fn Mailroom.keep(edit self, message: Private) -> List<Notice> {
+  proved require not @known.has(message.key())
+  claim has_added(old self, self, message, message.line())
+  claim every key: MailKey {
+    @known.has(key) == (key == message.key() or (old @known).has(key))
+      and (key == message.key() or is_unmoved(old self, self, key))
+  }
+
   var parcel = Parcel { line: message.line(), queued_for: Set(), seen_by: message.seen_by }
   held_for = parcel.route(message.to, @routes)
+  @known.add(message.key())
   @parcels[message.key()] = parcel
   if held_for is some(obstacle) { [:held(message.key(), obstacle)] } else { [] }
 }
 
 // Notes that `receiver` has these messages.
 pub fn Mailroom.confirm(edit self, receiver: Name, keys: [MailKey]) {
+  claim every key: MailKey { @is_held(key) == (old self).is_held(key) }
   claim every key: MailKey, board: Name {
     @is_queued(key, board)
       == ((old self).is_queued(key, board) and not (board == receiver and keys.has(key)))

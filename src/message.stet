@@ -119,6 +119,11 @@ pub fn Private.stamp(edit self, sender: Name, hub: Name) {
 
 // Returns what `hub` sends back in this message's place.
 pub fn Private.as_return(self, hub: Name, obstacle: Obstacle) -> Private {
+  claim is_return_of(result.key(), @key(), hub) and result.key() != @key()
+  claim result.seen_by == [hub] and result.returned == obstacle
+  claim result.recipient == @recipient and result.author == @author
+  claim result.subject == @subject and result.body == @body
+
   Private {
     ..self,
     to: @origin,
@@ -129,11 +134,20 @@ pub fn Private.as_return(self, hub: Name, obstacle: Obstacle) -> Private {
   }
 }
 
+pub spec fn is_return_of(reply: MailKey, key: MailKey, hub: Name) -> Bool {
+  key.address is :board(to)
+    and reply.address == :board(key.origin)
+    and reply.origin == hub
+    and reply.id.bytes == to.bytes + [' '] + key.id.bytes
+}
+
 pub fn Private.line(self) -> Text {
   claim result.ends_with("\n") and parse(result[..result.size - 1]) == :private(self)
 
   json.encode(Message.private(self)) + "\n"
 }
+
+pub fn MailKey.is_private(self) -> Bool { @address is :board(_) }
 
 // Names the message for the log.
 pub fn MailKey.describe(self) -> LogLine {

@@ -8,7 +8,7 @@ import error
 import server/wal
 import ./bundles { Bundle }
 import ./mailroom { Mailroom, Notice, Subscription }
-import ./message { Message, Name, Post, MailKey, Request }
+import ./message { Message, Name, Post, Private, MailKey, Request }
 import ./redial { Wait }
 import ./routes { Routes }
 
@@ -59,16 +59,37 @@ fn State.configure(edit self, take roster: Roster) -> List<Notice> {
   // Only the edits are applied, so a restart doesn't undo a board's own requests.
   @room.subscribe(roster.subscriptions.difference(@listed))
   @room.unsubscribe(@removals(roster))
+  prove every key: MailKey, board: Name {
+    @room.is_queued(key, board)
+      == ((old self).room.is_queued(key, board) and not cancels(roster, @listed, key, board))
+  }
 
   // A board that's missing from the roster is left as it was, in case it comes back.
   @listed.retain(subscription => not roster.neighbors.has(subscription.board))
   @listed.add_all(roster.subscriptions)
   @room.set_neighbors(roster.neighbors)
+  prove every key: MailKey {
+    if key.is_private() { @room.is_kept(key) == (old self).room.is_kept(key) }
+  } by {
+    if key.is_private() { mailroom.unmoved_mail_is_kept((old self).room, @room, key) }
+  }
+
+  prove every key: MailKey, board: Name {
+    key.is_private()
+      or @room.is_queued(key, board)
+        == ((old self).room.is_queued(key, board)
+          and not cancels(old roster, old @listed, key, board))
+  }
+
   @room.set_routes(roster.routes)
 }
 
 // Returns the areas that the operator has taken away from boards that are still in the roster.
 fn State.removals(self, roster: Roster) -> Set<Subscription> {
+  claim every subscription: Subscription {
+    result.has(subscription) == is_struck_out(@listed, roster, subscription)
+  }
+
   @listed.difference(roster.subscriptions).filter(removed => roster.neighbors.has(removed.board))
 }
 
@@ -161,6 +182,19 @@ fn State.accept(edit self, sender: Name, hub: Name, take message: Message) -> Li
       }
   }
 
+  claim before Mailroom.accept_private(_, stamped, own_name) {
+    own_name == hub
+      and message is :private(private)
+      and stamped == Private { ..private, seen_by: stamped.seen_by }
+      and every board: Name {
+        stamped.seen_by.has(board)
+          == (private.seen_by.has(board)
+            or board == private.origin
+            or board == sender
+            or board == hub)
+      }
+  }
+
   match take message {
     :public(arrived) => {
       var post = arrived
@@ -218,7 +252,12 @@ pub fn Spool.open(folder: Path, take roster: Roster, may_cancel_mail: Bool = fal
 fn Spool.configure(edit self, take roster: Roster, may_cancel_mail: Bool) {
   // Unless the operator has said otherwise, every post waits for the same boards as before.
   claim may_cancel_mail or every key: MailKey, board: Name {
-    @state.room.is_queued(key, board) == (old @state).room.is_queued(key, board)
+    key.is_private() or @state.room.is_queued(key, board) == (old @state).room.is_queued(key, board)
+  }
+
+  // Whatever the operator has said, no private message is cancelled.
+  claim every key: MailKey {
+    if key.is_private() { @state.room.is_kept(key) == (old @state).room.is_kept(key) }
   }
 
   // A roster is only turned down to save some mail, and then nothing is recorded.

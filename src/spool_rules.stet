@@ -13,6 +13,7 @@ spec fn has_applied(before: State, after: State, record: Record) -> Bool {
 
 spec fn has_followed_roster(before: State, after: State, roster: Roster) -> Bool {
   identical(after.room.neighbors, roster.neighbors)
+    and identical(after.room.routes, roster.routes)
     and identical(after.waits, before.waits)
     and identical(after.room.known, before.room.known)
     and every subscription: Subscription {
@@ -23,10 +24,15 @@ spec fn has_followed_roster(before: State, after: State, roster: Roster) -> Bool
         and after.listed.has(subscription)
           == (is_added or (before.listed.has(subscription) and not is_removed))
     }
-    // A new config queues nothing, and cancels only the mail in the areas that were struck out.
+    // A new config queues no post, and cancels only those in the areas that were struck out. It
+    // may move a private message, but neither cancels nor returns one.
     and every key: MailKey, board: Name {
-      after.room.is_queued(key, board)
-        == (before.room.is_queued(key, board) and not cancels(roster, before.listed, key, board))
+      if key.is_private() {
+        after.room.is_kept(key) == before.room.is_kept(key)
+      } else {
+        after.room.is_queued(key, board)
+          == (before.room.is_queued(key, board) and not cancels(roster, before.listed, key, board))
+      }
     }
 }
 
@@ -56,8 +62,11 @@ spec fn has_unpacked(
   identical(after.listed, before.listed)
     and identical(after.waits, before.waits)
     and identical(after.room.neighbors, before.room.neighbors)
+    and identical(after.room.routes, before.room.routes)
+    and has_taken_private(before.room, after.room, hub, messages)
     and every key: MailKey {
-      after.room.known.has(key) == (before.room.known.has(key) or has_copy(messages, key))
+      key.is_private()
+        or after.room.known.has(key) == (before.room.known.has(key) or has_copy(messages, key))
     }
     // A board's requests only affect its own subscriptions.
     and every subscription: Subscription {
@@ -73,11 +82,39 @@ spec fn has_unpacked(
     // copy shows that the board has seen it, or the board itself has just unsubscribed.
     and every key: MailKey, board: Name {
       is_canceled = board == sender and leaves_area(messages, key)
-      after.room.is_queued(key, board)
-        == ((before.room.is_queued(key, board) or is_newly_owed(before.room, messages, key, board))
-          and not shows_seen(messages, sender, hub, key, board)
-          and not is_canceled)
+      key.is_private()
+        or after.room.is_queued(key, board)
+          == ((before.room.is_queued(key, board)
+              or is_newly_owed(before.room, messages, key, board))
+            and not shows_seen(messages, sender, hub, key, board)
+            and not is_canceled)
     }
+}
+
+// The private mail that was here stays where it was, and each new message or its return is kept.
+// Only the bundle's messages and the hub's own become known, so no other is taken for a later copy.
+spec fn has_taken_private(
+  before: Mailroom,
+  after: Mailroom,
+  hub: Name,
+  messages: [Message],
+) -> Bool {
+  every key: MailKey {
+    if key.is_private() {
+      if before.known.has(key) {
+        after.known.has(key) and mailroom.is_unmoved(before, after, key)
+      } else if after.known.has(key) {
+        (has_private(messages, key) or key.origin == hub)
+          and mailroom.is_answered_for(before, after, key, hub)
+      } else {
+        not has_private(messages, key)
+      }
+    }
+  }
+}
+
+spec fn has_private(messages: [Message], key: MailKey) -> Bool {
+  messages.any(message => message is :private(private) and private.key() == key)
 }
 
 spec fn leaves_area(messages: [Message], key: MailKey) -> Bool {
@@ -145,6 +182,8 @@ spec fn has_same_books(before: State, after: State) -> Bool {
   identical(after.listed, before.listed)
     and identical(after.waits, before.waits)
     and identical(after.room.neighbors, before.room.neighbors)
+    and identical(after.room.routes, before.room.routes)
     and identical(after.room.subscriptions, before.room.subscriptions)
     and identical(after.room.known, before.room.known)
+    and every key: MailKey { after.room.is_held(key) == before.room.is_held(key) }
 }

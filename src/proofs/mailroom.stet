@@ -92,3 +92,20 @@ proof fn only_subscribers_wait(parcels: Map<MailKey, Parcel>, subscriptions: Set
     }
   }
 }
+
+pub proof fn unmoved_mail_is_kept(before: Mailroom, after: Mailroom, key: MailKey) {
+  require is_unmoved(before, after, key)
+  claim after.is_kept(key) == before.is_kept(key)
+
+  if before.parcels.get(key) is some(parcel) {
+    prove every board in parcel.queued_for {
+      before.is_queued(key, board) and after.is_queued(key, board)
+    }
+  }
+
+  if after.parcels.get(key) is some(parcel) {
+    prove every board in parcel.queued_for {
+      after.is_queued(key, board) and before.is_queued(key, board)
+    }
+  }
+}
