@@ -69,9 +69,6 @@ proof fn accepting_adds_up(
   require has_accepted_mail(second, third, sender, hub, [message])
   claim has_accepted_mail(first, third, sender, hub, earlier + [message])
 
-  prove has_taken_private(first.room, second.room, hub, earlier)
-  prove has_taken_private(second.room, third.room, hub, [message])
-
   private_mail_adds_up(first.room, second.room, third.room, hub, earlier, message)
 }
 
@@ -92,22 +89,6 @@ proof fn private_mail_adds_up(
   } by {
     if key.is_private() and second.is_kept(key) {
       mailroom.unmoved_mail_is_kept(second, third, key)
-    }
-  }
-
-  prove every key: MailKey {
-    if key.is_private() and first.known.has(key) { second.known.has(key) }
-  }
-
-  prove every key: MailKey {
-    if key.is_private() and mailroom.is_answered_for(first, second, key, hub) {
-      mailroom.is_answered_for(first, third, key, hub)
-    }
-  }
-
-  prove every key: MailKey {
-    if key.is_private() and mailroom.is_answered_for(second, third, key, hub) {
-      mailroom.is_answered_for(first, third, key, hub)
     }
   }
 }
