@@ -50,6 +50,6 @@
 - A return takes its original's place in the order of arrival. It's never itself returned, whoever made it. A `returned` that isn't `no route` or `loop` is malformed, even if it's null.
 - Each start that succeeds routes every waiting or held private message again, in its old place in the order. One that can't go on is then held, and never returned. One that's waiting for its own `to` board stays there, even if that board has left the config or is now in another's `routes`.
 - `status` shows the routes of the last start, and not those of a config that has been edited since.
-- The log gives `to`, origin and id when a private message is returned, becomes held or is refused alone. One that's still held isn't logged again at the next start.
+- The log gives `to`, origin and id when a private message is returned, becomes held or is refused alone. One that's still held isn't logged again at the next start. If the log is a pipe that falls over 1 MB behind, as a huge bundle of returns could make it, lines are dropped and counted.
 - The log never has a private message's subject or body. So it leaves out a board's reason for refusing a bundle with private mail in it, which could quote them.
 - One neighbor's `routes` may name a board twice.

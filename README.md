@@ -1,6 +1,6 @@
 # Bulletin board mail hub
 
-Relays discussion messages among dial-up boards. It answers calls and dials out at the same time, over a few simulated modems: a call is a TCP connection, and a phone number is HOST:PORT.
+Relays discussion messages and private mail among dial-up boards. It answers calls and dials out at the same time, over a few simulated modems: a call is a TCP connection, and a phone number is HOST:PORT.
 
 ## Running it
 
@@ -25,17 +25,19 @@ It's read at startup. demo/hub.json is an example.
 | `modems` | Calls at once, in and out together. 2 by default |
 | `max_bundle_bytes` | The largest bundle that the hub takes. 16 MiB by default |
 | `silence_seconds` | How long a call is kept open while the board neither sends nor reads. 300 by default |
+| `default_route` | The neighbor that's given private mail for any board that has no other route |
 | `neighbors[].name`, `password` | The password is used whichever side calls. It's sent in the clear, so keep to a network that you trust |
 | `neighbors[].max_bundle_bytes` | The largest bundle that it takes, counting the message lines and their newlines |
 | `neighbors[].baud` | Its speed, as a whole number of at least 1. From when the hub starts to send it a bundle until it answers, silence only begins to count after bytes × 10 ÷ `baud` seconds |
 | `neighbors[].areas` | Its subscriptions, until it asks to change them |
+| `neighbors[].routes` | The boards that are reached through it. None may be the hub, a neighbor or in another neighbor's `routes` |
 | `neighbors[].phone`, `hours` | Where and when (UTC) it may be dialed. Without hours, it only calls in |
 
 Set `baud` for a board that could take longer than `silence_seconds` to read a bundle. TCP buffers 128 KB or more, and the hub can't see a board reading that, so it would hang up before the `GOT` on every call. With the default limit, that's a 2400-baud board whose bundles are over about 70 KB.
 
 If you take away an area in which a board has mail waiting, `run` exits with 2, and lists each such board and area with its number of posts. If that's what you meant, start once with `run --cancel-mail`. Every area that's taken away is logged, with the number of posts that were cancelled.
 
-The spool also holds each board's wait after a failed dial. Spools from builds before that still open, but those builds can't read a spool once a wait has been saved in it.
+The spool also holds each board's wait after a failed dial. Spools from earlier builds open as they are, but builds from before private mail can't read a spool once this one has run on it. Copy it first if you may want to go back.
 
 ## A call
 
@@ -46,13 +48,27 @@ Everything is a line of UTF-8. The protocol is the same in both directions, so a
 3. The caller sends each bundle as `BUNDLE n`, a line for each message, and `END`. It hears `GOT n` once the bundle is safely stored, or `REFUSED why`. After its last bundle it says `DONE`.
 4. The answerer sends its own bundles in the same way, and both hang up after its `DONE`.
 
-If a board refuses a bundle of several posts, the hub at once offers each of them in a bundle of its own, and then goes on with the later bundles. The numbers keep counting up. A post that's refused alone waits for the next call.
+If a board refuses a bundle of several messages, the hub at once offers each of them in a bundle of its own, and then goes on with the later bundles. The numbers keep counting up. A message that's refused alone waits for the next call.
 
-A message is one of these. `author`, `subject` and `body` are optional. Names of boards and areas are lower-case letters, digits and `. - _ : /`.
+A message is one of these, or a private message. `author`, `subject` and `body` are optional. Names of boards and areas are lower-case letters, digits and `. - _ : /`.
 
     {"type":"public","area":"c64","origin":"attic","id":"1","seen_by":["attic"],"author":"Ann","subject":"SID","body":"Hello!"}
     {"type":"subscribe","area":"amiga"}
     {"type":"unsubscribe","area":"amiga"}
+
+## Private mail
+
+`to` is a board's name, and the last four fields are optional.
+
+    {"type":"private","to":"barn","origin":"attic","id":"7","seen_by":[],"recipient":"Bob","author":"Ann","subject":"Disk","body":"Still for sale?"}
+
+It waits for its next hop alone: the neighbor named `to`, or else the one whose `routes` has `to`, or else the default route. It's not encrypted, so each hub on the way can read it in its spool.
+
+A new message can't go on if it has no next hop (`no route`), or if its next hop has already seen it (`loop`). The hub still says `GOT`, and sends a return to its origin. Had the message above been to moon, attic would get:
+
+    {"type":"private","to":"attic","origin":"hub","id":"moon 7","seen_by":["hub"],"recipient":"Bob","author":"Ann","subject":"Disk","body":"Still for sale?","returned":"no route"}
+
+A return that can't go on is held. Every start routes the waiting and held private mail again, and holds what can't go on, so a typo in the config loses nothing: correct it and restart. A message that's waiting for its own `to` board stays there. `status` ends with a line such as `no route to far: 2 held` for each board with held mail, including mail that's held for a loop.
 
 NOTES.md has the finer rules.
 
@@ -61,28 +77,32 @@ NOTES.md has the finer rules.
 The rules are numbered as in NOTES.md. src/spool_rules.stet says exactly what a bundle, a confirmation and a new config do to the mail.
 
 Proved:
-- **Who gets a message (1, 2).** Every post of a bundle is unpacked, in order. A new post is queued for exactly the subscribed neighbors that aren't its sender, its origin or in its seen-by list, and a later copy adds it to nobody's queue. A request changes only its sender's subscription to that area, and the last one decides.
-- **What a board is given (3, 4).** A post joins the back of a queue, with nothing changed but its seen-by list, and keeps its text and its order there. A board's bundles hold all that was waiting when its turn began, oldest first, apart from any message that's over its limit. No bundle is over that limit. They're all sent, in order and numbered from 1, unless the call fails.
-- **Refusals (8).** A refused bundle of several posts is offered again a post at a time, in order, and a post that's refused alone isn't offered again on that call. On a call that doesn't fail, every post in the board's bundles is either confirmed or refused alone.
-- **When mail leaves a queue (3).** Only when that board confirms it, unsubscribes from its area, has that area taken out of its config, or is shown by a later copy to have seen it. A hub that can't listen cancels no mail. A bundle counts as confirmed only if all of it was written to the line, and the next thing heard was `GOT` with its number.
+- **Who gets a post (1, 2).** Every message of a bundle is unpacked, in order. A new post is queued for exactly the subscribed neighbors that aren't its sender, its origin or in its seen-by list, and a later copy adds it to nobody's queue. A request changes only its sender's subscription to that area, and the last one decides.
+- **Who gets a private message (9).** The config gives each board the next hop that's described above. A private message waits for at most one board, which isn't in its stamped seen-by list, and which is its next hop or else its own `to` board, for which it was already waiting. It's only held while it can't go on. A later copy changes nothing, and one that has been delivered or returned is never queued again.
+- **Returns (10).** A new private message is kept, or else replaced by its one return, with the fields shown above. It's returned exactly when it can't go on and isn't itself a return, apart from the open question in NOTES.md. What's kept stays waiting or held until the board that it's waiting for confirms it, whatever is unsubscribed or edited, even with `--cancel-mail`. A start routes it again as described above, with its text and its place in the order unchanged.
+- **What a board is given (3, 4).** A message joins the back of a queue, with nothing changed but its seen-by list, and keeps its text and its order there. A board's bundles hold all that was waiting when its turn began, oldest first, apart from any message that's over its limit. No bundle is over that limit. They're all sent, in order and numbered from 1, unless the call fails.
+- **Refusals (8).** A refused bundle of several messages is offered again one at a time, in order, and one that's refused alone isn't offered again on that call. On a call that doesn't fail, every message in the board's bundles is either confirmed or refused alone.
+- **When a post leaves a queue (3).** Only when that board confirms it, unsubscribes from its area, has that area taken out of its config, or is shown by a later copy to have seen it. A hub that can't listen cancels no mail. A bundle counts as confirmed only if all of it was written to the line, and the next thing heard was `GOT` with its number.
 - **Edits of the config (7).** Without `--cancel-mail` on the command line, applying a config leaves every post waiting for the same boards. It's only turned down if it would cancel a post, and then nothing is recorded. The numbers of posts that are reported, and the exit code, are only tested.
 - **When the hub says `GOT` (3).** Only after the spool's log has taken the message on every line that was read up to `END`, under the name of the board on the call. The record that's logged is the one that's applied, and if the log fails, the queues stay as they were.
 - **Calls (5).** All calls share one table of modems. It has as many as the config says, never has one neighbor on two of them, and never hands out one that's in use. A caller exchanges mail only after it has given its own password and that table has admitted it, and a dialed board only after it has answered with its name. A call writes nothing after freeing its modem, and frees only its own.
 - **Dialing (6).** A board is dialed, at its own number, only after a check found that it was within its hours, its wait was over and there was a bundle for it. A busy signal or any other failed dial starts a wait of 1 to 30 minutes, which doubles as NOTES.md says. Within a run, only a call with that board changes it.
 - **Waits across a restart (6).** The spool is given the wait that's in force after each failed dial. Before any dial, a start takes up each board's saved wait, with its doubling and with at most 30 minutes left, unless its phone has changed.
 
-The proofs stop at the line and the disk. They take on trust Stet's libraries for JSON, sockets, tasks and the log. Each is about one run of the hub.
+The proofs stop at the line and the disk. They take on trust Stet's libraries for JSON, sockets, tasks and the log. Each is about one run of one hub.
 
 Only tested:
-- That mail, its order, subscriptions, waits and the memory of duplicates survive snapshots, kills, power cuts and a failing disk. What a record does once it's read back is proved, but not that it reads back.
+- That mail, its order, routes, subscriptions, waits and the memory of duplicates survive snapshots, kills, power cuts and a failing disk. What a record does once it's read back is proved, but not that it reads back, or that an earlier build's does.
+- That private mail crosses several hubs, and comes back in place of circling them.
+- What's logged about private mail, and that its subject and body aren't.
 - Splitting what's heard into lines and phrases, and which bundles and callers are refused. So it's only tested that a good bundle or password is accepted.
-- That a post which is refused alone is logged, and what that does to redialing.
+- That a message which is refused alone is logged, and what that does to redialing.
 - That a wait which a good call or a new phone has ended stays ended after a restart, and which stops count as failed dials.
 - That a board which is due does get dialed, in its turn, and straight after the check.
 - The time limits, including the time that `baud` gives, and boards that read slowly or stop in the middle of a bundle.
 - That changes in bulk stay quick when much mail is waiting.
 - That a call's connection closes when its modem is freed, and that passwords stay out of the log and the spool.
-- Reading the config and its hours, and `status`, including its retry if the hub takes a snapshot under it.
+- Reading the config and its hours, which routes it refuses, and `status`, including its retry if the hub takes a snapshot under it.
 
 Checked at run time: a caller is admitted only on a modem that's being answered, and only a modem that exists is freed. A bug there would stop the hub.
 

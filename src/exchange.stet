@@ -117,7 +117,7 @@ fn read_bundle(edit line: Line, max_bytes: Size) -> List<Message> {
   messages
 }
 
-// Sends the mail that's waiting. Returns false if the neighbor refused a post, which is then kept.
+// Sends the mail that's waiting. Returns false if the neighbor refused a message, which is kept.
 pub fn give_bundles(edit line: Line, neighbor: Neighbor) -> Bool {
   // The bundles are this neighbor's, packed for its limit. They go in order, and none is skipped.
   claim before Mail.bundles_for(board, max_bytes) {
@@ -147,8 +147,8 @@ pub fn give_bundles(edit line: Line, neighbor: Neighbor) -> Bool {
   took_all
 }
 
-// Offers a bundle, and then each of its posts alone if it's refused. Returns whether they were all
-// taken. `number` is that of the last bundle on this call.
+// Offers a bundle, and then each of its messages alone if it's refused. Returns whether they were
+// all taken. `number` is that of the last bundle on this call.
 fn offer(edit line: Line, neighbor: Neighbor, edit number: Int, bundle: Bundle) -> Bool {
   claim before give_bundle(_, to, _, offered) {
     earlier = give_bundle.calls.size
@@ -163,7 +163,7 @@ fn offer(edit line: Line, neighbor: Neighbor, edit number: Int, bundle: Bundle) 
       }
   }
 
-  // No post is left behind unless the neighbor has refused it alone.
+  // No message is left behind unless the neighbor has refused it alone.
   claim if succeeds {
     every letter in bundle {
       any give_bundle(_, _, _, offered) returned taken {
