@@ -1,7 +1,7 @@
 # Notes
 
 ## Open questions
-- Should the hub refuse a private message that gives the hub itself as its origin? The ticket doesn't, so a board can send one with the `to`, origin and id of a return that the hub has yet to make. That return would be ignored as a later copy, which would break rule 10. So for now the hub holds the original in place of returning it.
+- Should a message that a board refuses count toward its `max_messages_per_call`? The ticket hands over the oldest messages up to that number, but a board that kept refusing those would then never get the rest, which would break rule 8. So only the messages that it confirms count. The cost is that a board which refuses everything is still offered its whole backlog on each call.
 
 ## Rules that must always hold
 1. My board is only queued posts from areas that it subscribes to, and never one that it has seen.
@@ -14,6 +14,8 @@
 8. A message that I refuse is neither lost nor keeps another from me.
 9. My private message is given to no board but its next hop, and never circles the network.
 10. Once the hub confirms my private message, it or its one return is kept until a next hop confirms it, through dropped calls, power cuts and config edits.
+11. One call never delivers more messages to my board than its limit.
+12. One board's limit changes nothing in what another board gets.
 
 ## Other rules
 - Requests to subscribe and unsubscribe stop at the hub.
@@ -31,6 +33,8 @@
 - A bundle with a malformed message or an unknown field is refused whole, and the call goes on.
 - A post that's refused alone keeps its place in the queue, and is logged with its area, origin and id. So later posts can reach the board before it.
 - A dial on which a post was refused alone is a failed dial. Such a call from the board leaves its wait as it was. A call whose posts were all taken in the end is a good one.
+- A bundle never has more messages than the board may still take on that call. A message that's refused alone uses none of its limit, so later ones are offered in its place.
+- A call that ends at the board's limit is a good one, unless a message was refused alone on it. So a board that keeps refusing one message has a wait before each dial for the rest.
 - The hub dials only when it has something to deliver. A board with mail to send calls in.
 - Boards may call in at any hour. A call that's under way when the hours end is finished, even one that's still connecting, which can take 10 seconds.
 - After a busy signal or any other failed dial, the hub waits 1 to 2 minutes, and doubles that each time up to 15 to 30. A good call in either direction resets it, and so does a start at which the board's `phone` is written differently.
@@ -48,6 +52,7 @@
 - A private message is stamped as a post is, and a missing recipient is filled in as empty too. It waits among its next hop's posts in order of arrival, and bundles, size limits, refusals, dialing and the counts in `status` treat it as one of them. Unsubscribing and `--cancel-mail` never cancel it.
 - A message to the hub itself has no next hop, even with a default route. One to its own sender is returned as a loop.
 - A return takes its original's place in the order of arrival. It's never itself returned, whoever made it. A `returned` that isn't `no route` or `loop` is malformed, even if it's null.
+- A private message may give the hub as its origin. If one has used the `to`, origin and id of a return that the hub has yet to make, the hub holds the original in place of returning it.
 - Each start that succeeds routes every waiting or held private message again, in its old place in the order. One that can't go on is then held, and never returned. One that's waiting for its own `to` board stays there, even if that board has left the config or is now in another's `routes`.
 - `status` shows the routes of the last start, and not those of a config that has been edited since.
 - The log gives `to`, origin and id when a private message is returned, becomes held or is refused alone. One that's still held isn't logged again at the next start. If the log is a pipe that falls over 1 MB behind, as a huge bundle of returns could make it, lines are dropped and counted.

@@ -79,7 +79,7 @@ The rules are numbered as in NOTES.md. src/spool_rules.stet says exactly what a 
 Proved:
 - **Who gets a post (1, 2).** Every message of a bundle is unpacked, in order. A new post is queued for exactly the subscribed neighbors that aren't its sender, its origin or in its seen-by list, and a later copy adds it to nobody's queue. A request changes only its sender's subscription to that area, and the last one decides.
 - **Who gets a private message (9).** The config gives each board the next hop that's described above. A private message waits for at most one board, which isn't in its stamped seen-by list, and which is its next hop or else its own `to` board, for which it was already waiting. It's only held while it can't go on. A later copy changes nothing, and one that has been delivered or returned is never queued again.
-- **Returns (10).** A new private message is kept, or else replaced by its one return, with the fields shown above. It's returned exactly when it can't go on and isn't itself a return, apart from the open question in NOTES.md. What's kept stays waiting or held until the board that it's waiting for confirms it, whatever is unsubscribed or edited, even with `--cancel-mail`. A start routes it again as described above, with its text and its place in the order unchanged.
+- **Returns (10).** A new private message is kept, or else replaced by its one return, with the fields shown above. It's returned exactly when it can't go on and isn't itself a return, unless a message with its return's `to`, origin and id is already known, and then it's held. What's kept stays waiting or held until the board that it's waiting for confirms it, whatever is unsubscribed or edited, even with `--cancel-mail`. A start routes it again as described above, with its text and its place in the order unchanged.
 - **What a board is given (3, 4).** A message joins the back of a queue, with nothing changed but its seen-by list, and keeps its text and its order there. A board's bundles hold all that was waiting when its turn began, oldest first, apart from any message that's over its limit. No bundle is over that limit. They're all sent, in order and numbered from 1, unless the call fails.
 - **Refusals (8).** A refused bundle of several messages is offered again one at a time, in order, and one that's refused alone isn't offered again on that call. On a call that doesn't fail, every message in the board's bundles is either confirmed or refused alone.
 - **When a post leaves a queue (3).** Only when that board confirms it, unsubscribes from its area, has that area taken out of its config, or is shown by a later copy to have seen it. A hub that can't listen cancels no mail. A bundle counts as confirmed only if all of it was written to the line, and the next thing heard was `GOT` with its number.
