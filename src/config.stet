@@ -13,6 +13,7 @@ import ./spool { Roster }
 pub type ByteLimit = Size where it >= 1
 pub type ModemCount = Int where 1 <= it <= 1000
 pub type Baud = Int where it >= 1
+pub type MessageLimit = Int where it >= 1
 pub type Patience = time.Seconds where it >= 1s, "must be at least 1"
 
 // It's sent as one word of a line.
@@ -28,7 +29,9 @@ pub data Neighbor {
   routes: List<Name> = [],
   phone: system.Setting? = none,
   hours: List<Window> = [],
-  baud: Baud?? = none,  // The inner none is a null, which `problem` refuses.
+  // In these two, the inner none is a null, which `problem` refuses.
+  baud: Baud?? = none,
+  max_messages_per_call: MessageLimit?? = none,
 }
 
 pub data Config is Json {
@@ -54,6 +57,10 @@ fn Config.problem(self) -> LogLine? {
   for neighbor in @neighbors {
     if not names.add(neighbor.name) { return "two boards are named {neighbor.name}" }
     if neighbor.baud is some(none) { return "the baud of {neighbor.name} can't be null" }
+    if neighbor.max_messages_per_call is some(none) {
+      return "the max_messages_per_call of {neighbor.name} can't be null"
+    }
+
     if neighbor.phone is some(phone) {
       if settings.parse_peer(phone) is none {
         return "the phone of {neighbor.name} must be HOST:PORT"

@@ -35,6 +35,26 @@ test "a neighbor may have a baud, but not one of 0" {
   })
 }
 
+test "a neighbor may have a limit on the messages in a call" {
+  with_club(() => {
+    write_file("hub.json", config_of([neighbor("barn", `,"max_messages_per_call":1`)]))
+    expect run_command("status --config hub.json --spool data")
+      == CommandResult { exit_code: 1, stderr: "mailhub: there's no spool in data\n" }
+  })
+}
+
+test "a limit that isn't a whole number of at least 1 is a bad config, and the error names it" {
+  limit = each("0", "-1", "2.5", "null", `"2"`, "true", "[2]")
+  with_club(() => {
+    write_file("hub.json", config_of([neighbor("barn", `,"max_messages_per_call":` + limit)]))
+    for command in ["run", "status"] {
+      refused = run_command("{command} --config hub.json --spool data")
+      expect refused.exit_code == 2 and refused.stdout == ""
+      expect refused.stderr.contains("max_messages_per_call")
+    }
+  })
+}
+
 test "a config may have routes and a default route" {
   with_club(() => {
     config = config_of([neighbor("attic"), neighbor("barn", `,"routes":["far","moon"]`)])
