@@ -4,33 +4,28 @@ import ./message { MailKey }
 // A message, and the line that stands for it in a bundle.
 pub data Letter { key: MailKey, line: Text }
 
-pub type Bundle = List<Letter>
+// Leaves out each letter that's over the limit by itself.
+pub fn sendable(take letters: List<Letter>, max_bytes: Size) -> List<Letter> {
+  claim result == (old letters).filter(letter => letter.line.size <= max_bytes)
 
-// Fills each bundle in turn. A letter that's over the limit by itself is left out.
-pub fn pack(letters: [Letter], max_bytes: Size) -> List<Bundle> {
-  claim every bundle in result { not bundle.is_empty() and bytes_in(bundle) <= max_bytes }
+  letters.retain(letter => letter.line.size <= max_bytes)
+  letters
+}
 
-  // Every letter that fits is packed once, in order.
-  claim joined(result) == letters.filter(letter => letter.line.size <= max_bytes)
+// Returns as many letters from the front as fit in one bundle.
+pub fn fill(letters: [Letter], max_bytes: Size) -> [Letter] {
+  claim result == letters.first_items(result.size) and bytes_in(result) <= max_bytes
+  claim if letters.get(result.size) is some(next) { bytes_in(result) + next.line.size > max_bytes }
 
-  var full = List<Bundle>(), current = List<Letter>(), used = 0
+  var used = 0
   for at, next in letters {
-    invariant used == bytes_in(current) and 0 <= used <= max_bytes
-    invariant joined(full) + current
-      == letters[..at].filter(letter => letter.line.size <= max_bytes)
+    invariant used == bytes_in(letters[..at]) and 0 <= used <= max_bytes
 
-    if next.line.size > max_bytes { continue }
-    if used + next.line.size > max_bytes {
-      full.push(replace(edit current, []))
-      used = 0
-    }
-
-    current.push(next)
+    if used + next.line.size > max_bytes { return letters[..at] }
     used += next.line.size
   }
 
-  if not current.is_empty() { full.push(current) }
-  full
+  letters
 }
 
 // Returns what's sent between a bundle's heading and its END.
@@ -44,5 +39,3 @@ pub fn text_of(bundle: [Letter]) -> Text {
 }
 
 pub spec fn bytes_in(bundle: [Letter]) -> Int { bundle.sum(letter => letter.line.size) }
-
-pub spec fn joined(bundles: [Bundle]) -> [Letter] { bundles.flat_map(bundle => bundle) }

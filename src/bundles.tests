@@ -1,7 +1,14 @@
 fn packed_sizes(sizes: [u8], max_bytes: Size) -> List<List<Int>> {
   key = MailKey { address: :area("c64"), origin: "attic", id: "1" }
-  letters = sizes.map(size => Letter { key, line: "x".repeat(size) })
-  pack(letters, max_bytes).map(bundle => bundle.map(letter => Int(letter.line.size)))
+  letters = sendable(sizes.map(size => Letter { key, line: "x".repeat(size) }), max_bytes)
+  var packed = List<List<Int>>(), at = 0
+  while at < letters.size {
+    bundle = fill(letters[at..], max_bytes)
+    packed.push(bundle.map(letter => Int(letter.line.size)))
+    at += bundle.size
+  }
+
+  packed
 }
 
 test "a bundle may be exactly as large as the limit" {

@@ -1,5 +1,5 @@
 // The two halves of a call: taking a neighbor's bundles, and handing over ours.
-import ./bundles { Bundle }
+import ./bundles { Letter }
 import ./config { Config, Neighbor }
 import ./line { Line, Phrase }
 import ./message { Message, MailKey }
@@ -8,7 +8,7 @@ import ./spool { Spool }
 pub shared port Mail = Spool {
   receive,
   confirm,
-  bundles_for,
+  letters_for,
   has_mail_for,
   saved_wait,
   save_wait,
@@ -119,37 +119,61 @@ fn read_bundle(edit line: Line, max_bytes: Size) -> List<Message> {
 
 // Sends the mail that's waiting. Returns false if the neighbor refused a message, which is kept.
 pub fn give_bundles(edit line: Line, neighbor: Neighbor) -> Bool {
-  // The bundles are this neighbor's, packed for its limit. They go in order, and none is skipped.
-  claim before Mail.bundles_for(board, max_bytes) {
-    board == neighbor.name and max_bytes == neighbor.max_bundle_bytes
+  // The mail is this neighbor's, packed for its size limit. It goes in order, and none is skipped.
+  claim before Mail.letters_for(board) { board == neighbor.name }
+  claim before bundles.sendable(letters, max_bytes) {
+    max_bytes == neighbor.max_bundle_bytes
+      and last Mail.letters_for returned queue
+      and letters == queue
   }
 
   claim never uses give_bundle except [offer]
   claim before offer(_, to, _, bundle) {
     to.name == neighbor.name
-      and last Mail.bundles_for returned waiting
-      and waiting.get(offer.calls.size) == bundle
+      and not bundle.is_empty()
+      and bundles.bytes_in(bundle) <= neighbor.max_bundle_bytes
+      and last bundles.sendable returned waiting
+      and 0 <= count_offered() <= waiting.size - bundle.size
+      and bundle == waiting[count_offered()..count_offered() + bundle.size]
   }
 
   claim if succeeds {
-    last Mail.bundles_for returned waiting and offer.calls.size == waiting.size
+    last bundles.sendable returned waiting and count_offered() == waiting.size
   }
 
   claim before give_bundle(_, _, number, _) { number == give_bundle.calls.size + 1 }
-  claim if succeeds { result == offer never returned false }
+  claim if succeeds {
+    result == every offer returned tally { tally.refused == 0 }
+  }
 
-  var took_all = true, number = 0
-  for bundle in Mail.bundles_for(neighbor.name, neighbor.max_bundle_bytes) {
-    if not offer(edit line, neighbor, edit number, bundle) { took_all = false }
+  letters = bundles.sendable(Mail.letters_for(neighbor.name), neighbor.max_bundle_bytes)
+  var number = 0, offered = 0, confirmed = 0
+  while offered < letters.size {
+    invariant offered == count_offered()
+
+    bundle = bundles.fill(letters[offered..], neighbor.max_bundle_bytes)
+    confirmed += offer(edit line, neighbor, edit number, bundle).confirmed
+    offered += bundle.size
   }
 
   line.say(:done)
-  took_all
+  confirmed == offered
 }
 
-// Offers a bundle, and then each of its messages alone if it's refused. Returns whether they were
-// all taken. `number` is that of the last bundle on this call.
-fn offer(edit line: Line, neighbor: Neighbor, edit number: Int, bundle: Bundle) -> Bool {
+spec fn count_offered() -> Int {
+  offer.calls.sum(call => if call.result is some(tally) {
+    tally.confirmed + tally.refused
+  } else {
+    0
+  })
+}
+
+// How many of a bundle's messages were confirmed, and how many were refused alone.
+data Tally { confirmed: Size, refused: Size }
+
+// Offers a bundle, and then each of its messages alone if it's refused. `number` is that of the
+// last bundle on this call.
+fn offer(edit line: Line, neighbor: Neighbor, edit number: Int, bundle: [Letter]) -> Tally {
   claim before give_bundle(_, to, _, offered) {
     earlier = give_bundle.calls.size
     to.name == neighbor.name
@@ -172,18 +196,19 @@ fn offer(edit line: Line, neighbor: Neighbor, edit number: Int, bundle: Bundle) 
     }
   }
 
-  claim if succeeds { result == has_refused_no_post() }
+  claim if succeeds {
+    result.confirmed + result.refused == bundle.size
+      and (result.refused == 0) == has_refused_no_post()
+  }
 
   number += 1
-  if give_bundle(edit line, neighbor, number, bundle) { return true }
+  if give_bundle(edit line, neighbor, number, bundle) {
+    return Tally { confirmed: bundle.size, refused: 0 }
+  }
 
-  var took_all = true
+  var refused = 0
   for at, letter in bundle {
-    invariant if bundle.size > 1 {
-      took_all == has_refused_no_post()
-    } else {
-      took_all == (at == 0)
-    }
+    invariant if bundle.size > 1 { (refused == 0) == has_refused_no_post() } else { refused == at }
 
     if bundle.size > 1 {
       number += 1
@@ -191,17 +216,17 @@ fn offer(edit line: Line, neighbor: Neighbor, edit number: Int, bundle: Bundle) 
     }
 
     Log.line("kept {letter.key.describe()}, which {neighbor.name} refused")
-    took_all = false
+    refused += 1
   }
 
-  took_all
+  Tally { confirmed: bundle.size - refused, refused }
 }
 
 spec fn has_refused_no_post() -> Bool {
   every give_bundle(_, _, _, offered) returned taken { taken or offered.size != 1 }
 }
 
-fn give_bundle(edit line: Line, neighbor: Neighbor, number: Int, bundle: Bundle) -> Bool {
+fn give_bundle(edit line: Line, neighbor: Neighbor, number: Int, bundle: [Letter]) -> Bool {
   // Mail leaves the queue only when the neighbor has confirmed this very bundle.
   claim before Mail.confirm(receiver, keys) {
     last Line.hear returned answer

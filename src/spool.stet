@@ -6,7 +6,7 @@ import backoff
 import bytes { Bytes }
 import error
 import server/wal
-import ./bundles { Bundle }
+import ./bundles { Letter }
 import ./mailroom { Mailroom, Notice, Subscription }
 import ./message { Message, Name, Post, Private, MailKey, Request }
 import ./redial { Wait }
@@ -316,21 +316,15 @@ pub fn Spool.confirm(edit self, receiver: Name, take keys: List<MailKey>) fails 
   @commit(:confirmed(receiver, keys))
 }
 
-pub fn Spool.bundles_for(self, board: Name, max_bytes: Size) -> List<Bundle> {
-  claim every bundle in result {
-    not bundle.is_empty() and bundles.bytes_in(bundle) <= max_bytes
-  }
+pub fn Spool.letters_for(self, board: Name) -> List<Letter> {
+  claim result == @state.room.queue(board)
 
-  // They hold all of the board's queue that fits its limit, in order.
-  claim bundles.joined(result)
-    == @state.room.queue(board).filter(letter => letter.line.size <= max_bytes)
-
-  bundles.pack(@state.room.letters_for(board), max_bytes)
+  @state.room.letters_for(board)
 }
 
 pub fn Spool.has_mail_for(self, board: Name, max_bytes: Size) -> Bool {
   // It's true exactly when a call would have a bundle for the board.
-  claim result == not @bundles_for(board, max_bytes).is_empty()
+  claim result == not bundles.sendable(@letters_for(board), max_bytes).is_empty()
 
   @state.room.has_mail_for(board, max_bytes)
 }
