@@ -117,7 +117,8 @@ fn read_bundle(edit line: Line, max_bytes: Size) -> List<Message> {
   messages
 }
 
-// Sends the mail that's waiting. Returns false if the neighbor refused a message, which is kept.
+// Sends the mail that's waiting, until the neighbor has confirmed as much as it takes on one call.
+// Returns false if it refused a message, which is kept.
 pub fn give_bundles(edit line: Line, neighbor: Neighbor) -> Bool {
   // The mail is this neighbor's, packed for its size limit. It goes in order, and none is skipped.
   claim before Mail.letters_for(board) { board == neighbor.name }
@@ -147,11 +148,15 @@ pub fn give_bundles(edit line: Line, neighbor: Neighbor) -> Bool {
   }
 
   letters = bundles.sendable(Mail.letters_for(neighbor.name), neighbor.max_bundle_bytes)
+  limit = if neighbor.max_messages_per_call is some(some(most)) { most } else { letters.size }
   var number = 0, offered = 0, confirmed = 0
-  while offered < letters.size {
+
+  // Refused messages stay at the front of the queue, so if they counted they could block the rest.
+  while offered < letters.size and confirmed < limit {
     invariant offered == count_offered()
 
-    bundle = bundles.fill(letters[offered..], neighbor.max_bundle_bytes)
+    allowed = letters[offered..].first_items(limit - confirmed)
+    bundle = bundles.fill(allowed, neighbor.max_bundle_bytes)
     confirmed += offer(edit line, neighbor, edit number, bundle).confirmed
     offered += bundle.size
   }
