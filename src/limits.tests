@@ -1,5 +1,6 @@
 // Scenes in which a board has a limit on the messages that it gets on one call.
 import net
+import tasks
 import server/scenarios { checkpoint, close, run_command, start, write_file }
 import ./club {
   answer_as, bundle, call_in, collect, config_of, deliver, dialed, forwarded, neighbor, pick_up,
@@ -96,5 +97,97 @@ test "messages that a board keeps refusing don't use up its limit" {
     }
 
     expect collect("barn") == relayed(1)
+  })
+}
+
+test "a dial that reaches the limit starts a wait only if a message was refused alone" {
+  with_hub([neighbor("attic"), limited(dialed("barn", 2401), 2)], () => {
+    deliver("attic", [post(1), post(2), post(3), post(4)])
+    answer_as("barn", 2401)
+    expect say("barn", "WELCOME\n") == bundle(1, [relayed(1), relayed(2)])
+    expect say("barn", "REFUSED no\n") == bundle(2, [relayed(1)])
+    expect say("barn", "GOT 2\n") == bundle(3, [relayed(2)])
+    is_refused = each(false, true)
+    if is_refused {
+      expect say("barn", "REFUSED no\n") == bundle(4, [relayed(3)])
+    }
+
+    expect say("barn", if is_refused { "GOT 4\n" } else { "GOT 3\n" }) == "DONE\n"
+    expect say("barn", "DONE\n") == ""
+    expect (pick_up("barn", 2401, "BUSY\n", 6s) is none) == is_refused
+  })
+}
+
+// A bundle has room for two short posts or one long one. A huge one is held for its size.
+table Length | padding: Size {
+  short      | 0
+  long       | 100
+  huge       | 200
+}
+
+data Draft { length: Length, is_refused: Bool }
+type Drafts = List<Draft> where it.size <= 8
+type Limit = Int where 1 <= it <= 5
+
+// A plain list of the posts that are waiting for a board. An id is a position in `drafts`.
+data Queue { drafts: Drafts, limit: Limit?, waiting: List<Int> }
+
+fn Queue.lines(self, ids: [Int], seen_by: Str = "attic hub") -> List<Text> {
+  ids.map(id => post(id, seen_by, "x".repeat(@drafts[id].length.padding)))
+}
+
+fn Queue.takes(self, ids: [Int]) -> Bool { not ids.any(id => @drafts[id].is_refused) }
+
+// Returns the bundles of the next call, and takes out the posts that the board will confirm.
+fn Queue.next_call(edit self) -> List<List<Int>> {
+  var offers = List<List<Int>>(), taken = List<Int>()
+  var rest = @waiting.filter(id => @drafts[id].length != :huge)
+  while not rest.is_empty() and @limit != taken.size {
+    are_both_short = rest.first_items(2).count(id => @drafts[id].length == :short) == 2
+    var ids: List<Int> = [rest.remove(0)]
+    if are_both_short and @limit != taken.size + 1 { ids.push(rest.remove(0)) }
+    offers.push(ids)
+    if ids.size > 1 and not @takes(ids) { offers.append(ids.map(id => [id])) }
+    taken.append(ids.filter(id => @takes([id])))
+  }
+
+  @waiting.retain(id => not taken.has(id))
+  offers
+}
+
+// Calls in three times, and expects the bundles that the plain list gives.
+fn expect_calls(board: Str, take queue: Queue) -> Size {
+  for _ in 0..3 {
+    call_in(board)
+    var reply = "DONE\n"
+    for at, ids in queue.next_call() {
+      expect say(board, reply) == bundle(at + 1, queue.lines(ids))
+      reply = if queue.takes(ids) { "GOT {at + 1}\n" } else { "REFUSED no\n" }
+    }
+
+    expect say(board, reply) == "DONE\n"
+  }
+
+  queue.waiting.size
+}
+
+test "boards that call at once each get what their own limit allows, whatever is refused" (
+  drafts: Drafts,
+  barn_limit: Limit,
+  den_limit: Limit?,
+) {
+  boards = [("barn", some(barn_limit)), ("den", den_limit)]
+  entries = boards.map(((board, limit)) => {
+    if limit is some(most) { limited(neighbor(board), most) } else { neighbor(board) }
+  })
+
+  with_hub([neighbor("attic")] + entries, () => {
+    full = Queue { drafts, limit: none, waiting: List.filled_by(drafts.size, id => Int(id)) }
+    for line in full.lines(full.waiting, "attic") { deliver("attic", [line]) }
+    left = simulate(only: [], () => tasks.map(boards, ((board, limit)) => {
+      expect_calls(board, Queue { ..full, limit })
+    }))
+
+    for at, (board, _) in boards { expect status().contains("{board}: {left[at]} waiting") }
   })
 }
