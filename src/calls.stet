@@ -129,6 +129,9 @@ fn answer(hub: Config, take connection: net.Conn) {
     every Modems.answer returned taken { has_freed_only(taken) }
   }
 
+  // The board's limit is counted within the hub's turn, so a call has only one.
+  claim give_bundles.calls.size <= 1
+
   var line = open_line(hub, connection)
   modem = Modems.answer() else {
     Log.line("turned a caller away: every modem is in use")
@@ -294,6 +297,9 @@ fn dial(hub: Config, take outgoing: Outgoing) {
   // It keeps its modem until the call is over, and then frees that one.
   claim before Line.send(_, _) { Modems.hang_up never called }
   claim if succeeds { has_freed_only(outgoing.seized.modem) }
+
+  // The board's limit is counted within the hub's turn, so a call has only one.
+  claim give_bundles.calls.size <= 1
 
   name = outgoing.neighbor.name
   modem = outgoing.seized.modem

@@ -138,9 +138,30 @@ pub fn give_bundles(edit line: Line, neighbor: Neighbor) -> Bool {
       and bundle == waiting[count_offered()..count_offered() + bundle.size]
   }
 
-  claim if succeeds {
-    last bundles.sendable returned waiting and count_offered() == waiting.size
+  // No bundle could take the neighbor over its limit for the call, even if its GOT is lost.
+  claim before give_bundle(_, _, _, bundle) {
+    if neighbor.max_messages_per_call is some(some(most)) {
+      count_confirmed() + bundle.size <= most
+    }
   }
+
+  // Only that limit cuts a bundle short, or leaves any mail unoffered.
+  claim before offer(_, _, _, bundle) {
+    last bundles.sendable returned waiting
+      and if waiting.get(count_offered() + bundle.size) is some(next) {
+        bundles.bytes_in(bundle) + next.line.size > neighbor.max_bundle_bytes
+          or is_limit(neighbor, count_confirmed() + bundle.size)
+      }
+  }
+
+  claim if succeeds {
+    last bundles.sendable returned waiting
+      and (count_offered() == waiting.size or is_limit(neighbor, count_confirmed()))
+  }
+
+  // It changes no other board's queue.
+  claim never uses Mail except [Mail.letters_for, Mail.confirm]
+  claim before Mail.confirm(receiver, _) { receiver == neighbor.name }
 
   claim before give_bundle(_, _, number, _) { number == give_bundle.calls.size + 1 }
   claim if succeeds {
@@ -153,7 +174,8 @@ pub fn give_bundles(edit line: Line, neighbor: Neighbor) -> Bool {
 
   // Refused messages stay at the front of the queue, so if they counted they could block the rest.
   while offered < letters.size and confirmed < limit {
-    invariant offered == count_offered()
+    invariant offered == count_offered() and confirmed == count_confirmed()
+    invariant confirmed <= offered <= letters.size and confirmed <= limit
 
     allowed = letters[offered..].first_items(limit - confirmed)
     bundle = bundles.fill(allowed, neighbor.max_bundle_bytes)
@@ -171,6 +193,12 @@ spec fn count_offered() -> Int {
   } else {
     0
   })
+}
+
+spec fn count_confirmed() -> Int { Mail.confirm.calls.sum(call => call.args.keys.size) }
+
+spec fn is_limit(neighbor: Neighbor, count: Int) -> Bool {
+  neighbor.max_messages_per_call is some(some(most)) and count == most
 }
 
 // How many of a bundle's messages were confirmed, and how many were refused alone.
@@ -201,8 +229,10 @@ fn offer(edit line: Line, neighbor: Neighbor, edit number: Int, bundle: [Letter]
     }
   }
 
+  claim before give_bundle(_, _, _, offered) { count_confirmed() + offered.size <= bundle.size }
   claim if succeeds {
     result.confirmed + result.refused == bundle.size
+      and result.confirmed == count_confirmed()
       and (result.refused == 0) == has_refused_no_post()
   }
 
@@ -213,6 +243,8 @@ fn offer(edit line: Line, neighbor: Neighbor, edit number: Int, bundle: [Letter]
 
   var refused = 0
   for at, letter in bundle {
+    invariant if bundle.size > 1 { give_bundle.calls.size == at + 1 }
+    invariant count_confirmed() == at - refused
     invariant if bundle.size > 1 { (refused == 0) == has_refused_no_post() } else { refused == at }
 
     if bundle.size > 1 {
@@ -252,6 +284,10 @@ fn give_bundle(edit line: Line, neighbor: Neighbor, number: Int, bundle: [Letter
 
   claim before Line.hear(_) { Line.send.calls.size == 3 and Line.send never failed }
   claim if succeeds { result == Mail.confirm returned _ }
+  claim if succeeds {
+    count_confirmed() == if result { bundle.size } else { 0 }
+  }
+
   claim if succeeds and not result { last Line.hear returned :refused(_) }
 
   text = bundles.text_of(bundle)
