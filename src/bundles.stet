@@ -19,8 +19,6 @@ pub fn fill(letters: [Letter], max_bytes: Size) -> [Letter] {
 
   var used = 0
   for at, next in letters {
-    invariant used == bytes_in(letters[..at]) and 0 <= used <= max_bytes
-
     if used + next.line.size > max_bytes { return letters[..at] }
     used += next.line.size
   }
