@@ -28,12 +28,15 @@ It's read at startup. demo/hub.json is an example.
 | `default_route` | The neighbor that's given private mail for any board that has no other route |
 | `neighbors[].name`, `password` | The password is used whichever side calls. It's sent in the clear, so keep to a network that you trust |
 | `neighbors[].max_bundle_bytes` | The largest bundle that it takes, counting the message lines and their newlines |
+| `neighbors[].max_messages_per_call` | The most messages that it gets on one call, as a whole number of at least 1. Without it there's no limit |
 | `neighbors[].baud` | Its speed, as a whole number of at least 1. From when the hub starts to send it a bundle until it answers, silence only begins to count after bytes × 10 ÷ `baud` seconds |
 | `neighbors[].areas` | Its subscriptions, until it asks to change them |
 | `neighbors[].routes` | The boards that are reached through it. None may be the hub, a neighbor or in another neighbor's `routes` |
 | `neighbors[].phone`, `hours` | Where and when (UTC) it may be dialed. Without hours, it only calls in |
 
 Set `baud` for a board that could take longer than `silence_seconds` to read a bundle. TCP buffers 128 KB or more, and the hub can't see a board reading that, so it would hang up before the `GOT` on every call. With the default limit, that's a 2400-baud board whose bundles are over about 70 KB.
+
+Set `max_messages_per_call` to spread a board's backlog over several calls. Whichever side dials, it gets its oldest posts and private messages up to that number, and then `DONE`. One that's held for its size, or that the board refuses, doesn't count, and nor does what the board sends. Reaching the limit starts no wait: the board is dialed for the rest in its usual turn, or may call in. A changed limit applies from the next start, also to mail that's already waiting.
 
 If you take away an area in which a board has mail waiting, `run` exits with 2, and lists each such board and area with its number of posts. If that's what you meant, start once with `run --cancel-mail`. Every area that's taken away is logged, with the number of posts that were cancelled.
 
@@ -80,8 +83,9 @@ Proved:
 - **Who gets a post (1, 2).** Every message of a bundle is unpacked, in order. A new post is queued for exactly the subscribed neighbors that aren't its sender, its origin or in its seen-by list, and a later copy adds it to nobody's queue. A request changes only its sender's subscription to that area, and the last one decides.
 - **Who gets a private message (9).** The config gives each board the next hop that's described above. A private message waits for at most one board, which isn't in its stamped seen-by list, and which is its next hop or else its own `to` board, for which it was already waiting. It's only held while it can't go on. A later copy changes nothing, and one that has been delivered or returned is never queued again.
 - **Returns (10).** A new private message is kept, or else replaced by its one return, with the fields shown above. It's returned exactly when it can't go on and isn't itself a return, unless a message with its return's `to`, origin and id is already known, and then it's held. What's kept stays waiting or held until the board that it's waiting for confirms it, whatever is unsubscribed or edited, even with `--cancel-mail`. A start routes it again as described above, with its text and its place in the order unchanged.
-- **What a board is given (3, 4).** A message joins the back of a queue, with nothing changed but its seen-by list, and keeps its text and its order there. A board's bundles hold all that was waiting when its turn began, oldest first, apart from any message that's over its limit. No bundle is over that limit. They're all sent, in order and numbered from 1, unless the call fails.
-- **Refusals (8).** A refused bundle of several messages is offered again one at a time, in order, and one that's refused alone isn't offered again on that call. On a call that doesn't fail, every message in the board's bundles is either confirmed or refused alone.
+- **What a board is given (3, 4).** A message joins the back of a queue, with nothing changed but its seen-by list, and keeps its text and its order there. A board is offered all that was waiting when its turn began, oldest first, apart from any message that's over its size limit, until the call fails or reaches its `max_messages_per_call`. The bundles are numbered from 1, and none is over the size limit.
+- **The limit on a call (11, 12).** A board is never sent a bundle that, with what it has confirmed on that call, would take it over its `max_messages_per_call`. Each bundle is as full as its two limits allow. The hub's turn with a board changes no other board's queue.
+- **Refusals (8).** A refused bundle of several messages is offered again one at a time, in order, and one that's refused alone isn't offered again on that call. On a call that doesn't fail, every message in the board's bundles is either confirmed or refused alone, and only those that are confirmed count toward its limit.
 - **When a post leaves a queue (3).** Only when that board confirms it, unsubscribes from its area, has that area taken out of its config, or is shown by a later copy to have seen it. A hub that can't listen cancels no mail. A bundle counts as confirmed only if all of it was written to the line, and the next thing heard was `GOT` with its number.
 - **Edits of the config (7).** Without `--cancel-mail` on the command line, applying a config leaves every post waiting for the same boards. It's only turned down if it would cancel a post, and then nothing is recorded. The numbers of posts that are reported, and the exit code, are only tested.
 - **When the hub says `GOT` (3).** Only after the spool's log has taken the message on every line that was read up to `END`, under the name of the board on the call. The record that's logged is the one that's applied, and if the log fails, the queues stay as they were.
@@ -97,6 +101,7 @@ Only tested:
 - What's logged about private mail, and that its subject and body aren't.
 - Splitting what's heard into lines and phrases, and which bundles and callers are refused. So it's only tested that a good bundle or password is accepted.
 - That a message which is refused alone is logged, and what that does to redialing.
+- That reaching a board's limit starts no wait.
 - That a wait which a good call or a new phone has ended stays ended after a restart, and which stops count as failed dials.
 - That a board which is due does get dialed, in its turn, and straight after the check.
 - The time limits, including the time that `baud` gives, and boards that read slowly or stop in the middle of a bundle.
