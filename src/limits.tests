@@ -1,7 +1,9 @@
 // Scenes in which a board has a limit on the messages that it gets on one call.
 import net
 import tasks
-import server/scenarios { checkpoint, close, run_command, start, write_file }
+import server/scenarios {
+  checkpoint, close, run_command, start, wait, write_bytes_until, write_file,
+}
 import ./club {
   answer_as, bundle, call_in, collect, config_of, deliver, dialed, forwarded, neighbor, pick_up,
   post, private, relayed, say, take_mail, with_config, with_hub,
@@ -165,7 +167,8 @@ fn expect_calls(board: Str, take queue: Queue) -> Size {
       reply = if queue.takes(ids) { "GOT {at + 1}\n" } else { "REFUSED no\n" }
     }
 
-    expect say(board, reply) == "DONE\n"
+    // It reads until the hub hangs up, since another call before then would hear BUSY.
+    expect write_bytes_until(board, reply, 2s, _ => false).body == "DONE\n"
   }
 
   queue.waiting.size
@@ -184,6 +187,7 @@ test "boards that call at once each get what their own limit allows, whatever is
   with_hub([neighbor("attic")] + entries, () => {
     full = Queue { drafts, limit: none, waiting: List.filled_by(drafts.size, id => Int(id)) }
     for line in full.lines(full.waiting, "attic") { deliver("attic", [line]) }
+    wait(1s)  // Both modems are needed, so any earlier call has to be over.
     left = simulate(only: [], () => tasks.map(boards, ((board, limit)) => {
       expect_calls(board, Queue { ..full, limit })
     }))
