@@ -71,7 +71,7 @@ A new message can't go on if it has no next hop (`no route`), or if its next hop
 
     {"type":"private","to":"attic","origin":"hub","id":"moon 7","seen_by":["hub"],"recipient":"Bob","author":"Ann","subject":"Disk","body":"Still for sale?","returned":"no route"}
 
-A return that can't go on is held. Every start routes the waiting and held private mail again, and holds what can't go on, so a typo in the config loses nothing: correct it and restart. A message that's waiting for its own `to` board stays there. `status` ends with a line such as `no route to far: 2 held` for each board with held mail, including mail that's held for a loop.
+A return that can't go on is held. Every start routes the waiting and held private mail again, and holds what can't go on, so you can correct a typo in the config and restart. But with a default route, mail for a board that's misspelled in `routes` goes to that neighbor. A message that's waiting for its own `to` board stays there. `status` ends with a line such as `no route to far: 2 held` for each board with held mail, including mail that's held for a loop.
 
 NOTES.md has the finer rules.
 
@@ -79,26 +79,28 @@ NOTES.md has the finer rules.
 
 The rules are numbered as in NOTES.md. src/spool_rules.stet says exactly what a bundle, a confirmation and a new config do to the mail.
 
+Several rules share two gaps. The hub believes the origin, id and seen-by list that a neighbor gives it. And the proofs let any call fail, so it's only tested that the hub sees a good call through.
+
 Proved:
 - **Who gets a post (1, 2).** Every message of a bundle is unpacked, in order. A new post is queued for exactly the subscribed neighbors that aren't its sender, its origin or in its seen-by list, and a later copy adds it to nobody's queue. A request changes only its sender's subscription to that area, and the last one decides.
-- **Who gets a private message (9).** The config gives each board the next hop that's described above. A private message waits for at most one board, which isn't in its stamped seen-by list, and which is its next hop or else its own `to` board, for which it was already waiting. It's only held while it can't go on. A later copy changes nothing, and one that has been delivered or returned is never queued again.
-- **Returns (10).** A new private message is kept, or else replaced by its one return, with the fields shown above. It's returned exactly when it can't go on and isn't itself a return, unless a message with its return's `to`, origin and id is already known, and then it's held. What's kept stays waiting or held until the board that it's waiting for confirms it, whatever is unsubscribed or edited, even with `--cancel-mail`. A start routes it again as described above, with its text and its place in the order unchanged.
-- **What a board is given (3, 4).** A message joins the back of a queue, with nothing changed but its seen-by list, and keeps its text and its order there. A board is offered all that was waiting when its turn began, oldest first, apart from any message that's over its size limit, until the call fails or reaches its `max_messages_per_call`. The bundles are numbered from 1, and none is over the size limit.
-- **The limit on a call (11, 12).** A board is never sent a bundle that, with what it has confirmed on that call, would take it over its `max_messages_per_call`. Each bundle is as full as its two limits allow. The hub's turn with a board changes no other board's queue.
-- **Refusals (8).** A refused bundle of several messages is offered again one at a time, in order, and one that's refused alone isn't offered again on that call. On a call that doesn't fail, every message in the board's bundles is either confirmed or refused alone, and only those that are confirmed count toward its limit.
+- **Who gets a private message (9).** The config gives each board the next hop that's described above. A private message waits for at most one board, and never for one that has seen it. That board is its next hop, unless it was already waiting for its own `to` board when the config changed. It's only held while it can't go on. A later copy changes nothing, and one that has been delivered or returned is never queued again.
+- **Returns (10).** A new private message is kept, or else replaced by its one return, with the fields shown above. One that can go on is never returned. One that can't is returned, unless it's itself a return or the hub would take its return for a copy of an earlier message, and then it's held. What's kept stays waiting or held until the board that it's waiting for confirms it, whatever is unsubscribed or edited, even with `--cancel-mail`. A start routes it again as described above, with its text and its place in the order unchanged.
+- **What a board is given (3, 4).** A message joins the back of a queue, with nothing changed but its seen-by list, and keeps its text and its order there. On a call, a board is offered all that was waiting when the hub began to send, oldest first, until it reaches its `max_messages_per_call`. Only a message that's over its size limit is passed over. The bundles are numbered from 1, and none is over the size limit.
+- **The limit on a call (11, 12).** A bundle never has more messages than the board may still take on that call. Only those that it confirms count, so a board that refuses some is sent more than its `max_messages_per_call`. A new bundle is as full as that limit and the size limit allow. Handing a board its mail changes no other board's queue. That the other boards still get their calls is only tested.
+- **Refusals (8).** If a board refuses a bundle of several messages, they're offered again one at a time, in order, until each is confirmed or refused alone. One that's refused alone isn't offered again on that call. That the hub doesn't hang up at a refusal, and so keep later mail from the board, is only tested.
 - **When a post leaves a queue (3).** Only when that board confirms it, unsubscribes from its area, has that area taken out of its config, or is shown by a later copy to have seen it. A hub that can't listen cancels no mail. A bundle counts as confirmed only if all of it was written to the line, and the next thing heard was `GOT` with its number.
 - **Edits of the config (7).** Without `--cancel-mail` on the command line, applying a config leaves every post waiting for the same boards. It's only turned down if it would cancel a post, and then nothing is recorded. The numbers of posts that are reported, and the exit code, are only tested.
-- **When the hub says `GOT` (3).** Only after the spool's log has taken the message on every line that was read up to `END`, under the name of the board on the call. The record that's logged is the one that's applied, and if the log fails, the queues stay as they were.
+- **When the hub says `GOT` (3).** Only after every message up to `END` has been written to the spool, under the name of the board on the call. What's queued is what was written, and if the write fails, the queues stay as they were.
 - **Calls (5).** All calls share one table of modems. It has as many as the config says, never has one neighbor on two of them, and never hands out one that's in use. A caller exchanges mail only after it has given its own password and that table has admitted it, and a dialed board only after it has answered with its name. A call writes nothing after freeing its modem, and frees only its own.
 - **Dialing (6).** A board is dialed, at its own number, only after a check found that it was within its hours, its wait was over and there was a bundle for it. A busy signal or any other failed dial starts a wait of 1 to 30 minutes, which doubles as NOTES.md says. Within a run, only a call with that board changes it.
 - **Waits across a restart (6).** The spool is given the wait that's in force after each failed dial. Before any dial, a start takes up each board's saved wait, with its doubling and with at most 30 minutes left, unless its phone has changed.
 
-The proofs stop at the line and the disk. They take on trust Stet's libraries for JSON, sockets, tasks and the log. Each is about one run of one hub.
+The proofs stop at the line and the disk. They take on trust Stet's libraries for JSON, sockets, tasks and the spool's files. Each is about one run of one hub.
 
 Only tested:
 - That mail, its order, routes, subscriptions, waits and the memory of duplicates survive snapshots, kills, power cuts and a failing disk. What a record does once it's read back is proved, but not that it reads back, or that an earlier build's does.
 - That private mail crosses several hubs, and comes back in place of circling them.
-- What's logged about private mail, and that its subject and body aren't.
+- What's logged about private mail, and that its subject and body aren't. A board that quotes them, or its password, in a `REFUSED` can still get them into the log (see REVIEWS.md).
 - Splitting what's heard into lines and phrases, and which bundles and callers are refused. So it's only tested that a good bundle or password is accepted.
 - That a message which is refused alone is logged, and what that does to redialing.
 - That reaching a board's limit starts no wait.
