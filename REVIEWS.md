@@ -28,3 +28,32 @@ All of it was against the built program, over real sockets.
 - Control characters, Unicode, protocol words in a body, CR LF, malformed messages and odd config values.
 - A spool that's cut short, damaged, replaced while in use, shared through a link, unable to grow, or from before private mail.
 - Bundles of 16 MiB of posts, returns, requests and seen-by names, one byte over that, and a backlog of 1.2 GB. Each took seconds at most.
+
+## 2027-01-08, a second look, at 68b5db9
+
+No new bug. The code hasn't changed since the review above, so its bug and its six questions still stand.
+
+### For the owner to decide
+These follow the rules as they're written, but could hurt a user. I saw each one.
+1. **A private message can vanish with no return, when a later copy is the only one left.** `status` then shows nothing, and the log has only ordinary bundles.
+   - Hubs a and b have each other as default route. Attic sent one message to moon through both, as it might after a dropped call. Each hub passed its copy to the other, which confirmed and dropped it. Sent through a alone, it came back as `loop`.
+   - Barn, the route to far, collected a message and handed it back with itself added to the seen-by list. It heard `GOT 1`, and nobody got the message or a return.
+   - A message to moon was returned, and the operator added the route. Attic sent it again with the same id and heard `GOT 1`, but it was neither delivered nor returned.
+2. **A board that reuses its ids loses all that mail, unseen.** Attic sent a new post and a new private message under ids that it had used before, as it would after restoring a backup. It heard `GOT 1`, and barn got neither. The log said `took bundle 1 from attic, messages: 2`, just as it does for new mail.
+3. **A message that makes a board hang up blocks its whole queue.** Barn dropped the call at any bundle with post 2 in it, as a board that crashes on it would. Each of five calls began with the same bundle of nine posts, and none was delivered. Only `REFUSED` gets a bundle split, and the log says only `no carrier`. A slow board with no `baud` is stuck in the same way, once a bundle takes it longer than `silence_seconds`.
+4. **Two strangers can shut the hub off.** With the default two modems, two callers with no password stayed silent and redialed when they were dropped. For the 100 seconds that I tried, all 50 other calls heard `BUSY`, and barn wasn't dialed for its mail. A neighbor that sends a space now and then also keeps its modem.
+5. **A board that moves behind a neighbor leaves its mail behind.** Den was taken out of `neighbors` and put in barn's `routes`. A new private message to den went through barn, but the one that was already waiting stayed, with no return and nothing in the start's log. Only `status` shows it.
+6. **Whoever answers a board's number gets its password and its mail.** A listener that knew only the name said `CONNECT barn` and `WELCOME`. It heard barn's password and collected its private message, which then left the queue. So a stale `phone` can give both away.
+7. **A disk that's full can't be emptied by delivering mail.** With the spool unable to grow, barn got the same first three of its 100 posts on each call, and a stopped hub couldn't start. Nothing was lost, and a running hub carried on once there was room.
+8. **No area can be closed.** Den, whose config gave it no areas, subscribed itself to c64 and got the next post. The log doesn't say that it subscribed.
+
+### What I tried
+All of it was against the built program, over real sockets, and aimed at what the first review doesn't list.
+- 180 runs with a failure or a kill injected at one of the spool's writes, syncs or truncations, through starts and snapshots. No confirmed post was lost, and the hub always started again.
+- Five hubs that all dial each other, with limits on their calls and 20 kills. All 778 posts, private messages and returns that were due arrived, each once.
+- A spool with one of its two files missing or emptied, a spool folder with other files named `mail.*`, and a config inside the spool. The hub either had all its mail or refused to start, and changed no file that wasn't its own. With the unused file missing, `status` says that there's no spool, though `run` opens it whole.
+- Mistyped passwords in the config, and malformed private messages, looking for either in an error. Neither was quoted.
+- Huge numbers and repeated or misspelled fields in the config, a renamed hub, `nohup`, and the example in README.md.
+- Phones by host name, by IPv6, with nobody there, and the hub's own. 1,000 calls at once, a board that's quiet for 100 seconds, one that sends a byte at a time, and one that sends 3,000 bundles without listening.
+- A `baud` whose time runs out in the middle of a write or just as the answer comes, and a stop during a write that's blocked.
+- A snapshot of 2.4 GB, which took 7 GB of memory, and 500,000 posts collected in bundles of 4096 bytes. With those posts waiting and 100 other boards within their hours, looking for boards to dial took 40% of a core, and held up callers for up to 2.6 seconds.
