@@ -1,6 +1,6 @@
 // Helpers for scenes, which run the real main on a simulated machine and play its neighbors.
 import net
-import server/scenarios { listen_at, write_bytes_until }
+import server/scenarios { close, listen_at, run_command, write_bytes_until }
 import ./main
 
 // Returns a neighbor's entry in the config. It takes c64, and two of `post`'s lines in a bundle.
@@ -22,6 +22,18 @@ pub fn config_of(neighbors: [Text], name: Str = "hub") -> Text {
 pub fn add_default_route(config: Str, board: Str) -> Text {
   config.replace(`"neighbors"`, `"default_route":"BOARD","neighbors"`.replace("BOARD", board))
 }
+
+// Adds a limit to a neighbor's entry in the config.
+pub fn limited(entry: Str, limit: Int) -> Text {
+  entry.replace("}", ",\"max_messages_per_call\":{limit}}")
+}
+
+// Returns a config in which attic, barn and den take bundles of 4096 bytes.
+pub fn roomy(barn: Text, den: Text = neighbor("den")) -> Text {
+  config_of([neighbor("attic"), barn, den]).replace(":300,", ":4096,").replace(":1000,", ":16384,")
+}
+
+pub fn status() -> Text { run_command("status --config hub.json --spool spool").stdout }
 
 pub fn with_hub(neighbors: [Text], scene: fn()) { with_config(config_of(neighbors), scene) }
 
@@ -109,6 +121,30 @@ pub fn take_mail(line: Str, cue: Str) -> Text {
 pub fn collect(board: Str) -> Text {
   call_in(board)
   take_mail(board, "DONE\n")
+}
+
+// From the mildest to the harshest.
+pub type Answer = confirm | refuse | hang_up
+
+// Makes a call that sends nothing, and gives each bundle the answer for its ids, which have to be
+// numbers. Returns the ids of each bundle.
+pub fn answer_bundles(board: Str, answer: fn([Int]) -> Answer) -> List<List<Int>> {
+  call_in(board)
+  var heard = say(board, "DONE\n"), offers = List<List<Int>>()
+  while heard != "DONE\n" {
+    number = offers.size + 1
+    expect heard.starts_with("BUNDLE {number}\n") and heard.ends_with("END\n")
+    ids = heard.lines().filter_map(line => (try line.cut_text(`"id":"`).1).cut('"').0.to_int())
+    offers.push(ids)
+    heard = match answer(ids) {
+      :confirm => say(board, "GOT {number}\n")
+      :refuse => say(board, "REFUSED no\n")
+      :hang_up => break
+    }
+  }
+
+  close(board)
+  offers
 }
 
 pub fn dialed(name: Str, port: Int, hours: Str = "00:00-24:00") -> Text {

@@ -1,27 +1,13 @@
 // Scenes in which a board has a limit on the messages that it gets on one call.
 import net
 import tasks
-import server/scenarios {
-  checkpoint, close, run_command, start, wait, write_bytes_until, write_file,
-}
+import server/scenarios { checkpoint, close, start, wait, write_bytes_until, write_file }
 import ./club {
-  answer_as, bundle, call_in, collect, config_of, deliver, dialed, forwarded, neighbor, pick_up,
-  post, private, relayed, say, take_mail, with_config, with_hub,
+  answer_as, bundle, call_in, collect, deliver, dialed, forwarded, limited, neighbor, pick_up, post,
+  private, relayed, roomy, say, status, take_mail, with_config, with_hub,
 }
 
 with scenarios
-
-// Adds a limit to a neighbor's entry in the config.
-fn limited(entry: Str, limit: Int) -> Text {
-  entry.replace("}", ",\"max_messages_per_call\":{limit}}")
-}
-
-// Returns a config in which attic, barn and den take bundles of 4096 bytes.
-fn roomy(barn: Text, den: Text = neighbor("den")) -> Text {
-  config_of([neighbor("attic"), barn, den]).replace(":300,", ":4096,").replace(":1000,", ":16384,")
-}
-
-fn status() -> Text { run_command("status --config hub.json --spool spool").stdout }
 
 test "a limit cuts the last bundle short, and the rest waits for that board's next call" {
   with_config(roomy(limited(neighbor("barn"), 3)), () => {
