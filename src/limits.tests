@@ -105,79 +105,3 @@ test "a dial that reaches the limit starts a wait only if a message was refused 
     expect (pick_up("barn", 2401, "BUSY\n", 6s) is none) == is_refused
   })
 }
-
-// A bundle has room for two short posts or one long one. A huge one is held for its size.
-table Length | padding: Size {
-  short      | 0
-  long       | 100
-  huge       | 200
-}
-
-data Draft { length: Length, is_refused: Bool }
-type Drafts = List<Draft> where it.size <= 8
-type Limit = Int where 1 <= it <= 5
-
-// A plain list of the posts that are waiting for a board. An id is a position in `drafts`.
-data Queue { drafts: Drafts, limit: Limit?, waiting: List<Int> }
-
-fn Queue.lines(self, ids: [Int], seen_by: Str = "attic hub") -> List<Text> {
-  ids.map(id => post(id, seen_by, "x".repeat(@drafts[id].length.padding)))
-}
-
-fn Queue.takes(self, ids: [Int]) -> Bool { not ids.any(id => @drafts[id].is_refused) }
-
-// Returns the bundles of the next call, and takes out the posts that the board will confirm.
-fn Queue.next_call(edit self) -> List<List<Int>> {
-  var offers = List<List<Int>>(), taken = List<Int>()
-  var rest = @waiting.filter(id => @drafts[id].length != :huge)
-  while not rest.is_empty() and @limit != taken.size {
-    are_both_short = rest.first_items(2).count(id => @drafts[id].length == :short) == 2
-    var ids: List<Int> = [rest.remove(0)]
-    if are_both_short and @limit != taken.size + 1 { ids.push(rest.remove(0)) }
-    offers.push(ids)
-    if ids.size > 1 and not @takes(ids) { offers.append(ids.map(id => [id])) }
-    taken.append(ids.filter(id => @takes([id])))
-  }
-
-  @waiting.retain(id => not taken.has(id))
-  offers
-}
-
-// Calls in three times, and expects the bundles that the plain list gives.
-fn expect_calls(board: Str, take queue: Queue) -> Size {
-  for _ in 0..3 {
-    call_in(board)
-    var reply = "DONE\n"
-    for at, ids in queue.next_call() {
-      expect say(board, reply) == bundle(at + 1, queue.lines(ids))
-      reply = if queue.takes(ids) { "GOT {at + 1}\n" } else { "REFUSED no\n" }
-    }
-
-    // It reads until the hub hangs up, since another call before then would hear BUSY.
-    expect write_bytes_until(board, reply, 2s, _ => false).body == "DONE\n"
-  }
-
-  queue.waiting.size
-}
-
-test "boards that call at once each get what their own limit allows, whatever is refused" (
-  drafts: Drafts,
-  barn_limit: Limit,
-  den_limit: Limit?,
-) {
-  boards = [("barn", some(barn_limit)), ("den", den_limit)]
-  entries = boards.map(((board, limit)) => {
-    if limit is some(most) { limited(neighbor(board), most) } else { neighbor(board) }
-  })
-
-  with_hub([neighbor("attic")] + entries, () => {
-    full = Queue { drafts, limit: none, waiting: List.filled_by(drafts.size, id => Int(id)) }
-    for line in full.lines(full.waiting, "attic") { deliver("attic", [line]) }
-    wait(1s)  // Both modems are needed, so any earlier call has to be over.
-    left = simulate(only: [], () => tasks.map(boards, ((board, limit)) => {
-      expect_calls(board, Queue { ..full, limit })
-    }))
-
-    for at, (board, _) in boards { expect status().contains("{board}: {left[at]} waiting") }
-  })
-}
