@@ -11,7 +11,7 @@
 5. My board never has two calls open with the hub, and the hub never has more calls than modems.
 6. My phone only rings during the hours that we agreed, and not straight after a busy signal, even if the hub restarts.
 7. No edit of the config cancels my waiting mail unless the operator says so.
-8. A message that I refuse is neither lost nor keeps another from me.
+8. A message that my board refuses or hangs up on is neither lost nor keeps another from me.
 9. My private message is given to no board but its next hop, and never circles the network.
 10. Once the hub confirms my private message, it or its one return is kept until a next hop confirms it, through dropped calls, power cuts and config edits.
 11. One call never delivers more messages to my board than its limit.
@@ -32,6 +32,8 @@
 - A board that's taken out of the config gets no new mail, and what it had is kept for its return.
 - A bundle with a malformed message or an unknown field is refused whole, and the call goes on.
 - A post that's refused alone keeps its place in the queue, and is logged with its area, origin and id. So later posts can reach the board before it.
+- Once two calls have ended at a message, in a bundle that its board neither confirmed nor refused, that board is offered it in a bundle of its own, in its place. At the third such call, and each later one, it goes to the back of that board's queue, ahead of any mail that arrives afterward.
+- Such a call counts whichever side dialed, and whether the board hung up, went silent or said something else. One whose `GOT` the hub couldn't save doesn't count. A restart forgets those calls, and puts every queue back in order of arrival.
 - A dial on which a post was refused alone is a failed dial. Such a call from the board leaves its wait as it was. A call whose posts were all taken in the end is a good one.
 - A bundle never has more messages than the board may still take on that call. A message that's refused alone uses none of its limit, so later ones are offered in its place.
 - A call that ends at the board's limit is a good one, unless a message was refused alone on it. So a board that keeps refusing one message has a wait before each dial for the rest.

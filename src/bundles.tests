@@ -3,7 +3,7 @@ fn packed_sizes(sizes: [u8], max_bytes: Size) -> List<List<Int>> {
   letters = sendable(sizes.map(size => Letter { key, line: "x".repeat(size) }), max_bytes)
   var packed = List<List<Int>>(), at = 0
   while at < letters.size {
-    bundle = fill(letters[at..], max_bytes)
+    bundle = fill(letters[at..], max_bytes, Set())
     packed.push(bundle.map(letter => Int(letter.line.size)))
     at += bundle.size
   }

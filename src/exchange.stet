@@ -9,6 +9,8 @@ pub shared port Mail = Spool {
   receive,
   confirm,
   letters_for,
+  suspects_for,
+  note_drop,
   has_mail_for,
   saved_wait,
   save_wait,
@@ -145,11 +147,19 @@ pub fn give_bundles(edit line: Line, neighbor: Neighbor) -> Bool {
     }
   }
 
-  // Only that limit cuts a bundle short, or leaves any mail unoffered.
+  // A message at which calls keep ending is offered alone.
+  claim before Mail.suspects_for(board) { board == neighbor.name }
+  claim before offer(_, _, _, bundle) {
+    last Mail.suspects_for returned suspects
+      and (bundle.size == 1 or every letter in bundle { not suspects.has(letter.key) })
+  }
+
+  // Nothing else cuts a bundle short, and only the limit leaves any mail unoffered.
   claim before offer(_, _, _, bundle) {
     last bundles.sendable returned waiting
+      and last Mail.suspects_for returned suspects
       and if waiting.get(count_offered() + bundle.size) is some(next) {
-        bundles.bytes_in(bundle) + next.line.size > neighbor.max_bundle_bytes
+        bundles.shuts_out(bundle, next, neighbor.max_bundle_bytes, suspects)
           or is_limit(neighbor, count_confirmed() + bundle.size)
       }
   }
@@ -160,8 +170,9 @@ pub fn give_bundles(edit line: Line, neighbor: Neighbor) -> Bool {
   }
 
   // It changes no other board's queue.
-  claim never uses Mail except [Mail.letters_for, Mail.confirm]
+  claim never uses Mail except [Mail.letters_for, Mail.suspects_for, Mail.confirm, Mail.note_drop]
   claim before Mail.confirm(receiver, _) { receiver == neighbor.name }
+  claim before Mail.note_drop(board, _) { board == neighbor.name }
 
   claim before give_bundle(_, _, number, _) { number == give_bundle.calls.size + 1 }
   claim if succeeds {
@@ -169,6 +180,7 @@ pub fn give_bundles(edit line: Line, neighbor: Neighbor) -> Bool {
   }
 
   letters = bundles.sendable(Mail.letters_for(neighbor.name), neighbor.max_bundle_bytes)
+  suspects = Mail.suspects_for(neighbor.name)
   limit = if neighbor.max_messages_per_call is some(some(most)) { most } else { letters.size }
   var number = 0, offered = 0, confirmed = 0
 
@@ -178,7 +190,7 @@ pub fn give_bundles(edit line: Line, neighbor: Neighbor) -> Bool {
     invariant confirmed <= offered <= letters.size and confirmed <= limit
 
     allowed = letters[offered..].first_items(limit - confirmed)
-    bundle = bundles.fill(allowed, neighbor.max_bundle_bytes)
+    bundle = bundles.fill(allowed, neighbor.max_bundle_bytes, suspects)
     confirmed += offer(edit line, neighbor, edit number, bundle).confirmed
     offered += bundle.size
   }
@@ -290,14 +302,17 @@ fn give_bundle(edit line: Line, neighbor: Neighbor, number: Int, bundle: [Letter
 
   claim if succeeds and not result { last Line.hear returned :refused(_) }
 
-  text = bundles.text_of(bundle)
-  line.set_grace(neighbor.transit_time(text.size))
-  line.say(:bundle(number))
-  line.send(text)
-  line.say(:end)
+  // However the call ends, it counts against these messages just if they got no answer.
+  claim before Mail.note_drop(_, keys) { keys == bundle.map(letter => letter.key) }
+  claim Mail.note_drop.calls.size
+    == if Line.hear returned :got(number) or Line.hear returned :refused(_) { 0 } else { 1 }
 
-  reply = line.hear()
-  line.set_grace(0s)
+  keys = bundle.map(letter => letter.key)
+  reply = send_bundle(edit line, neighbor, number, bundle) catch e {
+    Mail.note_drop(neighbor.name, keys)
+    fail e
+  }
+
   if reply is :refused(reason) {
     // The reason could quote a private message, in whole or in part.
     if bundle.any(letter => letter.key.is_private()) {
@@ -309,8 +324,21 @@ fn give_bundle(edit line: Line, neighbor: Neighbor, number: Int, bundle: [Letter
     return false
   }
 
-  if reply != :got(number) { fail reply.as_error() }
-  Mail.confirm(neighbor.name, bundle.map(letter => letter.key))
+  Mail.confirm(neighbor.name, keys)
   Log.line("gave bundle {number} to {neighbor.name}, messages: {bundle.size}")
   true
+}
+
+// Returns the neighbor's GOT or REFUSED, and fails if it gives neither.
+fn send_bundle(edit line: Line, neighbor: Neighbor, number: Int, bundle: [Letter]) -> Phrase {
+  text = bundles.text_of(bundle)
+  line.set_grace(neighbor.transit_time(text.size))
+  line.say(:bundle(number))
+  line.send(text)
+  line.say(:end)
+
+  reply = line.hear()
+  line.set_grace(0s)
+  if reply != :got(number) and reply is not :refused(_) { fail reply.as_error() }
+  reply
 }

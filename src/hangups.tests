@@ -1,6 +1,9 @@
 // Scenes in which a board hangs up at a bundle.
-import server/scenarios
-import ./club { answer_bundles, deliver, neighbor, post, roomy, status, with_config }
+import server/scenarios { close, kill, set_disk_fault, start, wait }
+import ./club {
+  answer_as, answer_bundles, bundle, call_in, deliver, dialed, neighbor, post, private, relayed,
+  roomy, say, status, with_config,
+}
 
 with scenarios
 
@@ -22,5 +25,55 @@ test "a post that crashes a board is offered alone, and then goes behind the res
     expect answer_bundles("barn", _ => :confirm) == [[2]]
     expect status().contains("barn: 0 waiting;")
     expect answer_bundles("den", _ => :confirm) == [[1, 2, 3, 4, 5, 6]]
+  })
+}
+
+test "a call counts however it ends without an answer, but not if the answer can't be saved" {
+  ending = each("noise", "wrong number", "silence", "full disk")
+  with_config(roomy(neighbor("barn")), () => {
+    deliver("attic", [private("barn", "1"), post(2)])
+    for _ in 0..2 {
+      call_in("barn")
+      _ = say("barn", "DONE\n")
+      match ending {
+        "noise" => expect say("barn", "+++\n") == ""
+        "wrong number" => expect say("barn", "GOT 2\n") == ""
+        "silence" => wait(301s)
+        else => {
+          set_disk_fault(:full)
+          expect say("barn", "GOT 1\n") == ""
+          set_disk_fault(:ok)
+          wait(5s)
+        }
+      }
+    }
+
+    offers = answer_bundles("barn", _ => :confirm)
+    expect offers == if ending == "full disk" { [[1, 2]] } else { [[1], [2]] }
+  })
+}
+
+test "dials count too, and a post goes behind the mail that arrived during its last call" {
+  with_config(roomy(dialed("barn", 2401)), () => {
+    deliver("attic", [post(2)])
+    for id in 3..=5 {
+      answer_as("barn", 2401, 5m)
+      expect say("barn", "WELCOME\n").contains(relayed(2))
+      if id == 5 { deliver("attic", [post(id)]) }
+      close("barn")
+    }
+
+    deliver("attic", [post(6)])
+    expect answer_bundles("barn", _ => :confirm) == [[5], [2], [6]]
+  })
+}
+
+test "a restart forgets the dropped calls" {
+  with_config(roomy(neighbor("barn")), () => {
+    deliver("attic", [post(2), post(3)])
+    for _ in 0..3 { _ = crash_at_2() }
+    kill()
+    start([])
+    expect crash_at_2() == [[2, 3]]
   })
 }

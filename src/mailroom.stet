@@ -44,8 +44,8 @@ pub type Mailroom {
   pub readonly neighbors: Set<Name> = Set(),
   pub readonly subscriptions: Set<Subscription> = Set(),
   pub readonly routes: Routes = Routes {},
-  // Every message that has ever arrived. None is forgotten, since a board may be off the air for
-  // months and then send what it was holding.
+  // Every message that has ever arrived, in that order. None is forgotten, since a board may be off
+  // the air for months and then send what it was holding.
   pub readonly known: Set<MailKey> = Set(),
   // These are in the order that they arrived.
   parcels: Map<MailKey, Parcel> = Map(),

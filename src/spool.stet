@@ -11,6 +11,7 @@ import ./mailroom { Mailroom, Notice, Subscription }
 import ./message { Message, Name, Post, Private, MailKey, Request }
 import ./redial { Wait }
 import ./routes { Routes }
+import ./setbacks { Setbacks }
 
 // What the config says of the neighbors, their areas and their routes.
 pub data Roster {
@@ -226,7 +227,8 @@ fn State.replay(edit self, saved: [u8]) -> Bool {
 
 const log_name = "mail"
 
-pub type Spool { log: wal.BlockingLog, state: State }
+// `setbacks` is outside the state, since it only lasts for one run.
+pub type Spool { log: wal.BlockingLog, state: State, setbacks: Map<Name, Setbacks> = Map() }
   // Whatever method is added, the state changes only after the log has taken a record.
   claim every method except [compact] {
     wal.BlockingLog.append returned _ or identical(@state, old @state)
@@ -316,10 +318,23 @@ pub fn Spool.confirm(edit self, receiver: Name, take keys: List<MailKey>) fails 
   @commit(:confirmed(receiver, keys))
 }
 
+// Returns the mail that's waiting for a board, from the front of its queue to the back.
 pub fn Spool.letters_for(self, board: Name) -> List<Letter> {
-  claim result == @state.room.queue(board)
+  claim is_permutation(result, @state.room.queue(board))
+  claim if not @setbacks.has(board) { result == @state.room.queue(board) }
 
-  @state.room.letters_for(board)
+  letters = @state.room.letters_for(board)
+  setbacks = @setbacks.get(board) else return letters
+  setbacks.arrange(letters, @state.room.known)
+}
+
+pub fn Spool.suspects_for(self, board: Name) -> Set<MailKey> {
+  @setbacks.get(board)?.suspects() else Set()
+}
+
+// Notes that a call ended at a bundle which the board neither confirmed nor refused.
+pub fn Spool.note_drop(edit self, board: Name, keys: [MailKey]) {
+  @setbacks.get_or_insert(board, Setbacks.new()).note_drop(keys, @state.room.known)
 }
 
 pub fn Spool.has_mail_for(self, board: Name, max_bytes: Size) -> Bool {
@@ -344,6 +359,10 @@ pub fn Spool.compact(edit self) {
   claim every board: Name { @state.room.queue(board) == (old @state).room.queue(board) }
 
   @state.room.discard_delivered()
+  for board, edit setbacks in @setbacks {
+    setbacks.retain(key => @state.room.is_queued(key, board))
+  }
+
   @log.checkpoint_if_due(put => put(bytes.encode(Record.snapshot(@state))))
 }
 
