@@ -1,4 +1,5 @@
 // Scenes in which the disk, the power and the lines fail.
+import net
 import tasks
 import server/scenarios { host, main_host, power_loss, send_sigterm, set_disk_fault, start, wait }
 import ./club {
@@ -134,6 +135,31 @@ test "private mail crosses a ring of hubs, and comes back in place of circling i
     expect waiting_at(main_host()) == "attic: 0 east: 0 west: 0"
     expect waiting_at(host("east")) == "hub: 0 west: 0 east-leaf: 0"
     expect waiting_at(host("west")) == "hub: 0 east: 0 west-leaf: 1"
+  })
+}
+
+test "a message that's sent through two hubs, each the other's default route, is returned once" {
+  config = config_of([neighbor("attic"), link_to("east", "east")])
+  with_config(add_default_route(config, "east"), () => {
+    east = config_of([neighbor("attic"), link_to("hub", "server")], "east")
+    host("east").write_file("hub.json", add_default_route(east, "hub"))
+    host("east").start_service("run --config hub.json --spool spool")
+
+    deliver("attic", [private("moon", "7")])
+    host("east").run_function(() => {
+      connection = net.connect("127.0.0.1", 8090) catch _ { panic("east is listening") }
+      call = "HELLO attic attic-word\n{bundle(1, [private("moon", "7")])}"
+      connection.add(call) catch _ { panic("east has answered") }
+      _ = tasks.sleep(100ms)
+    })
+
+    expect waiting_at(main_host()) == "attic: 0 east: 1"
+    expect waiting_at(host("east")) == "attic: 0 hub: 1"
+    simulate(only: [], () => wait(8m))
+
+    // Whichever hub dials first makes the return.
+    left = "{waiting_at(main_host())}; {waiting_at(host("east"))}"
+    expect left is "attic: 1 east: 0; attic: 0 hub: 0" | "attic: 0 east: 0; attic: 1 hub: 0"
   })
 }
 

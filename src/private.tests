@@ -59,6 +59,34 @@ test "a later copy changes nothing, even one that the next hop has seen" {
   })
 }
 
+test "a message that its next hop confirmed and hands back is returned, once" {
+  with_config(club(), () => {
+    sent = [private("far", "7"), private("barn", "8")]
+    deliver("attic", sent)
+    passed_on = [forwarded("far", "7"), forwarded("barn", "8")]
+    expect collect("barn") == passed_on.join("")
+    deliver("attic", sent)
+    deliver("barn", passed_on)
+
+    kill()
+    start([])
+    expect collect("attic") == returned("attic", "far 7", "loop")
+    deliver("barn", passed_on)
+    expect status() == "attic: 0 waiting; barn: 0 waiting; den: 0 waiting"
+  })
+}
+
+test "a copy that the next hop sends while the first is still waiting isn't returned" {
+  with_config(club(), () => {
+    deliver("attic", [private("far", "7"), private("barn", "8")])
+    passed_on = [forwarded("far", "7"), forwarded("barn", "8")]
+    call_in("barn")
+    expect say("barn", bundle(1, passed_on)) == "GOT 1\n"
+    expect take_mail("barn", "DONE\n") == passed_on.join("")
+    expect status() == "attic: 0 waiting; barn: 0 waiting; den: 0 waiting"
+  })
+}
+
 test "a private message over its next hop's limit waits, and later mail goes past it" {
   with_config(club(), () => {
     deliver("attic", [private("far", "1").replace("Disk", "x".repeat(200)), private("far", "2")])
