@@ -253,13 +253,33 @@ fn Wiring.roster(self) -> Roster {
 }
 
 // A plain list of the private mail, in the ticket's words. A message with no board is held.
-data Ledger { wiring: Wiring, arrived: List<Text> = [], kept: List<(Private, Board?)> = [] }
+data Ledger {
+  wiring: Wiring,
+  arrived: List<Private> = [],
+  confirmed: List<Private> = [],
+  kept: List<(Private, Board?)> = [],
+}
+
+fn is_same(a: Private, b: Private) -> Bool {
+  a.to == b.to and a.origin == b.origin and a.id == b.id
+}
 
 fn Ledger.is_new(edit self, private: Private) -> Bool {
-  name = "{private.to}|{private.origin}|{private.id}"
-  if @arrived.has(name) { return false }
-  @arrived.push(name)
+  if @arrived.any(first => is_same(first, private)) { return false }
+  @arrived.push(private)
   true
+}
+
+fn Ledger.has_come_back(self, later: Private) -> Bool {
+  hop = @wiring.next_hop(later.to) else return false
+  @confirmed.any(first => is_same(first, later) and first.returned is none)
+    and later.returned is none
+    and later.seen_by.has(hop.name)
+    and hop.name != later.to
+}
+
+fn Ledger.confirm_oldest(edit self, board: Board) {
+  if @kept.find_where(entry => entry.1 == board) is some(at) { @confirmed.push(@kept.remove(at).0) }
 }
 
 fn Wiring.place(self, private: Private) -> Board? {
@@ -268,11 +288,12 @@ fn Wiring.place(self, private: Private) -> Board? {
 }
 
 fn Ledger.take_in(edit self, sender: Board, take private: Private) {
-  if not @is_new(private) { return }
   for board in [copy private.origin, Name(sender.name), "hub"] {
     if not private.seen_by.has(board) { private.seen_by.push(board) }
   }
 
+  is_first = @is_new(private)
+  if not is_first and not @has_come_back(private) { return }
   if @wiring.place(private) is none and private.returned is none {
     reply = Private {
       to: private.origin,
@@ -283,7 +304,7 @@ fn Ledger.take_in(edit self, sender: Board, take private: Private) {
       returned: if @wiring.next_hop(private.to) is none { :no_route } else { :circular },
     }
 
-    if @is_new(reply) { private = reply }
+    if @is_new(reply) { private = reply } else if not is_first { return }
   }
 
   @kept.push((private, @wiring.place(private)))
@@ -311,7 +332,14 @@ fn Draft.message(self, body: Str) -> Private {
   }
 }
 
-type Event = send(Board, Draft) | confirm_oldest(Board) | snapshot | restart(Wiring, seed: u8)
+type Event =
+  | send(Board, Draft)
+  | send_again(Board, earlier: u8, returned: Obstacle?)
+  | confirm_oldest(Board)
+  | hand_back_all
+  | snapshot
+  | restart(Wiring, seed: u8)
+
 type Events = List<Event> where it.size <= 30
 
 test "private mail matches a plain list, through snapshots, power cuts and edits of the routes" (
@@ -325,10 +353,28 @@ test "private mail matches a plain list, through snapshots, power cuts and edits
         spool.receive(sender.name, "hub", [:private(draft.message("step {at}"))])
         ledger.take_in(sender, draft.message("step {at}"))
       }
+      :send_again(sender, earlier, returned) => if not ledger.arrived.is_empty() {
+        later = Private {
+          ..ledger.arrived[earlier % ledger.arrived.size],
+          body: "step {at}",
+          returned,
+        }
+
+        spool.receive(sender.name, "hub", [:private(later)])
+        ledger.take_in(sender, later)
+      }
       :confirm_oldest(board) => {
         letters = spool.state.room.letters_for(board.name)
         spool.confirm(board.name, letters.first_items(1).map(letter => letter.key))
-        if ledger.kept.find_where(entry => entry.1 == board) is some(i) { ledger.kept.remove(i) }
+        ledger.confirm_oldest(board)
+      }
+      :hand_back_all => for (private, place) in copy ledger.kept {
+        board = place else continue
+        spool.confirm(board.name, [private.key()])
+        ledger.confirm_oldest(board)
+        later = Private { ..private, body: "step {at}" }
+        spool.receive(board.name, "hub", [:private(later)])
+        ledger.take_in(board, later)
       }
       :snapshot => {
         spool.log.set_checkpoint_size(1)
@@ -354,4 +400,33 @@ test "private mail matches a plain list, through snapshots, power cuts and edits
       }
     }
   }
+}
+
+test "a message that a relay hands back ends in one return, however the routes reach that relay" {
+  wiring = each(
+    Wiring { boards: [:attic, :barn], to_far: :barn, fallback: each<Board?>(none, :attic) },
+    Wiring { boards: [:attic, :barn], to_far: none, fallback: :barn },
+  )
+  var spool = Spool.open("spool", wiring.roster())
+  spool.log.set_checkpoint_size(each(1, 1 << 20))
+  private = Private { to: "far", origin: "attic", id: "7", seen_by: [] }
+  spool.receive("attic", "hub", [:private(private)])
+  spool.confirm("barn", [private.key()])
+
+  // It comes from the relay itself, or from a board that the relay passed it to.
+  (sender, seen_by) = each<(Name, List<Name>)>(("barn", []), ("attic", ["barn"]))
+  copies = List.filled(each(1, 2), Message.private(Private { ..private, seen_by }))
+  var returns = List<MailKey>()
+  for _ in 0..2 {
+    spool.compact()
+    spool.receive(sender, "hub", copies)
+    Disk.restart(0)
+    spool = Spool.open("spool", wiring.roster())
+    keys = spool.letters_for("attic").map(letter => letter.key)
+    spool.confirm("attic", keys)
+    returns.extend(keys)
+  }
+
+  expect returns == [MailKey { address: :board("attic"), origin: "hub", id: "far 7" }]
+  expect spool.letters_for("barn").is_empty()
 }
