@@ -50,11 +50,12 @@
 - The program exits with 2 for a bad command line or config or a start that would cancel mail, 1 if it can't use the spool or listen, and 0 when it's stopped by a signal.
 
 ### Private mail
-- Two private messages are the same if they have the same `to`, origin and id, and none is the same as a post. A later copy is confirmed and changes nothing, whatever its seen-by list says, and even if the first was returned.
+- Two private messages are the same if they have the same `to`, origin and id, and none is the same as a post. A later copy is confirmed, and is never passed on.
+- Once a next hop has confirmed the first copy, a later copy is returned as `loop` if its next hop is in its stamped seen-by list and isn't its `to` board. The return has that copy's text and place in the order, and is stored before `GOT`. No message is returned twice. Other later copies change nothing.
 - A private message is stamped as a post is, and a missing recipient is filled in as empty too. It waits among its next hop's posts in order of arrival, and bundles, size limits, refusals, dialing and the counts in `status` treat it as one of them. Unsubscribing and `--cancel-mail` never cancel it.
 - A message to the hub itself has no next hop, even with a default route. One to its own sender is returned as a loop.
-- A return takes its original's place in the order of arrival. It's never itself returned, whoever made it. A `returned` that isn't `no route` or `loop` is malformed, even if it's null.
-- A private message may give the hub as its origin. If one has used the `to`, origin and id of a return that the hub has yet to make, the hub holds the original in place of returning it.
+- A return takes its original's place in the order of arrival. It's never itself returned, whoever made it, and even if a later copy leaves out `returned`. A `returned` that isn't `no route` or `loop` is malformed, even if it's null.
+- A private message may give the hub as its origin. If one has used the `to`, origin and id of a return that the hub has yet to make, the hub holds a new original in place of returning it, and drops one that has come back.
 - Each start that succeeds routes every waiting or held private message again, in its old place in the order. One that can't go on is then held, and never returned. One that's waiting for its own `to` board stays there, even if that board has left the config or is now in another's `routes`.
 - `status` shows the routes of the last start, and not those of a config that has been edited since.
 - The log gives `to`, origin and id when a private message is returned, becomes held or is refused alone. One that's still held isn't logged again at the next start. If the log is a pipe that falls over 1 MB behind, as a huge bundle of returns could make it, lines are dropped and counted.

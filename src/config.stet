@@ -153,7 +153,7 @@ fn Config.routes(self) -> Routes {
   }
 
   fallback = @neighbors.first_where(neighbor => @default_route == neighbor.name)
-  Routes { hub: @name, hops, default_route: fallback?.name }
+  Routes { hub: @name, hops, default_route: fallback?.name, returns_later_copies: true }
 }
 
 pub fn Config.roster(self) -> Roster {
@@ -168,6 +168,7 @@ pub fn Config.roster(self) -> Roster {
   }
 
   claim every to: Name { @is_next_hop(to, result.routes.next_hop(to)) }
+  claim result.routes.returns_later_copies
 
   subscriptions = @neighbors.flat_map(neighbor => {
     neighbor.areas.map(area => Subscription { board: neighbor.name, area })

@@ -19,7 +19,11 @@ test "a config names the neighbors and their areas" {
   expect config.roster() == Roster {
     neighbors: Set.of(["attic", "barn"]),
     subscriptions: Set.of([Subscription { board: "attic", area: "c64" }]),
-    routes: Routes { hub: "hub", hops: Map.of_pairs([("attic", "attic"), ("barn", "barn")]) },
+    routes: Routes {
+      hub: "hub",
+      hops: Map.of_pairs([("attic", "attic"), ("barn", "barn")]),
+      returns_later_copies: true,
+    },
   }
 }
 

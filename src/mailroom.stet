@@ -47,6 +47,9 @@ pub type Mailroom {
   // Every message that has ever arrived, in that order. None is forgotten, since a board may be off
   // the air for months and then send what it was holding.
   pub readonly known: Set<MailKey> = Set(),
+  // The private messages that have been returned, or are themselves returns. An earlier build's
+  // snapshot lists none, but the returns that it made are known.
+  unreturnable: Set<MailKey> = Set(),
   // These are in the order that they arrived.
   parcels: Map<MailKey, Parcel> = Map(),
 }
@@ -421,10 +424,17 @@ pub fn Mailroom.accept(edit self, post: Post) {
   }
 }
 
-// Takes in a stamped private message, and returns it if it can't go on. A later copy changes
-// nothing.
+// Takes in a stamped private message, and returns it if it can't go on. A later copy is never kept,
+// and is only returned if the message has come back.
 pub fn Mailroom.accept_private(edit self, message: Private, hub: Name) -> List<Notice> {
-  claim if (old @known).has(message.key()) { identical(self, old self) }
+  claim if (old @known).has(message.key()) {
+    reply = message.as_return(hub, :circular)
+    if is_owed_a_return(old self, message) and not (old @known).has(reply.key()) {
+      has_added(old self, self, reply, reply.line()) and @unreturnable.has(message.key())
+    } else {
+      identical(self, old self)
+    }
+  }
 
   // A new message is kept, or else its return is, and never both.
   claim if not (old @known).has(message.key()) {
@@ -441,19 +451,40 @@ pub fn Mailroom.accept_private(edit self, message: Private, hub: Name) -> List<N
 
   claim has_taken_in(old self, self, message.key(), hub)
 
-  if @known.has(message.key()) { return [] }
+  is_new = not @known.has(message.key())
+  if not is_new and not @has_come_back(message) { return [] }
   if message.returned is none and @routes.way(message.to, message.seen_by) is :blocked(obstacle) {
-    // If a board has used the return's key, the return would be ignored as a later copy. The
-    // original is then held, so that it isn't lost.
+    // If a board has used the return's key, the return would be ignored as a later copy. A new
+    // message is then held, so that it isn't lost.
     reply = message.as_return(hub, obstacle)
     if not @known.has(reply.key()) {
       notices = @keep(reply)
       @known.add(message.key())
+      @unreturnable.add(message.key())
       return [Notice.returned(message.key(), obstacle)] + notices
     }
   }
 
-  @keep(message)
+  if is_new { @keep(message) } else { [] }
+}
+
+// A known message that's neither owed nor returned has been confirmed by a next hop.
+fn Mailroom.has_come_back(self, later: Private) -> Bool {
+  is_owed = @parcels.get(later.key()) is some(parcel) and parcel.is_owed()
+  not is_owed
+    and not @unreturnable.has(later.key())
+    and @routes.is_handed_back(later.to, later.seen_by)
+}
+
+// The first copy has left the hub and wasn't a return or returned, and this one can only circle.
+spec fn is_owed_a_return(room: Mailroom, later: Private) -> Bool {
+  room.routes.returns_later_copies
+    and not room.is_kept(later.key())
+    and not room.unreturnable.has(later.key())
+    and later.returned is none
+    and room.routes.next_hop(later.to) is some(hop)
+    and later.seen_by.has(hop)
+    and hop != later.to
 }
 
 // The message is routed, and joins the back of its next hop's queue. No other queue changes.
@@ -500,6 +531,7 @@ fn Mailroom.keep(edit self, message: Private) -> List<Notice> {
   var parcel = Parcel { line: message.line(), queued_for: Set(), seen_by: message.seen_by }
   held_for = parcel.route(message.to, @routes)
   @known.add(message.key())
+  if message.returned is not none { @unreturnable.add(message.key()) }
   @parcels[message.key()] = parcel
   if held_for is some(obstacle) { [:held(message.key(), obstacle)] } else { [] }
 }

@@ -49,7 +49,7 @@ test "private mail goes among the posts in order of arrival, and isn't taken for
   })
 }
 
-test "a later copy changes nothing, even one that the next hop has seen" {
+test "a later copy doesn't replace the first, even if the next hop has seen it" {
   with_config(club(), () => {
     deliver("attic", [private("far", "1")])
     deliver("den", [private("far", "1", "barn").replace("Disk", "Tape")])
@@ -83,6 +83,30 @@ test "a copy that the next hop sends while the first is still waiting isn't retu
     call_in("barn")
     expect say("barn", bundle(1, passed_on)) == "GOT 1\n"
     expect take_mail("barn", "DONE\n") == passed_on.join("")
+    expect status() == "attic: 0 waiting; barn: 0 waiting; den: 0 waiting"
+  })
+}
+
+test "a message that comes back isn't returned again by a hub with a new name" {
+  with_config(club(), () => {
+    deliver("attic", [private("far", "7")])
+    expect collect("barn") == forwarded("far", "7")
+    deliver("barn", [forwarded("far", "7")])
+    expect collect("attic") == returned("attic", "far 7", "loop")
+
+    restart_with(club().replace(`"hub"`, `"nexus"`))
+    expect say("again", "") == "CONNECT nexus\n"
+    expect say("again", "HELLO barn barn-word\n") == "WELCOME\n"
+    expect say("again", bundle(1, [forwarded("far", "7")])) == "GOT 1\n"
+    expect status() == "attic: 0 waiting; barn: 0 waiting; den: 0 waiting"
+  })
+}
+
+test "a return that comes back isn't returned, even if the copy doesn't say that it's one" {
+  with_config(club(), () => {
+    deliver("attic", [as_return(private("far", "7"), "no route")])
+    passed_on = collect("barn")
+    deliver("barn", [each(passed_on, forwarded("far", "7"))])
     expect status() == "attic: 0 waiting; barn: 0 waiting; den: 0 waiting"
   })
 }

@@ -246,7 +246,12 @@ fn Wiring.next_hop(self, to: Str) -> Board? {
 
 fn Wiring.roster(self) -> Roster {
   var roster = roster_of(Map.of(@boards, board => (board, List<Area>())))
-  roster.routes = Routes { hub: "hub", default_route: @next_hop("anywhere")?.name }
+  roster.routes = Routes {
+    hub: "hub",
+    default_route: @next_hop("anywhere")?.name,
+    returns_later_copies: true,
+  }
+
   for board in @boards { roster.routes.hops[board.name] = board.name }
   if @to_far is some(board) and @boards.has(board) { roster.routes.hops["far"] = board.name }
   roster
@@ -429,4 +434,33 @@ test "a message that a relay hands back ends in one return, however the routes r
 
   expect returns == [MailKey { address: :board("attic"), origin: "hub", id: "far 7" }]
   expect spool.letters_for("barn").is_empty()
+}
+
+// The last build that dropped every later copy wrote these records: a snapshot in which barn has
+// confirmed attic's messages 1 and 2 to far and attic has confirmed the return of 3, and then barn
+// handing 1 back.
+const records_before_later_returns: List<Text> = [
+  "wS6hg4cFyzYjwYWMFcQ+WYaf1x38g9ZCR15hgGZFYXR0aWNFYXR0aWNEYmFybkRiYXJuQ2ZhckRiYXJu4ENodWJk"
+    + "hAAAOQUwQ9hdAsG5EUNmYXJFYXR0aWNBMYQAADkFMEPYXQLBuRFDZmFyRWF0dGljQTKEAAA5BTBD2F0CwbkRRWF0"
+    + "dGljQ2h1YkVmYXIgM4QAADkFMEPYXQLBuRFDZmFyRWF0dGljQTNgYkVhdHRpY0RiYXJuYGBg",
+  "wx42RGJhcm5DaHViYcHHb4m4BWEKMEPYXVN336J4pSz17PZAQ2ZhckVhdHRpY0ExQEDgQGA=",
+]
+
+test "an earlier build's spool opens with no new returns, and its mail can then come back" {
+  var spool = open_with([])
+  for record in records_before_later_returns {
+    spool.log.append(codec.from_base64(record) else panic("it's valid"))
+  }
+
+  Disk.restart(0)
+
+  wiring = Wiring { boards: [:attic, :barn], to_far: :barn, fallback: none }
+  var upgraded = Spool.open("spool", wiring.roster())
+  expect upgraded.letters_for("attic").is_empty()
+  for id in 2..=3 {
+    later = Private { to: "far", origin: "attic", id: "{id}", seen_by: [] }
+    upgraded.receive("barn", "hub", [:private(later)])
+  }
+
+  expect upgraded.letters_for("attic").map(letter => Text(letter.key.id)) == ["far 2"]
 }
