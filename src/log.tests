@@ -1,6 +1,6 @@
 // Scenes about what the log says, and what it must never say.
-import server/scenarios { checkpoint }
-import ./club { call_in, deliver, neighbor, post, private, roomy, say, with_config }
+import server/scenarios { checkpoint, close, listen_at, wait }
+import ./club { bundle, call_in, deliver, dialed, neighbor, post, private, roomy, say, with_config }
 
 with scenarios
 
@@ -23,5 +23,48 @@ test "a refusal is logged with its board and its message, but not with its reaso
       "kept bundle 2, which barn refused",
       "kept the post in c64 from attic with id 1, which barn refused",
     ]
+  })
+}
+
+// What barn says on a good call that takes one bundle, from its first line to its last.
+const as_caller: List<Text> = ["HELLO barn barn-word", "DONE", "GOT 1"]
+const as_answerer: List<Text> = ["CONNECT barn", "WELCOME", "GOT 1", "DONE"]
+
+test "whatever a board says out of turn or as a reason, at any point, none of it is logged" {
+  hub_dials = each(false, true)
+  script = if hub_dials { as_answerer } else { as_caller }
+  cue = each(0..script.size)
+
+  // This secret would also do as a name or a number. A bundle is logged by the number that its
+  // sender gives it, so this one is never finished.
+  words = each("CONNECT", "HELLO", "HELLO barn", "WELCOME", "BUNDLE", "GOT", "REFUSED", "DONE", "")
+  with_config(roomy(dialed("barn", 2401)), () => {
+    if hub_dials { listen_at("barn", 2401) }
+    since = checkpoint()
+    deliver("attic", [post(1)])
+    if hub_dials { wait(6s) } else { _ = say("barn", "") }
+    for line in script[..cue] { _ = say("barn", "{line}\n") }
+    _ = say("barn", "{words} 8675309\n")
+    close("barn")
+    wait(1s)
+    ending = if hub_dials { "call to barn failed" } else { "call ended" }
+    expect since.was_logged(ending) or since.was_logged("which barn refused")
+    expect not since.was_logged("8675309") and not since.was_logged("barn-word")
+  })
+}
+
+test "a malformed message's text isn't logged, whichever field it's in" {
+  field = each("type", "to", "origin", "id", "seen_by", "subject", "body", "returned", "SECRET")
+  value = each(`"SECRET"`, `["SECRET"]`, `{"SECRET":1}`, `SECRET`, `8675309`, `"\SECRET"`)
+  with_config(roomy(neighbor("barn")), () => {
+    since = checkpoint()
+    call_in("attic")
+
+    // It has no other field but its type, so it's always refused.
+    rest = if field == "type" { "" } else { `"type":"private",` }
+    bad = "\{{rest}\"{field}\":{value}}\n"
+    expect say("attic", bundle(1, [bad])).starts_with("REFUSED message 1: ")
+    expect since.was_logged("refused bundle 1 from attic")
+    expect not since.was_logged("SECRET") and not since.was_logged("8675309")
   })
 }
