@@ -16,6 +16,7 @@
 10. Once the hub confirms my private message, it or its one return is kept until a next hop confirms it, through dropped calls, power cuts and config edits.
 11. One call never delivers more messages to my board than its limit.
 12. One board's limit changes nothing in what another board gets.
+13. The log never has a password, or a private message's subject or body.
 
 ## Other rules
 - Requests to subscribe and unsubscribe stop at the hub.
@@ -45,7 +46,8 @@
 - Stopping the hub during a dial counts as a failed dial until the board has said `WELCOME`, since it could still be busy. After that it leaves the wait as it was.
 - The hub looks for boards to dial every 5 seconds. When modems are short, the one that has been free to dial for longest goes first.
 - Logging in has to take under 30 seconds. A caller's time on a modem has no further limit, so a board keeps its modem for as long as it sends a byte now and then, and strangers that keep calling can hold them all.
-- The log names a caller that's turned away only if that name is in the config. It leaves out a board's reason for refusing the hub's login if that holds the password.
+- The log names a caller that's turned away only if that name is in the config.
+- The log says who refused, and whether that was the login or a bundle, but never the reason that a board gives. Nor does it give the name or number in a phrase that it didn't expect, even the name that answers at a wrong number.
 - Outside a bundle, a line ends the call if it's over both 4096 bytes and the hub's `max_bundle_bytes`, counting its newline.
 - The program exits with 2 for a bad command line or config or a start that would cancel mail, 1 if it can't use the spool or listen, and 0 when it's stopped by a signal.
 
@@ -59,5 +61,4 @@
 - Each start that succeeds routes every waiting or held private message again, in its old place in the order. One that can't go on is then held, and never returned. One that's waiting for its own `to` board stays there, even if that board has left the config or is now in another's `routes`.
 - `status` shows the routes of the last start, and not those of a config that has been edited since.
 - The log gives `to`, origin and id when a private message is returned, becomes held or is refused alone. One that's still held isn't logged again at the next start. If the log is a pipe that falls over 1 MB behind, as a huge bundle of returns could make it, lines are dropped and counted.
-- The log never has a private message's subject or body. So it leaves out a board's reason for refusing a bundle with private mail in it, which could quote them.
 - One neighbor's `routes` may name a board twice.

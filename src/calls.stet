@@ -197,7 +197,7 @@ fn identify_caller(edit line: Line, hub: Config) -> Neighbor {
     return neighbor
   }
 
-  line.say(:refused("wrong name or password"))
+  line.refuse("wrong name or password")
   if named is some(neighbor) { fail error.other("wrong password for {neighbor.name}") }
   fail error.other("the caller's name isn't in the config")
 }
@@ -354,10 +354,7 @@ fn call_neighbor(hub: Config, neighbor: Neighbor) {
     line.hear_exactly(:connect(neighbor.name))
     line.say(:hello(hub.name, neighbor.password))
     reply = line.hear()
-    if reply is :refused(reason) and reason.contains(neighbor.password) {
-      fail error.other("refused, in words that repeat the password")
-    }
-
+    if reply is :refused { fail error.other("it refused the login") }
     if reply != :welcome { fail reply.as_error() }
   })
 

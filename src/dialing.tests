@@ -132,11 +132,11 @@ test "a good call from the board ends its wait" {
   })
 }
 
-test "a refused login is logged, but not a password that the board repeats" {
+test "a refused login is logged, but not the board's reason" {
   (reply, logged) = each(
-    ("REFUSED closed for repairs", "closed for repairs"),
-    ("REFUSED barn-word has a typo", "refused"),
-    ("REFUSED what is 'HELLO hub barn-word'?", "refused"),
+    ("REFUSED closed for repairs", "call to barn failed: it refused the login"),
+    ("REFUSED barn-word has a typo", "it refused the login"),
+    ("REFUSED what is 'HELLO hub barn-word'?", "it refused the login"),
     ("HELLO hub barn-word", "call to barn failed"),
     ("hub barn-word", "call to barn failed"),
   )
@@ -146,6 +146,7 @@ test "a refused login is logged, but not a password that the board repeats" {
     answer_as("barn", 2401)
     expect say("barn", "{reply}\n") == ""
     expect since.was_logged(logged) and not since.was_logged("barn-word")
+    expect not since.was_logged("repairs")
   })
 }
 

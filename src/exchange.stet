@@ -1,4 +1,5 @@
 // The two halves of a call: taking a neighbor's bundles, and handing over ours.
+import error
 import ./bundles { Letter }
 import ./config { Config, Neighbor }
 import ./line { Line, Phrase }
@@ -30,8 +31,8 @@ pub fn take_bundles(edit line: Line, hub: Config, neighbor: Neighbor) {
   }
 
   // It only says GOT if something has been stored since the last heading.
-  claim before Line.say(_, phrase) {
-    phrase is :refused(_) or after Line.hear returned _ { Mail.receive returned _ }
+  claim before Line.say(_, _) {
+    after Line.hear returned _ { Mail.receive returned _ }
   }
 
   loop {
@@ -40,8 +41,9 @@ pub fn take_bundles(edit line: Line, hub: Config, neighbor: Neighbor) {
       :done => return
       :bundle(number) => take_bundle(edit line, hub, neighbor, number) catch Refusal(refusal) {
         Log.line("refused bundle {number} from {neighbor.name}: {refusal.reason}")
-        line.say(:refused("{refusal.reason}"))
+        line.refuse("{refusal.reason}")
       }
+      :refused => fail error.other("out of turn, {neighbor.name} refused a bundle")
       else => fail phrase.as_error()
     }
   }
@@ -300,12 +302,12 @@ fn give_bundle(edit line: Line, neighbor: Neighbor, number: Int, bundle: [Letter
     count_confirmed() == if result { bundle.size } else { 0 }
   }
 
-  claim if succeeds and not result { last Line.hear returned :refused(_) }
+  claim if succeeds and not result { last Line.hear returned :refused }
 
   // However the call ends, it counts against these messages just if they got no answer.
   claim before Mail.note_drop(_, keys) { keys == bundle.map(letter => letter.key) }
   claim Mail.note_drop.calls.size
-    == if Line.hear returned :got(number) or Line.hear returned :refused(_) { 0 } else { 1 }
+    == if Line.hear returned :got(number) or Line.hear returned :refused { 0 } else { 1 }
 
   keys = bundle.map(letter => letter.key)
   reply = send_bundle(edit line, neighbor, number, bundle) catch e {
@@ -313,14 +315,8 @@ fn give_bundle(edit line: Line, neighbor: Neighbor, number: Int, bundle: [Letter
     fail e
   }
 
-  if reply is :refused(reason) {
-    // The reason could quote a private message, in whole or in part.
-    if bundle.any(letter => letter.key.is_private()) {
-      Log.line("kept bundle {number}, which has private mail, and which {neighbor.name} refused")
-    } else {
-      Log.line("kept bundle {number}, which {neighbor.name} refused: {reason}")
-    }
-
+  if reply is :refused {
+    Log.line("kept bundle {number}, which {neighbor.name} refused")
     return false
   }
 
@@ -339,6 +335,6 @@ fn send_bundle(edit line: Line, neighbor: Neighbor, number: Int, bundle: [Letter
 
   reply = line.hear()
   line.set_grace(0s)
-  if reply != :got(number) and reply is not :refused(_) { fail reply.as_error() }
+  if reply != :got(number) and reply is not :refused { fail reply.as_error() }
   reply
 }

@@ -15,7 +15,7 @@ pub type Phrase =
   | bundle(number: Int)
   | end
   | got(number: Int)
-  | refused(reason: Text)
+  | refused  // A board's reason could quote a password or private mail, so it's never kept.
   | done
 
 fn Phrase.spelling(self) -> Text {
@@ -27,7 +27,7 @@ fn Phrase.spelling(self) -> Text {
     :bundle(number) => "BUNDLE {number}"
     :end => "END"
     :got(number) => "GOT {number}"
-    :refused(reason) => "REFUSED {reason}"
+    :refused => "REFUSED"
     :done => "DONE"
   }
 }
@@ -42,19 +42,20 @@ pub fn Phrase.parse(line: [u8]) -> Phrase? {
     ["BUNDLE", number] => :bundle(try number.to_int())
     ["END"] => :end
     ["GOT", number] => :got(try number.to_int())
-    ["REFUSED", ..] => :refused(text.trim().trim_prefix("REFUSED").trim())
+    ["REFUSED", ..] => :refused
     ["DONE"] => :done
     else => none
   }
 }
 
-// Describes a phrase that wasn't the one we were waiting for.
+// Describes a phrase that wasn't the one we were waiting for. That's logged, so it leaves out what
+// follows the first word, which could be a password.
 pub fn Phrase.as_error(self) -> error.Error {
   match self {
     :busy => error.other("busy")
-    :refused(reason) => error.other("refused: {reason}")
-    :hello(_, _) => error.other("didn't expect HELLO")  // This keeps the password out of the log.
-    else => error.other("didn't expect {@spelling()}")
+    :connect(_) => error.other("didn't expect CONNECT with that name")
+    :got(_) => error.other("didn't expect GOT with that number")
+    else => error.other("didn't expect {@spelling().cut(' ').0}")
   }
 }
 
@@ -74,6 +75,8 @@ pub fn Line.new(take connection: net.Conn, max_line_bytes: Size, max_silence: Du
 pub fn Line.set_grace(edit self, grace: Duration) { @grace_ends = Clock.monotonic() + grace }
 
 pub fn Line.say(self, phrase: Phrase) { @send("{phrase.spelling()}\n") }
+
+pub fn Line.refuse(self, reason: Str) { @send("REFUSED {reason}\n") }
 
 pub fn Line.send(self, text: Str) {
   // It writes all of the text once: what it can during the grace, and then the rest.

@@ -11,11 +11,13 @@ test "every phrase reads back" {
     "BUNDLE 1",
     "END",
     "GOT 12",
-    "REFUSED no room",
+    "REFUSED",
     "DONE",
   )
   expect Phrase.parse(text)?.spelling() == text
 }
+
+test "a refusal's reason is dropped" { expect Phrase.parse("REFUSED no room") == :refused }
 
 test "noise isn't a phrase" {
   expect Phrase.parse(each("", "+++", "GOT", "GOT one", "HELLO Attic x", "DONE now")) is none

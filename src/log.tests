@@ -26,6 +26,15 @@ test "a refusal is logged with its board and its message, but not with its reaso
   })
 }
 
+test "a refusal in place of DONE is logged with its board" {
+  with_config(roomy(neighbor("barn")), () => {
+    since = checkpoint()
+    call_in("barn")
+    expect say("barn", "REFUSED stuck\n") == ""
+    expect since.was_logged("call ended: out of turn, barn refused a bundle")
+  })
+}
+
 // What barn says on a good call that takes one bundle, from its first line to its last.
 const as_caller: List<Text> = ["HELLO barn barn-word", "DONE", "GOT 1"]
 const as_answerer: List<Text> = ["CONNECT barn", "WELCOME", "GOT 1", "DONE"]

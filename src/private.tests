@@ -262,10 +262,10 @@ test "a private message that's refused alone is kept and logged, but not a reaso
     expect say("barn", "REFUSED nothing is for sale\n") == bundle(3, [relayed(1)])
     expect say("barn", "REFUSED rude\n") == "DONE\n"
     expect since.log_lines().filter(line => line.starts_with("kept")) == [
-      "kept bundle 1, which has private mail, and which barn refused",
-      "kept bundle 2, which has private mail, and which barn refused",
+      "kept bundle 1, which barn refused",
+      "kept bundle 2, which barn refused",
       "kept the private message to far from attic with id 7, which barn refused",
-      "kept bundle 3, which barn refused: rude",
+      "kept bundle 3, which barn refused",
       "kept the post in c64 from attic with id 1, which barn refused",
     ]
     expect collect("barn") == forwarded("far", "7") + relayed(1)
