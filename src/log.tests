@@ -77,3 +77,21 @@ test "a malformed message's text isn't logged, whichever field it's in" {
     expect not since.was_logged("SECRET") and not since.was_logged("8675309")
   })
 }
+
+const subscribe = `{"type":"subscribe","area":"amiga"}` + "\n"
+
+fn bundles_taken(since: scenarios.Checkpoint) -> List<Text> {
+  since.log_lines().filter(line => line.starts_with("took"))
+}
+
+test "a bundle's line ends with its number of later copies, if it has any" {
+  with_config(roomy(neighbor("barn")), () => {
+    since = checkpoint()
+    deliver("attic", [private("barn", "1"), post(1)])
+    deliver("attic", [post(1, body: "new"), post(2), post(2), subscribe])
+    expect bundles_taken(since) == [
+      "took bundle 1 from attic, messages: 2",
+      "took bundle 1 from attic, messages: 4, already known: 2",
+    ]
+  })
+}
