@@ -1,6 +1,8 @@
 // Scenes about what the log says, and what it must never say.
-import server/scenarios { checkpoint, close, listen_at, wait }
-import ./club { bundle, call_in, deliver, dialed, neighbor, post, private, roomy, say, with_config }
+import server/scenarios { checkpoint, close, kill, listen_at, start, wait }
+import ./club {
+  bundle, call_in, collect, deliver, dialed, neighbor, post, private, roomy, say, with_config,
+}
 
 with scenarios
 
@@ -93,5 +95,39 @@ test "a bundle's line ends with its number of later copies, if it has any" {
       "took bundle 1 from attic, messages: 2",
       "took bundle 1 from attic, messages: 4, already known: 2",
     ]
+  })
+}
+
+type Item = post | other_post | to_barn | to_moon | to_far | request
+
+// Mail to moon is returned at once. A second copy to far is if barn has confirmed the first.
+fn Item.line(self, is_second: Bool) -> Text {
+  match self {
+    :post => post(1)
+    :other_post => post(2)
+    :to_barn => private("barn", "1")
+    :to_moon => private("moon", "1", origin: "den")
+    :to_far => private("far", "1", if is_second { "barn" } else { "" }, "den")
+    :request => subscribe
+  }
+}
+
+type Gap = same_bundle | next_bundle | delivery | restart
+
+test "every later copy is counted, and nothing else, whatever became of the first" {
+  (first, gap, second) = (each(Item.all), each(Gap.all), each(Item.all))
+  with_config(roomy(neighbor("barn", `,"routes":["far"]`)), () => {
+    var lines: List<Text> = [first.line(false), second.line(true)]
+    if gap is not :same_bundle { deliver("attic", [lines.remove(0)]) }
+    if gap is :delivery { _ = collect("barn") }
+    if gap is :restart {
+      kill()
+      start([])
+    }
+
+    since = checkpoint()
+    deliver("attic", lines)
+    ending = if first == second and first is not :request { ", already known: 1" } else { "" }
+    expect bundles_taken(since) == ["took bundle 1 from attic, messages: {lines.size}{ending}"]
   })
 }
