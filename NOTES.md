@@ -21,6 +21,7 @@
 ## Other rules
 - Requests to subscribe and unsubscribe stop at the hub.
 - Two posts are the same if they have the same area, origin and id. The hub remembers them forever, so a board must never reuse an id.
+- When a bundle has later copies, even of a message earlier in that bundle, its line in the log ends with their number, as in `already known: 2`. That includes a copy that's returned, and never a request.
 - The hub adds a message's origin, its sender and itself to the seen-by list. It doesn't add the boards that it's forwarding to, since they haven't seen it yet. It fills in a missing author, subject or body as empty.
 - A second copy of a post cancels the first for its sender and for the boards in its seen-by list, unless the hub has already begun its turn on a call with them.
 - Every seen-by list is believed. So a neighbor that sends a waiting post's area, origin and id, even with other text, cancels it for any board that it lists.

@@ -66,12 +66,14 @@ fn take_bundle(edit line: Line, hub: Config, neighbor: Neighbor, number: Int) {
 
   messages = read_bundle(edit line, hub.max_bundle_bytes)
   count = messages.size
-  Mail.receive(neighbor.name, hub.name, messages) catch e {
+  later_copies = Mail.receive(neighbor.name, hub.name, messages) catch e {
     Log.line("can't write to the spool: {e}")
     fail Refusal { reason: "it can't be stored now" }
   }
 
-  Log.line("took bundle {number} from {neighbor.name}, messages: {count}")
+  var report: LogLine = "took bundle {number} from {neighbor.name}, messages: {count}"
+  if later_copies > 0 { report.add(", already known: {later_copies}") }
+  Log.line(report)
   line.say(:got(number))
 }
 

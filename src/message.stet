@@ -147,6 +147,15 @@ pub fn Private.line(self) -> Text {
   json.encode(Message.private(self)) + "\n"
 }
 
+// Returns none for a request.
+pub fn Message.key(self) -> MailKey? {
+  match self {
+    :public(post) => post.key()
+    :private(private) => private.key()
+    :subscribe(_) | :unsubscribe(_) => none
+  }
+}
+
 pub fn MailKey.is_private(self) -> Bool { @address is :board(_) }
 
 // Names the message for the log.

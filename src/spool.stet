@@ -196,6 +196,8 @@ fn State.accept(edit self, sender: Name, hub: Name, take message: Message) -> Li
       }
   }
 
+  var notices = List<Notice>()
+  if message.key() is some(key) and @room.known.has(key) { notices.push(:later_copy) }
   match take message {
     :public(arrived) => {
       var post = arrived
@@ -205,12 +207,12 @@ fn State.accept(edit self, sender: Name, hub: Name, take message: Message) -> Li
     :private(arrived) => {
       var private = arrived
       private.stamp(sender, hub)
-      return @room.accept_private(private, hub)
+      notices.append(@room.accept_private(private, hub))
     }
     :subscribe(_) | :unsubscribe(_) => {}
   }
 
-  []
+  notices
 }
 
 fn State.replay(edit self, saved: [u8]) -> Bool {
@@ -297,16 +299,20 @@ fn read_state(folder: Path) -> State {
   state
 }
 
-// Stores all of a bundle, or fails.
-pub fn Spool.receive(edit self, sender: Name, hub: Name, take messages: List<Message>)
-    fails error.Error {
+// Stores all of a bundle, or fails. Returns how many of its messages were later copies.
+pub fn Spool.receive(
+  edit self,
+  sender: Name,
+  hub: Name,
+  take messages: List<Message>,
+) -> ignorable Size fails error.Error {
   claim before Spool.commit(_, record) { record == :received(sender, hub, messages) }
   claim if succeeds { has_unpacked(old @state, @state, sender, hub, messages) }
   claim if fails {
     wal.BlockingLog.append failed _ and identical(@state, old @state)
   }
 
-  @commit(:received(sender, hub, messages))
+  @commit(:received(sender, hub, messages)).count(notice => notice is :later_copy)
 }
 
 pub fn Spool.confirm(edit self, receiver: Name, take keys: List<MailKey>) fails error.Error {
@@ -366,7 +372,7 @@ pub fn Spool.compact(edit self) {
   @log.checkpoint_if_due(put => put(bytes.encode(Record.snapshot(@state))))
 }
 
-fn Spool.commit(edit self, take record: Record) {
+fn Spool.commit(edit self, take record: Record) -> ignorable List<Notice> {
   claim before State.apply(_, _) { wal.BlockingLog.append returned _ }
   claim if succeeds { wal.BlockingLog.append returned _ }
 
@@ -379,10 +385,14 @@ fn Spool.commit(edit self, take record: Record) {
   }
 
   @log.append(bytes.encode(record))
-  for notice in @state.apply(record) {
+  notices = @state.apply(record)
+  for notice in notices {
     match notice {
       :returned(key, obstacle) => Log.line("returned {key.describe()}: {obstacle.words}")
       :held(key, obstacle) => Log.line("holding {key.describe()}: {obstacle.words}")
+      :later_copy => {}  // These are counted in their bundle's line.
     }
   }
+
+  notices
 }
