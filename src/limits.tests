@@ -3,8 +3,8 @@ import net
 import tasks
 import server/scenarios { checkpoint, close, start, wait, write_bytes_until, write_file }
 import ./club {
-  answer_as, bundle, call_in, collect, deliver, dialed, forwarded, limited, neighbor, pick_up, post,
-  private, relayed, roomy, say, status, take_mail, with_config, with_hub,
+  answer_as, answer_bundles, bundle, call_in, collect, deliver, dialed, forwarded, limited,
+  neighbor, pick_up, post, private, relayed, roomy, say, status, take_mail, with_config, with_hub,
 }
 
 with scenarios
@@ -85,6 +85,25 @@ test "messages that a board keeps refusing don't use up its limit" {
     }
 
     expect collect("barn") == relayed(1)
+  })
+}
+
+fn refuse_1() -> List<List<Int>> {
+  answer_bundles("barn", ids => if ids.has(1) { :refuse } else { :confirm })
+}
+
+test "a message that's refused alone counts toward the limit, and goes last until a restart" {
+  with_config(roomy(limited(neighbor("barn"), 2)), () => {
+    deliver("attic", List.filled_by(5, at => post(at + 1)))
+    expect refuse_1() == [[1, 2], [1], [2]]
+    if each(false, true) {
+      start([])
+      expect refuse_1() == [[1, 3], [1], [3]]
+    } else {
+      expect refuse_1() == [[3, 4]]
+      expect refuse_1() == [[5, 1], [5], [1]]
+      expect status().contains("barn: 1 waiting;")
+    }
   })
 }
 
