@@ -144,6 +144,11 @@ pub fn give_bundles(edit line: Line, neighbor: Neighbor) -> Bool {
       and bundle == waiting[count_offered()..count_offered() + bundle.size]
   }
 
+  // It's offered no more different messages than its limit, whatever it answers.
+  claim before offer(_, _, _, bundle) {
+    if neighbor.max_messages_per_call is some(some(most)) { count_offered() + bundle.size <= most }
+  }
+
   // No bundle could take the neighbor over its limit for the call, even if its GOT is lost.
   claim before give_bundle(_, _, _, bundle) {
     if neighbor.max_messages_per_call is some(some(most)) {

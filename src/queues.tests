@@ -44,22 +44,20 @@ fn Queue.send_to_back(edit self, id: Int) {
 
 // Returns the bundles of the next call, and changes the list as the board's answers will.
 fn Queue.next_call(edit self, drafts: [Draft]) -> List<List<Int>> {
-  var offers = List<List<Int>>(), taken = 0
+  var offers = List<List<Int>>(), offered = 0
   var rest = @waiting.filter(id => drafts[id].length != :huge)
-  while not rest.is_empty() and @limit != taken {
+  while not rest.is_empty() and @limit != offered {
     can_pair = rest.first_items(2).count(id => drafts[id].length == :short and @drops(id) < 2) == 2
     var ids: List<Int> = [rest.remove(0)]
-    if can_pair and @limit != taken + 1 { ids.push(rest.remove(0)) }
+    if can_pair and @limit != offered + 1 { ids.push(rest.remove(0)) }
+    offered += ids.size
     var tries: List<List<Int>> = [ids]
     if ids.size > 1 and answer_to(drafts, ids) is :refuse { tries.append(ids.map(id => [id])) }
     for offer in tries {
       offers.push(offer)
       match answer_to(drafts, offer) {
-        :confirm => {
-          @waiting.retain(id => not offer.has(id))
-          taken += offer.size
-        }
-        :refuse => {}
+        :confirm => @waiting.retain(id => not offer.has(id))
+        :refuse => if offer.size == 1 and @limit is not none { @send_to_back(offer[0]) }
         :hang_up => {
           @dropped.extend(offer)
           for id in offer {
@@ -150,7 +148,7 @@ test "a queue matches a plain list, as mail arrives between calls and restarts" 
   })
 }
 
-test "a post that a board refuses or hangs up on is neither lost nor keeps another from it" {
+test "a post that a board refuses or hangs up on isn't lost, blocks no other and breaks no limit" {
   answers = [each(Answer.all), each(Answer.all), each(Answer.all)]
   limit = each<Limit?>(none, 1, 2)
   drafts = answers.map(answer => Draft { length: :short, answer })
@@ -159,7 +157,9 @@ test "a post that a board refuses or hangs up on is neither lost nor keeps anoth
     deliver("attic", ids.map(id => post(id)))
     var taken = List<Int>()
     for _ in 0..3 * ids.size {
-      for offer in answer_bundles("barn", offer => answer_to(drafts, offer)) {
+      offers = answer_bundles("barn", offer => answer_to(drafts, offer))
+      expect Set.of(offers.flat_map(offer => offer)).size <= (limit else ids.size)
+      for offer in offers {
         if answer_to(drafts, offer) is :confirm { taken.extend(offer) }
       }
     }
