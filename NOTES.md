@@ -1,7 +1,8 @@
 # Notes
 
 ## Open questions
-- Should a message that a board refuses count toward its `max_messages_per_call`? The ticket hands over the oldest messages up to that number, but a board that kept refusing those would then never get the rest, which would break rule 8. So only the messages that it confirms count. The cost is that a board which refuses everything is still offered its whole backlog on each call.
+- Should a board with no limit also have a message sent to the back when it refuses it alone? The ticket says that such boards stay as they are. But one that hangs up straight after each `REFUSED` seems to hang up on the next message, so the one that it refuses stays in front and blocks the rest, against rule 8. Giving that board any `max_messages_per_call` cures it.
+- Should a later copy be returned when its next hop isn't in its seen-by list? The ticket says no. So a message that's sent through several hubs of a ring of three or more default routes can still vanish, as each copy reaches a hub that has already had one.
 
 ## Rules that must always hold
 1. My board is only queued posts from areas that it subscribes to, and never one that it has seen.
@@ -14,7 +15,7 @@
 8. A message that my board refuses or hangs up on is neither lost nor keeps another from me.
 9. My private message is given to no board but its next hop, and never circles the network.
 10. Once the hub confirms my private message, it or its one return is kept until a next hop confirms it, through dropped calls, power cuts and config edits.
-11. One call never delivers more messages to my board than its limit.
+11. One call never offers my board more different messages than its limit.
 12. One board's limit changes nothing in what another board gets.
 13. The log never has a password, or a private message's subject or body.
 
@@ -33,12 +34,12 @@
 - Unsubscribing cancels the board's waiting posts in that area, even those that were sent on a dropped call. If it's the config that would do so, `run` needs `--cancel-mail`, and without it changes nothing. That includes posts that are held for their size, and a board that returns to the config with fewer areas.
 - A board that's taken out of the config gets no new mail, and what it had is kept for its return.
 - A bundle with a malformed message or an unknown field is refused whole, and the call goes on.
-- A post that's refused alone keeps its place in the queue, and is logged with its area, origin and id. So later posts can reach the board before it.
+- A post that's refused alone is logged with its area, origin and id. It keeps its place in the queue, unless the board has a limit. Either way, later posts can reach the board before it.
 - Once two calls have ended at a message, in a bundle that its board neither confirmed nor refused, that board is offered it in a bundle of its own, in its place. At the third such call, and each later one, it goes to the back of that board's queue, ahead of any mail that arrives afterward.
 - Such a call counts whichever side dialed, and whether the board hung up, went silent or said something else. One whose `GOT` the hub couldn't save doesn't count. A restart forgets those calls, and puts every queue back in order of arrival.
 - A dial on which a post was refused alone is a failed dial. Such a call from the board leaves its wait as it was. A call whose posts were all taken in the end is a good one.
-- A bundle never has more messages than the board may still take on that call. A message that's refused alone uses none of its limit, so later ones are offered in its place.
-- A call that ends at the board's limit is a good one, unless a message was refused alone on it. So a board that keeps refusing one message has a wait before each dial for the rest.
+- A bundle never has more messages than the board may still take on that call. A message that's refused alone counts once toward its limit, and goes to the back of its queue at once, until the next restart.
+- A call that ends at the board's limit is a good one, unless a message was refused alone on it. So a board that keeps refusing one message has a wait after each dial that reaches it.
 - The hub dials only when it has something to deliver. A board with mail to send calls in.
 - Boards may call in at any hour. A call that's under way when the hours end is finished, even one that's still connecting, which can take 10 seconds.
 - After a busy signal or any other failed dial, the hub waits 1 to 2 minutes, and doubles that each time up to 15 to 30. A good call in either direction resets it, and so does a start at which the board's `phone` is written differently.

@@ -12,6 +12,7 @@ pub shared port Mail = Spool {
   letters_for,
   suspects_for,
   note_drop,
+  send_to_back,
   has_mail_for,
   saved_wait,
   save_wait,
@@ -123,7 +124,7 @@ fn read_bundle(edit line: Line, max_bytes: Size) -> List<Message> {
   messages
 }
 
-// Sends the mail that's waiting, until the neighbor has confirmed as much as it takes on one call.
+// Sends the mail that's waiting, until the neighbor has been offered as much as it takes on a call.
 // Returns false if it refused a message, which is kept.
 pub fn give_bundles(edit line: Line, neighbor: Neighbor) -> Bool {
   // The mail is this neighbor's, packed for its size limit. It goes in order, and none is skipped.
@@ -149,13 +150,6 @@ pub fn give_bundles(edit line: Line, neighbor: Neighbor) -> Bool {
     if neighbor.max_messages_per_call is some(some(most)) { count_offered() + bundle.size <= most }
   }
 
-  // No bundle could take the neighbor over its limit for the call, even if its GOT is lost.
-  claim before give_bundle(_, _, _, bundle) {
-    if neighbor.max_messages_per_call is some(some(most)) {
-      count_confirmed() + bundle.size <= most
-    }
-  }
-
   // A message at which calls keep ending is offered alone.
   claim before Mail.suspects_for(board) { board == neighbor.name }
   claim before offer(_, _, _, bundle) {
@@ -169,19 +163,26 @@ pub fn give_bundles(edit line: Line, neighbor: Neighbor) -> Bool {
       and last Mail.suspects_for returned suspects
       and if waiting.get(count_offered() + bundle.size) is some(next) {
         bundles.shuts_out(bundle, next, neighbor.max_bundle_bytes, suspects)
-          or is_limit(neighbor, count_confirmed() + bundle.size)
+          or is_limit(neighbor, count_offered() + bundle.size)
       }
   }
 
   claim if succeeds {
     last bundles.sendable returned waiting
-      and (count_offered() == waiting.size or is_limit(neighbor, count_confirmed()))
+      and (count_offered() == waiting.size or is_limit(neighbor, count_offered()))
   }
 
   // It changes no other board's queue.
-  claim never uses Mail except [Mail.letters_for, Mail.suspects_for, Mail.confirm, Mail.note_drop]
+  claim never uses Mail except [
+    Mail.letters_for,
+    Mail.suspects_for,
+    Mail.confirm,
+    Mail.note_drop,
+    Mail.send_to_back,
+  ]
   claim before Mail.confirm(receiver, _) { receiver == neighbor.name }
   claim before Mail.note_drop(board, _) { board == neighbor.name }
+  claim before Mail.send_to_back(board, _) { board == neighbor.name }
 
   claim before give_bundle(_, _, number, _) { number == give_bundle.calls.size + 1 }
   claim if succeeds {
@@ -191,21 +192,18 @@ pub fn give_bundles(edit line: Line, neighbor: Neighbor) -> Bool {
   letters = bundles.sendable(Mail.letters_for(neighbor.name), neighbor.max_bundle_bytes)
   suspects = Mail.suspects_for(neighbor.name)
   limit = if neighbor.max_messages_per_call is some(some(most)) { most } else { letters.size }
-  var number = 0, offered = 0, confirmed = 0
+  allowed = letters.first_items(limit)
+  var number = 0, offered = 0, refused = 0
+  while offered < allowed.size {
+    invariant offered == count_offered() and offered <= allowed.size
 
-  // Refused messages stay at the front of the queue, so if they counted they could block the rest.
-  while offered < letters.size and confirmed < limit {
-    invariant offered == count_offered() and confirmed == count_confirmed()
-    invariant confirmed <= offered <= letters.size and confirmed <= limit
-
-    allowed = letters[offered..].first_items(limit - confirmed)
-    bundle = bundles.fill(allowed, neighbor.max_bundle_bytes, suspects)
-    confirmed += offer(edit line, neighbor, edit number, bundle).confirmed
+    bundle = bundles.fill(allowed[offered..], neighbor.max_bundle_bytes, suspects)
+    refused += offer(edit line, neighbor, edit number, bundle).refused
     offered += bundle.size
   }
 
   line.say(:done)
-  confirmed == offered
+  refused == 0
 }
 
 spec fn count_offered() -> Int {
@@ -250,11 +248,22 @@ fn offer(edit line: Line, neighbor: Neighbor, edit number: Int, bundle: [Letter]
     }
   }
 
-  claim before give_bundle(_, _, _, offered) { count_confirmed() + offered.size <= bundle.size }
   claim if succeeds {
     result.confirmed + result.refused == bundle.size
       and result.confirmed == count_confirmed()
       and (result.refused == 0) == has_refused_no_post()
+  }
+
+  // A message goes to the back as soon as it's refused alone, just if the neighbor has a limit.
+  claim before Mail.send_to_back(_, key) {
+    last give_bundle(_, _, _, offered) returned false
+      and offered.size == 1
+      and offered[0].key == key
+  }
+
+  claim if succeeds {
+    Mail.send_to_back.calls.size
+      == if neighbor.max_messages_per_call is some(some(_)) { result.refused } else { 0 }
   }
 
   number += 1
@@ -275,6 +284,11 @@ fn offer(edit line: Line, neighbor: Neighbor, edit number: Int, bundle: [Letter]
 
     Log.line("kept {letter.key.describe()}, which {neighbor.name} refused")
     refused += 1
+
+    // At the front it would use up the limit on every call.
+    if neighbor.max_messages_per_call is some(some(_)) {
+      Mail.send_to_back(neighbor.name, letter.key)
+    }
   }
 
   Tally { confirmed: bundle.size - refused, refused }

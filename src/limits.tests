@@ -74,20 +74,6 @@ test "two boards with limits take turns on one modem, and neither has a wait" {
   })
 }
 
-test "messages that a board keeps refusing don't use up its limit" {
-  with_hub([neighbor("attic"), limited(neighbor("barn"), 1)], () => {
-    deliver("attic", [post(1), post(2), post(3)])
-    for id in 2..=3 {
-      call_in("barn")
-      expect say("barn", "DONE\n") == bundle(1, [relayed(1)])
-      expect say("barn", "REFUSED rude\n") == bundle(2, [relayed(id)])
-      expect say("barn", "GOT 2\n") == "DONE\n"
-    }
-
-    expect collect("barn") == relayed(1)
-  })
-}
-
 fn refuse_1() -> List<List<Int>> {
   answer_bundles("barn", ids => if ids.has(1) { :refuse } else { :confirm })
 }
@@ -107,6 +93,28 @@ test "a message that's refused alone counts toward the limit, and goes last unti
   })
 }
 
+test "a message that a board keeps refusing doesn't keep the rest from it" {
+  with_hub([neighbor("attic"), limited(neighbor("barn"), 1)], () => {
+    deliver("attic", [post(1), post(2), post(3)])
+    for id in 1..=3 { expect refuse_1() == [[id]] }
+    expect collect("barn") == relayed(1)
+  })
+}
+
+test "a refused message goes to the back at once, even if the call then drops" {
+  with_hub([neighbor("attic"), limited(neighbor("barn"), 2)], () => {
+    deliver("attic", [post(1), post(2)])
+    call_in("barn")
+    expect say("barn", "DONE\n") == bundle(1, [relayed(1), relayed(2)])
+    expect say("barn", "REFUSED no\n") == bundle(2, [relayed(1)])
+    expect say("barn", "REFUSED no\n") == bundle(3, [relayed(2)])
+    deliver("attic", [post(3)])
+    close("barn")
+    expect collect("barn") == relayed(2) + relayed(1)
+    expect collect("barn") == relayed(3)
+  })
+}
+
 test "a dial that reaches the limit starts a wait only if a message was refused alone" {
   with_hub([neighbor("attic"), limited(dialed("barn", 2401), 2)], () => {
     deliver("attic", [post(1), post(2), post(3), post(4)])
@@ -115,11 +123,7 @@ test "a dial that reaches the limit starts a wait only if a message was refused 
     expect say("barn", "REFUSED no\n") == bundle(2, [relayed(1)])
     expect say("barn", "GOT 2\n") == bundle(3, [relayed(2)])
     is_refused = each(false, true)
-    if is_refused {
-      expect say("barn", "REFUSED no\n") == bundle(4, [relayed(3)])
-    }
-
-    expect say("barn", if is_refused { "GOT 4\n" } else { "GOT 3\n" }) == "DONE\n"
+    expect say("barn", if is_refused { "REFUSED no\n" } else { "GOT 3\n" }) == "DONE\n"
     expect say("barn", "DONE\n") == ""
     expect (pick_up("barn", 2401, "BUSY\n", 6s) is none) == is_refused
   })

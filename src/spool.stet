@@ -343,6 +343,10 @@ pub fn Spool.note_drop(edit self, board: Name, keys: [MailKey]) {
   @setbacks.get_or_insert(board, Setbacks.new()).note_drop(keys, @state.room.known)
 }
 
+pub fn Spool.send_to_back(edit self, board: Name, key: MailKey) {
+  @setbacks.get_or_insert(board, Setbacks.new()).send_to_back(key, @state.room.known)
+}
+
 pub fn Spool.has_mail_for(self, board: Name, max_bytes: Size) -> Bool {
   // It's true exactly when a call would have a bundle for the board.
   claim result == not bundles.sendable(@letters_for(board), max_bytes).is_empty()
