@@ -42,6 +42,8 @@ pub fn run(hub: Config, listener: net.Conn) {
   // Mail only comes and goes through the functions whose claims say how.
   claim never uses Net.write except [Line.send]
   claim never uses Mail.confirm except [exchange.give_bundle]
+  claim never uses Mail.note_drop except [exchange.give_bundle]
+  claim never uses Mail.send_to_back except [exchange.offer]
   claim never uses Mail.receive except [exchange.take_bundle]
   claim never uses give_bundles except [serve_caller, call_neighbor]
   claim never uses take_bundles except [serve_caller, call_neighbor]

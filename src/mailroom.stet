@@ -72,6 +72,7 @@ pub type Mailroom {
     only_takes_out(old @parcels, @parcels)
   }
   claim every method except [accept, accept_private, keep] { identical(@known, old @known) }
+  claim every method except [accept_private, keep] { identical(@unreturnable, old @unreturnable) }
   claim every method except [set_neighbors] { identical(@neighbors, old @neighbors) }
   claim every method except [set_routes] { identical(@routes, old @routes) }
   claim every method except [subscribe, unsubscribe] {
@@ -430,7 +431,7 @@ pub fn Mailroom.accept_private(edit self, message: Private, hub: Name) -> List<N
   claim if (old @known).has(message.key()) {
     reply = message.as_return(hub, :circular)
     if is_owed_a_return(old self, message) and not (old @known).has(reply.key()) {
-      has_added(old self, self, reply, reply.line()) and @unreturnable.has(message.key())
+      has_added(old self, self, reply, reply.line())
     } else {
       identical(self, old self)
     }
@@ -447,6 +448,16 @@ pub fn Mailroom.accept_private(edit self, message: Private, hub: Name) -> List<N
     } else {
       has_added(old self, self, reply, reply.line()) and not @is_kept(message.key())
     }
+  }
+
+  // A message becomes unreturnable just when it's returned, or first arrives as a return.
+  claim every key: MailKey {
+    has_returned = has_made_return(old self, self, message.key())
+    is_new_return = message.returned is not none and not (old @known).has(message.key())
+    @unreturnable.has(key)
+      == ((old @unreturnable).has(key)
+        or (key == message.key() and (has_returned or is_new_return))
+        or (key != message.key() and @known.has(key) and not (old @known).has(key)))
   }
 
   claim has_taken_in(old self, self, message.key(), hub)
@@ -474,6 +485,13 @@ fn Mailroom.has_come_back(self, later: Private) -> Bool {
   not is_owed
     and not @unreturnable.has(later.key())
     and @routes.is_handed_back(later.to, later.seen_by)
+}
+
+// Some other message has become known, which `has_taken_in` says is this one's return.
+spec fn has_made_return(before: Mailroom, after: Mailroom, arrived: MailKey) -> Bool {
+  any key: MailKey {
+    key != arrived and after.known.has(key) and not before.known.has(key)
+  }
 }
 
 // The first copy has left the hub and wasn't a return or returned, and this one can only circle.
@@ -526,6 +544,8 @@ fn Mailroom.keep(edit self, message: Private) -> List<Notice> {
   claim every key: MailKey {
     @known.has(key) == (key == message.key() or (old @known).has(key))
       and (key == message.key() or is_unmoved(old self, self, key))
+      and @unreturnable.has(key)
+        == ((old @unreturnable).has(key) or (key == message.key() and message.returned is not none))
   }
 
   var parcel = Parcel { line: message.line(), queued_for: Set(), seen_by: message.seen_by }

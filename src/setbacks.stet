@@ -22,11 +22,22 @@ pub type Setbacks {
 
 pub fn Setbacks.new() -> Setbacks { Setbacks {} }
 
+// How many calls have ended at the message.
+spec fn Setbacks.count(self, key: MailKey) -> Int { @drops.get(key) else 0 }
+
 // Notes that a call ended with no answer to a bundle of these messages. `arrivals` has every
 // message that has reached the hub, in order.
 pub fn Setbacks.note_drop(edit self, keys: [MailKey], arrivals: Set<MailKey>) {
+  claim every key: MailKey {
+    @count(key) == (old self).count(key) + keys.count(one => one == key)
+  }
+
+  claim before Setbacks.send_to_back(setbacks, key, _) {
+    keys.has(key) and setbacks.count(key) >= 3
+  }
+
   for key in keys {
-    @drops.increment(key)
+    @drops.get_or_insert(key, 0) += 1
     if @drops[key] >= drops_to_go_back { @send_to_back(key, arrivals) }
   }
 }
@@ -39,12 +50,18 @@ pub fn Setbacks.send_to_back(edit self, key: MailKey, arrivals: Set<MailKey>) {
 
 // Returns the messages that have to be offered in bundles of their own.
 pub fn Setbacks.suspects(self) -> Set<MailKey> {
+  claim every key: MailKey { result.has(key) == (@count(key) >= 2) }
+
   Set.of(@drops.filter((_, count) => count >= drops_to_go_alone).keys())
 }
 
+pub fn Setbacks.has_moves(self) -> Bool { not @places.is_empty() }
+
 // Takes the board's letters in order of arrival, and returns them in the order to offer them.
 pub fn Setbacks.arrange(self, take letters: List<Letter>, arrivals: Set<MailKey>) -> List<Letter> {
-  if not @places.is_empty() { letters.sort_by(letter => @place(letter.key, arrivals)) }
+  claim is_permutation(result, old letters) and (@has_moves() or result == old letters)
+
+  if @has_moves() { letters.sort_by(letter => @place(letter.key, arrivals)) }
   letters
 }
 

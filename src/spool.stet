@@ -183,6 +183,7 @@ fn State.accept(edit self, sender: Name, hub: Name, take message: Message) -> Li
       }
   }
 
+  claim if message is :private(_) { Mailroom.accept_private called }
   claim before Mailroom.accept_private(_, stamped, own_name) {
     own_name == hub
       and message is :private(private)
@@ -327,7 +328,7 @@ pub fn Spool.confirm(edit self, receiver: Name, take keys: List<MailKey>) fails 
 // Returns the mail that's waiting for a board, from the front of its queue to the back.
 pub fn Spool.letters_for(self, board: Name) -> List<Letter> {
   claim is_permutation(result, @state.room.queue(board))
-  claim if not @setbacks.has(board) { result == @state.room.queue(board) }
+  claim @setbacks.get(board)?.has_moves() == true or result == @state.room.queue(board)
 
   letters = @state.room.letters_for(board)
   setbacks = @setbacks.get(board) else return letters
@@ -340,11 +341,21 @@ pub fn Spool.suspects_for(self, board: Name) -> Set<MailKey> {
 
 // Notes that a call ended at a bundle which the board neither confirmed nor refused.
 pub fn Spool.note_drop(edit self, board: Name, keys: [MailKey]) {
+  claim sets_back_only(old self, self, board)
+
   @setbacks.get_or_insert(board, Setbacks.new()).note_drop(keys, @state.room.known)
 }
 
 pub fn Spool.send_to_back(edit self, board: Name, key: MailKey) {
+  claim sets_back_only(old self, self, board)
+
   @setbacks.get_or_insert(board, Setbacks.new()).send_to_back(key, @state.room.known)
+}
+
+spec fn sets_back_only(before: Spool, after: Spool, board: Name) -> Bool {
+  every other: Name {
+    other == board or identical(after.setbacks.get(other), before.setbacks.get(other))
+  }
 }
 
 pub fn Spool.has_mail_for(self, board: Name, max_bytes: Size) -> Bool {
