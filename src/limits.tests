@@ -115,6 +115,22 @@ test "a refused message goes to the back at once, even if the call then drops" {
   })
 }
 
+test "a board with a limit gets the rest even if it hangs up after each refusal" {
+  with_config(roomy(limited(neighbor("barn"), 100)), () => {
+    deliver("attic", [post(1), post(2), post(3), post(4)])
+    for _ in 0..12 {
+      var has_refused = false
+      _ = answer_bundles("barn", ids => {
+        if has_refused { return :hang_up }
+        has_refused = ids.has(2)
+        if has_refused { :refuse } else { :confirm }
+      })
+    }
+
+    expect collect("barn") == relayed(2)
+  })
+}
+
 test "a dial that reaches the limit starts a wait only if a message was refused alone" {
   with_hub([neighbor("attic"), limited(dialed("barn", 2401), 2)], () => {
     deliver("attic", [post(1), post(2), post(3), post(4)])

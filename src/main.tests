@@ -64,11 +64,30 @@ test "a config may have routes and a default route" {
   })
 }
 
+test "a neighbor may have a route twice, beside a limit and a baud" {
+  with_club(() => {
+    extra = `,"routes":["far","far"],"max_messages_per_call":3,"baud":2400`
+    write_file("hub.json", config_of([neighbor("barn", extra)]))
+    expect run_command("status --config hub.json --spool data")
+      == CommandResult { exit_code: 1, stderr: "mailhub: there's no spool in data\n" }
+  })
+}
+
+test "a password that isn't text is a bad config, and the error doesn't quote it" {
+  with_club(() => {
+    write_file("hub.json", config_of([neighbor("barn").replace(`"barn-word"`, "6502")]))
+    refused = run_command("run --config hub.json --spool data")
+    expect refused.exit_code == 2 and refused.stdout == ""
+    expect refused.stderr.contains("password") and not refused.stderr.contains("6502")
+  })
+}
+
 test "a bad route stops the hub, and the error names the board" {
   barn = neighbor("barn", `,"routes":["far","moon"]`)
   (config, board) = each(
     (config_of([neighbor("attic", `,"routes":["moon"]`), barn]), "moon"),
     (config_of([neighbor("attic"), barn.replace("moon", "attic")]), "attic"),
+    (config_of([barn.replace("moon", "barn")]), "barn"),
     (add_default_route(config_of([neighbor("attic"), neighbor("barn")]), "cellar"), "cellar"),
   )
   with_club(() => {

@@ -23,10 +23,10 @@ def running_hub(boards, **settings):
             hub.kill()
 
 
-def private(number):
+def private(number, initial="t"):
     """Each is to and from a board of its own."""
-    return json.dumps({"type": "private", "to": f"t{number:06}", "origin": f"o{number:06}",
-                       "id": "1", "seen_by": []}, separators=(",", ":"))
+    return json.dumps({"type": "private", "to": f"{initial}{number:06}",
+                       "origin": f"o{number:06}", "id": "1", "seen_by": []}, separators=(",", ":"))
 
 
 def collect_ids(board):
@@ -65,6 +65,15 @@ def main():
     with running_hub(["attic", "den"], default_route="den"), promptly("collecting"):
         assert collect_ids("den") == [f"t{number:06} 1" for number in numbers]
         assert status() == ["attic: 0 waiting; no areas", "den: 0 waiting; no areas"]
+
+    with running_hub(["attic", "den"], default_route="den"), promptly("handing back"):
+        messages = [private(number, "u") for number in numbers]
+        assert deliver("attic", messages) == "GOT 1"
+        assert len(collect_ids("den")) == len(numbers)
+        for _ in range(2):
+            assert deliver("den", messages) == "GOT 1"
+        assert count_logged(f"already known: {len(numbers)}") == 2
+        assert collect_ids("den") == [f"u{number:06} 1" for number in numbers]
 
     assert not slow_steps, slow_steps
 
