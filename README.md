@@ -110,7 +110,7 @@ Proved:
 - **What a board is given (3, 4).** A message joins the back of a queue, with nothing changed but its seen-by list, and keeps its text there. A queue is in order of arrival unless a message has been sent to its back, which neither adds mail nor loses any. The order after such a move is only tested. On a call, a board is offered all that was waiting when the hub began to send, from the front, until it reaches its `max_messages_per_call`. Only a message that's over its size limit is passed over. The bundles are numbered from 1, and none is over the size limit.
 - **The limit on a call (11, 12).** A call never offers a board more different messages than its limit, whatever it answers. A new bundle is as full as that limit and the size limit allow, unless a message has to go alone. Handing a board its mail changes no other board's queue. That the other boards still get their calls is only tested.
 - **Refusals (8).** If a board refuses a bundle of several messages, they're offered again one at a time, in order, until each is confirmed or refused alone. One that's refused alone isn't offered again on that call, and is sent to the back just if the board has a limit. That the hub doesn't hang up at a refusal, and so keep later mail from the board, is only tested.
-- **Hang-ups (8).** A call counts against a bundle's messages just if it ends with neither their `GOT` nor a `REFUSED`. That they then go alone after two such calls and to the back after three, so that the board gets the rest, is only tested from end to end.
+- **Hang-ups (8).** A bundle is noted as unanswered just if the call ends with neither its `GOT` nor a `REFUSED`. That its messages go alone after two such calls and to the back after three, so that the board gets the rest, is only tested.
 - **When a post leaves a queue (3).** Only when that board confirms it, unsubscribes from its area, has that area taken out of its config, or is shown by a later copy to have seen it. A hub that can't listen cancels no mail. A bundle counts as confirmed only if all of it was written to the line, and the next thing heard was `GOT` with its number.
 - **Edits of the config (7).** Without `--cancel-mail` on the command line, applying a config leaves every post waiting for the same boards. It's only turned down if it would cancel a post, and then nothing is recorded. The numbers of posts that are reported, and the exit code, are only tested.
 - **When the hub says `GOT` (3).** Only after every message up to `END` has been written to the spool, under the name of the board on the call. What's queued is what was written, and if the write fails, the queues stay as they were.
