@@ -94,8 +94,8 @@ NOTES.md has the finer rules.
 - **A board that keeps refusing one message** has a wait after each dial that reaches that message, even if it took the others.
 - **A spool that's cut short,** as by an unfinished copy, can open with less mail. `run` only logs the bytes that it removes, and `status` gives no warning.
 - **A full disk can't be emptied by delivering mail,** since each confirmation has to be saved. A hub that has stopped can't start until there's room.
-
-The open questions in NOTES.md give two more: a board with no limit that hangs up after each refusal, and one message that's sent through several hubs of a ring.
+- **A board that hangs up straight after each `REFUSED` can be kept from its other mail.** Give it a `max_messages_per_call` of 1, or mend the board so that it stays on the line. A larger limit isn't enough.
+- **One private message that's sent through several hubs of a ring can vanish,** if the ring has three or more default routes. Each copy reaches a hub that has already had one, and is dropped there with no return.
 
 ## What's proved and what's tested
 
