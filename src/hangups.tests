@@ -1,8 +1,8 @@
 // Scenes in which a board hangs up at a bundle.
 import server/scenarios { close, kill, set_disk_fault, start, wait }
 import ./club {
-  answer_as, answer_bundles, bundle, call_in, deliver, dialed, neighbor, post, private, relayed,
-  roomy, say, status, with_config,
+  answer_as, answer_bundles, bundle, call_in, deliver, dialed, forwarded, neighbor, post, private,
+  relayed, roomy, say, status, with_config,
 }
 
 with scenarios
@@ -25,6 +25,22 @@ test "a post that crashes a board is offered alone, and then goes behind the res
     expect answer_bundles("barn", _ => :confirm) == [[2]]
     expect status().contains("barn: 0 waiting;")
     expect answer_bundles("den", _ => :confirm) == [[1, 2, 3, 4, 5, 6]]
+  })
+}
+
+test "what's left of a dropped bundle goes alone, and newer mail and other boards' mail don't" {
+  with_config(roomy(neighbor("barn", `,"routes":["far"]`)), () => {
+    deliver("attic", [post(1), private("far", "2"), post(3)])
+    for _ in 0..2 { expect crash_at_2() == [[1, 2, 3]] }
+    deliver("attic", [post(4), post(5)])
+
+    call_in("barn")
+    expect say("barn", bundle(1, [post(1)])) == "GOT 1\n"
+    expect say("barn", "DONE\n") == bundle(1, [forwarded("far", "2")])
+    expect say("barn", "GOT 1\n") == bundle(2, [relayed(3)])
+    expect say("barn", "GOT 2\n") == bundle(3, [relayed(4), relayed(5)])
+    expect say("barn", "GOT 3\n") == "DONE\n"
+    expect answer_bundles("den", _ => :confirm) == [[1, 3, 4, 5]]
   })
 }
 

@@ -131,6 +131,21 @@ test "a board with a limit gets the rest even if it hangs up after each refusal"
   })
 }
 
+test "a limit of 1 gets mail past a board that hangs up straight after each refusal" {
+  with_config(roomy(limited(neighbor("barn", `,"routes":["far"]`), 1)), () => {
+    deliver("attic", [post(1), post(2), post(3), post(4)])
+    for id in 1..=3 {
+      call_in("barn")
+      expect say("barn", "DONE\n") == bundle(1, [relayed(id)])
+      _ = write_bytes_until("barn", "REFUSED no\n", 0s, _ => true)
+      close("barn")
+    }
+
+    expect answer_bundles("barn", _ => :confirm) == [[4]]
+    expect status().contains("barn: 3 waiting;")
+  })
+}
+
 test "a dial that reaches the limit starts a wait only if a message was refused alone" {
   with_hub([neighbor("attic"), limited(dialed("barn", 2401), 2)], () => {
     deliver("attic", [post(1), post(2), post(3), post(4)])

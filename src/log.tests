@@ -98,6 +98,14 @@ test "a bundle's line ends with its number of later copies, if it has any" {
   })
 }
 
+test "a copy of a return that the hub made earlier in the same bundle is counted" {
+  with_config(roomy(neighbor("barn")), () => {
+    since = checkpoint()
+    deliver("den", [private("moon", "7"), private("attic", "moon 7", origin: "hub")])
+    expect bundles_taken(since) == ["took bundle 1 from den, messages: 2, already known: 1"]
+  })
+}
+
 type Item = post | other_post | to_barn | to_moon | to_far | request
 
 // Mail to moon is returned at once. A second copy to far is if barn has confirmed the first.

@@ -2,8 +2,8 @@ import server/scenarios {
   CommandResult, checkpoint, run_command, send_sigterm, start, start_command, write_file,
 }
 import ./club {
-  add_default_route, collect, config_of, deliver, neighbor, post, relayed, with_club, with_config,
-  with_hub,
+  add_default_route, collect, config_of, deliver, dialed, neighbor, post, relayed, with_club,
+  with_config, with_hub,
 }
 
 with scenarios
@@ -52,6 +52,26 @@ test "a limit that isn't a whole number of at least 1 is a bad config, and the e
       expect refused.exit_code == 2 and refused.stdout == ""
       expect refused.stderr.contains("max_messages_per_call")
     }
+  })
+}
+
+test "a mistake in the config stops the command, and the error names the field" {
+  (command, config, complaint) = each(
+    ("run", config_of([neighbor("barn", `,"baud":null`)]), "the baud of barn can't be null"),
+    (
+      "run",
+      config_of([neighbor("barn", `,"max_messages_per_call":null`)]),
+      "the max_messages_per_call of barn can't be null",
+    ),
+    ("run", config_of([neighbor("barn", `,"hours":["23:30-02:00"]`)]), "phone"),
+    ("status", config_of([dialed("barn", 2401, "02:00-02:00")]), "hours"),
+    ("run", config_of([neighbor("barn", `,"max_message_per_call":3`)]), "max_message_per_call"),
+    ("run", config_of([neighbor("barn")]).replace(`"modems":2`, `"modems":0`), "modems"),
+  )
+  with_club(() => {
+    write_file("hub.json", config)
+    refused = run_command("{command} --config hub.json --spool data")
+    expect refused.exit_code == 2 and refused.stdout == "" and refused.stderr.contains(complaint)
   })
 }
 

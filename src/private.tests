@@ -4,7 +4,7 @@ import server/scenarios {
 }
 import ./club {
   add_default_route, answer_as, as_return, bundle, call_in, collect, config_of, deliver, dialed,
-  forwarded, neighbor, post, private, relayed, returned, say, take_mail, with_config,
+  forwarded, neighbor, post, private, relayed, returned, roomy, say, take_mail, with_config,
 }
 
 with scenarios
@@ -188,6 +188,20 @@ test "a message isn't lost to a board that has used the key of its return" {
     expect collect("attic") == private("attic", "moon 7", "hub den", "hub")
     deliver("attic", [private("moon", "7")])
     expect status().ends_with("den: 0 waiting; no route to moon: 1 held")
+  })
+}
+
+test "a message that comes back is dropped if a board has used the key of its return" {
+  with_config(roomy(neighbor("barn", `,"routes":["far"]`)), () => {
+    deliver("attic", [private("far", "7")])
+    expect collect("barn") == forwarded("far", "7")
+    deliver("den", [private("attic", "far 7", origin: "hub")])
+
+    since = checkpoint()
+    deliver("barn", [forwarded("far", "7")])
+    expect since.was_logged("took bundle 1 from barn, messages: 1, already known: 1")
+    expect not since.was_logged("returned")
+    expect collect("attic") == private("attic", "far 7", "hub den", "hub")
   })
 }
 
