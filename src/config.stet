@@ -21,18 +21,21 @@ pub type Password = Text
   where not it.is_empty() and it.bytes.all(byte => byte is '!'..='~'),
     "must be printable ASCII, with no spaces"
 
-pub data Neighbor {
-  name: Name,
-  password: Password,
-  max_bundle_bytes: ByteLimit,
-  areas: List<Name> = [],
-  routes: List<Name> = [],
-  phone: system.Setting? = none,
-  hours: List<Window> = [],
-  // In these two, the inner none is a null, which `problem` refuses.
+pub type Neighbor {
+  pub name: Name,
+  pub password: Password,
+  pub max_bundle_bytes: ByteLimit,
+  pub areas: List<Name> = [],
+  pub routes: List<Name> = [],
+  pub phone: system.Setting? = none,
+  pub hours: List<Window> = [],
+  // These two are as the file has them. The inner none is a null, which `problem` refuses by name.
+  // Other modules ask `transit_time` and `message_limit`.
   baud: Baud?? = none,
   max_messages_per_call: MessageLimit?? = none,
 }
+
+pub Neighbor is Json
 
 pub data Config is Json {
   name: Name,
@@ -106,6 +109,15 @@ pub fn Neighbor.phone_text(self) -> Text? { "{try @phone}" }
 pub fn Neighbor.transit_time(self, bytes: Size) -> Duration {
   some(some(baud)) = @baud else return 0s
   Duration.from_ms((bytes * 10 * 1000).ceil_div(baud))
+}
+
+// Returns the most different messages that the board is offered on one call, if it has a limit.
+pub fn Neighbor.message_limit(self) -> MessageLimit? {
+  claim every most: MessageLimit {
+    (result == most) == (@max_messages_per_call == some(some(most)))
+  }
+
+  try @max_messages_per_call
 }
 
 spec fn Config.is_next_hop(self, to: Name, hop: Name?) -> Bool {

@@ -147,7 +147,7 @@ pub fn give_bundles(edit line: Line, neighbor: Neighbor) -> Bool {
 
   // It's offered no more different messages than its limit, whatever it answers.
   claim before offer(_, _, _, bundle) {
-    if neighbor.max_messages_per_call is some(some(most)) { count_offered() + bundle.size <= most }
+    if neighbor.message_limit() is some(most) { count_offered() + bundle.size <= most }
   }
 
   // A message at which calls keep ending is offered alone.
@@ -191,7 +191,7 @@ pub fn give_bundles(edit line: Line, neighbor: Neighbor) -> Bool {
 
   letters = bundles.sendable(Mail.letters_for(neighbor.name), neighbor.max_bundle_bytes)
   suspects = Mail.suspects_for(neighbor.name)
-  limit = if neighbor.max_messages_per_call is some(some(most)) { most } else { letters.size }
+  limit = neighbor.message_limit() else letters.size
   allowed = letters.first_items(limit)
   var number = 0, offered = 0, refused = 0
   while offered < allowed.size {
@@ -217,7 +217,7 @@ spec fn count_offered() -> Int {
 spec fn count_confirmed() -> Int { Mail.confirm.calls.sum(call => call.args.keys.size) }
 
 spec fn is_limit(neighbor: Neighbor, count: Int) -> Bool {
-  neighbor.max_messages_per_call is some(some(most)) and count == most
+  neighbor.message_limit() is some(most) and count == most
 }
 
 // How many of a bundle's messages were confirmed, and how many were refused alone.
@@ -263,7 +263,7 @@ fn offer(edit line: Line, neighbor: Neighbor, edit number: Int, bundle: [Letter]
 
   claim if succeeds {
     Mail.send_to_back.calls.size
-      == if neighbor.max_messages_per_call is some(some(_)) { result.refused } else { 0 }
+      == if neighbor.message_limit() is not none { result.refused } else { 0 }
   }
 
   number += 1
@@ -286,9 +286,7 @@ fn offer(edit line: Line, neighbor: Neighbor, edit number: Int, bundle: [Letter]
     refused += 1
 
     // At the front it would use up the limit on every call.
-    if neighbor.max_messages_per_call is some(some(_)) {
-      Mail.send_to_back(neighbor.name, letter.key)
-    }
+    if neighbor.message_limit() is not none { Mail.send_to_back(neighbor.name, letter.key) }
   }
 
   Tally { confirmed: bundle.size - refused, refused }
