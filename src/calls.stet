@@ -4,7 +4,7 @@ import net
 import sha256
 import tasks
 import ./config { Config, Neighbor }
-import ./exchange { Mail, give_bundles, take_bundles }
+import ./exchange { Mail, give_waiting_mail, take_bundles }
 import ./hours
 import ./line { Line }
 import ./message { Name }
@@ -41,11 +41,11 @@ pub fn run(hub: Config, listener: net.Conn) {
 
   // Mail only comes and goes through the functions whose claims say how.
   claim never uses Net.write except [Line.send]
-  claim never uses Mail.confirm except [exchange.give_bundle]
-  claim never uses Mail.note_drop except [exchange.give_bundle]
-  claim never uses Mail.send_to_back except [exchange.offer]
+  claim never uses Mail.confirm except [exchange.offer_once]
+  claim never uses Mail.note_drop except [exchange.offer_once]
+  claim never uses Mail.send_to_back except [exchange.offer_with_retries]
   claim never uses Mail.receive except [exchange.take_bundle]
-  claim never uses give_bundles except [serve_caller, call_neighbor]
+  claim never uses give_waiting_mail except [serve_caller, call_neighbor]
   claim never uses take_bundles except [serve_caller, call_neighbor]
 
   // All calls share one table of modems and one of waits, and only a start or a call changes
@@ -132,7 +132,7 @@ fn answer(hub: Config, take connection: net.Conn) {
   }
 
   // The board's limit is counted within the hub's turn, so a call has only one.
-  claim give_bundles.calls.size <= 1
+  claim give_waiting_mail.calls.size <= 1
 
   var line = open_line(hub, connection)
   modem = Modems.answer() else {
@@ -147,19 +147,19 @@ fn answer(hub: Config, take connection: net.Conn) {
 
 fn serve_caller(edit line: Line, hub: Config, modem: Size) {
   claim before take_bundles(_, _, from) { Modems.admit(modem, from.name) returned true }
-  claim before give_bundles(_, to) { Modems.admit(modem, to.name) returned true }
+  claim before give_waiting_mail(_, to) { Modems.admit(modem, to.name) returned true }
 
   // Mail is only exchanged in the name, and within the limit, of the board that logged in.
   claim before take_bundles(_, own, from) { own.name == hub.name and has_logged_in(from) }
-  claim before give_bundles(_, to) { has_logged_in(to) }
+  claim before give_waiting_mail(_, to) { has_logged_in(to) }
   claim before Redials.note_success(board, _) {
-    give_bundles returned true and any identify_caller returned caller { caller.name == board }
+    give_waiting_mail returned true and any identify_caller returned caller { caller.name == board }
   }
 
   claim before save_wait(board, wait) { wait is none and Redials.note_success(board) called }
 
   // A call that ends well has had both of its halves.
-  claim if succeeds { take_bundles returned _ and give_bundles returned _ }
+  claim if succeeds { take_bundles returned _ and give_waiting_mail returned _ }
 
   caller = tasks.limit_waits(login_time, () => identify_caller(edit line, hub))
   if not Modems.admit(modem, caller.name) {
@@ -170,7 +170,7 @@ fn serve_caller(edit line: Line, hub: Config, modem: Size) {
   Log.line("modem {modem + 1}: answered {caller.name}")
   line.say(:welcome)
   take_bundles(edit line, hub, caller)
-  if give_bundles(edit line, caller) {
+  if give_waiting_mail(edit line, caller) {
     Redials.note_success(caller.name, Clock.monotonic())
     save_wait(caller.name, none)
   }
@@ -301,7 +301,7 @@ fn dial(hub: Config, take outgoing: Outgoing) {
   claim if succeeds { has_freed_only(outgoing.seized.modem) }
 
   // The board's limit is counted within the hub's turn, so a call has only one.
-  claim give_bundles.calls.size <= 1
+  claim give_waiting_mail.calls.size <= 1
 
   name = outgoing.neighbor.name
   modem = outgoing.seized.modem
@@ -326,18 +326,18 @@ fn dial(hub: Config, take outgoing: Outgoing) {
 }
 
 fn call_neighbor(hub: Config, neighbor: Neighbor) {
-  // A busy signal, a wrong number or a refused post is a failure.
+  // A busy signal, a wrong number or a message that's refused alone is a failure.
   claim if succeeds {
     Line.hear_exactly(expected: :connect(neighbor.name)) returned _
       and Line.hear returned :welcome
-      and give_bundles returned true
+      and give_waiting_mail returned true
       and take_bundles returned _
   }
 
   // The only failure that starts no wait is a stop after the board's welcome.
   claim if fails Interrupted(_) {
     Line.hear returned :welcome
-      and (give_bundles failed error.Error { cause: :stopped, .. }
+      and (give_waiting_mail failed error.Error { cause: :stopped, .. }
         or take_bundles failed error.Error { cause: :stopped, .. })
   }
 
@@ -346,7 +346,7 @@ fn call_neighbor(hub: Config, neighbor: Neighbor) {
     Line.hear_exactly(expected: :connect(neighbor.name)) returned _
   }
 
-  claim before give_bundles(_, to) { identical(to, neighbor) }
+  claim before give_waiting_mail(_, to) { identical(to, neighbor) }
   claim before take_bundles(_, own, from) { own.name == hub.name and identical(from, neighbor) }
 
   number = neighbor.number() else panic("the config gives hours only with a phone")
@@ -362,7 +362,7 @@ fn call_neighbor(hub: Config, neighbor: Neighbor) {
 
   // From here on a stop isn't a failed dial. During the login, a busy signal could be on its way.
   {
-    took_all = give_bundles(edit line, neighbor)
+    took_all = give_waiting_mail(edit line, neighbor)
     take_bundles(edit line, hub, neighbor)
     if not took_all { fail error.other("it refused a post") }
   } catch error.Error { cause: :stopped, .. } {

@@ -126,7 +126,7 @@ fn read_bundle(edit line: Line, max_bytes: Size) -> List<Message> {
 
 // Sends the mail that's waiting, until the neighbor has been offered as much as it takes on a call.
 // Returns false if it refused a message, which is kept.
-pub fn give_bundles(edit line: Line, neighbor: Neighbor) -> Bool {
+pub fn give_waiting_mail(edit line: Line, neighbor: Neighbor) -> Bool {
   // The mail is this neighbor's, packed for its size limit. It goes in order, and none is skipped.
   claim before Mail.letters_for(board) { board == neighbor.name }
   claim before bundles.sendable(letters, max_bytes) {
@@ -135,8 +135,8 @@ pub fn give_bundles(edit line: Line, neighbor: Neighbor) -> Bool {
       and letters == queue
   }
 
-  claim never uses give_bundle except [offer]
-  claim before offer(_, to, _, bundle) {
+  claim never uses offer_once except [offer_with_retries]
+  claim before offer_with_retries(_, to, _, bundle) {
     to.name == neighbor.name
       and not bundle.is_empty()
       and bundles.bytes_in(bundle) <= neighbor.max_bundle_bytes
@@ -146,19 +146,19 @@ pub fn give_bundles(edit line: Line, neighbor: Neighbor) -> Bool {
   }
 
   // It's offered no more different messages than its limit, whatever it answers.
-  claim before offer(_, _, _, bundle) {
+  claim before offer_with_retries(_, _, _, bundle) {
     if neighbor.message_limit() is some(most) { count_offered() + bundle.size <= most }
   }
 
   // A message at which calls keep ending is offered alone.
   claim before Mail.suspects_for(board) { board == neighbor.name }
-  claim before offer(_, _, _, bundle) {
+  claim before offer_with_retries(_, _, _, bundle) {
     last Mail.suspects_for returned suspects
       and (bundle.size == 1 or every letter in bundle { not suspects.has(letter.key) })
   }
 
   // Nothing else cuts a bundle short, and only the limit leaves any mail unoffered.
-  claim before offer(_, _, _, bundle) {
+  claim before offer_with_retries(_, _, _, bundle) {
     last bundles.sendable returned waiting
       and last Mail.suspects_for returned suspects
       and if waiting.get(count_offered() + bundle.size) is some(next) {
@@ -184,9 +184,9 @@ pub fn give_bundles(edit line: Line, neighbor: Neighbor) -> Bool {
   claim before Mail.note_drop(board, _) { board == neighbor.name }
   claim before Mail.send_to_back(board, _) { board == neighbor.name }
 
-  claim before give_bundle(_, _, number, _) { number == give_bundle.calls.size + 1 }
+  claim before offer_once(_, _, number, _) { number == offer_once.calls.size + 1 }
   claim if succeeds {
-    result == every offer returned tally { tally.refused == 0 }
+    result == every offer_with_retries returned refused { refused == 0 }
   }
 
   letters = bundles.sendable(Mail.letters_for(neighbor.name), neighbor.max_bundle_bytes)
@@ -198,7 +198,7 @@ pub fn give_bundles(edit line: Line, neighbor: Neighbor) -> Bool {
     invariant offered == count_offered() and offered <= allowed.size
 
     bundle = bundles.fill(allowed[offered..], neighbor.max_bundle_bytes, suspects)
-    refused += offer(edit line, neighbor, edit number, bundle).refused
+    refused += offer_with_retries(edit line, neighbor, edit number, bundle)
     offered += bundle.size
   }
 
@@ -206,12 +206,9 @@ pub fn give_bundles(edit line: Line, neighbor: Neighbor) -> Bool {
   refused == 0
 }
 
+// The different messages that have been offered. Each was confirmed, or was refused alone.
 spec fn count_offered() -> Int {
-  offer.calls.sum(call => if call.result is some(tally) {
-    tally.confirmed + tally.refused
-  } else {
-    0
-  })
+  count_confirmed() + offer_with_retries.calls.sum(call => call.result else 0)
 }
 
 spec fn count_confirmed() -> Int { Mail.confirm.calls.sum(call => call.args.keys.size) }
@@ -220,20 +217,22 @@ spec fn is_limit(neighbor: Neighbor, count: Int) -> Bool {
   neighbor.message_limit() is some(most) and count == most
 }
 
-// How many of a bundle's messages were confirmed, and how many were refused alone.
-data Tally { confirmed: Size, refused: Size }
-
-// Offers a bundle, and then each of its messages alone if it's refused. `number` is that of the
-// last bundle on this call.
-fn offer(edit line: Line, neighbor: Neighbor, edit number: Int, bundle: [Letter]) -> Tally {
-  claim before give_bundle(_, to, _, offered) {
-    earlier = give_bundle.calls.size
+// Offers a bundle, and if it has several messages and is refused, then each of them alone. Returns
+// how many were refused alone. `number` is that of the last bundle on this call.
+fn offer_with_retries(
+  edit line: Line,
+  neighbor: Neighbor,
+  edit number: Int,
+  bundle: [Letter],
+) -> Size {
+  claim before offer_once(_, to, _, offered) {
+    earlier = offer_once.calls.size
     to.name == neighbor.name
       and if earlier == 0 {
         offered == bundle
       } else {
         bundle.size > 1
-          and give_bundle.calls[0].result == false
+          and offer_once.calls[0].result == false
           and offered.size == 1
           and bundle.get(earlier - 1) == offered[0]
       }
@@ -242,61 +241,61 @@ fn offer(edit line: Line, neighbor: Neighbor, edit number: Int, bundle: [Letter]
   // No message is left behind unless the neighbor has refused it alone.
   claim if succeeds {
     every letter in bundle {
-      any give_bundle(_, _, _, offered) returned taken {
+      any offer_once(_, _, _, offered) returned taken {
         offered.has(letter) and (taken or offered.size == 1)
       }
     }
   }
 
   claim if succeeds {
-    result.confirmed + result.refused == bundle.size
-      and result.confirmed == count_confirmed()
-      and (result.refused == 0) == has_refused_no_post()
+    count_confirmed() + result == bundle.size and (result == 0) == has_refused_none_alone()
   }
 
   // A message goes to the back as soon as it's refused alone, just if the neighbor has a limit.
   claim before Mail.send_to_back(_, key) {
-    last give_bundle(_, _, _, offered) returned false
-      and offered.size == 1
-      and offered[0].key == key
+    last offer_once(_, _, _, offered) returned false and offered.size == 1 and offered[0].key == key
   }
 
   claim if succeeds {
-    Mail.send_to_back.calls.size
-      == if neighbor.message_limit() is not none { result.refused } else { 0 }
+    Mail.send_to_back.calls.size == if neighbor.message_limit() is not none { result } else { 0 }
   }
 
   number += 1
-  if give_bundle(edit line, neighbor, number, bundle) {
-    return Tally { confirmed: bundle.size, refused: 0 }
+  if offer_once(edit line, neighbor, number, bundle) { return 0 }
+  if bundle is [only] {
+    note_refused_alone(neighbor, only.key)
+    return 1
   }
 
   var refused = 0
   for at, letter in bundle {
-    invariant if bundle.size > 1 { give_bundle.calls.size == at + 1 }
-    invariant count_confirmed() == at - refused
-    invariant if bundle.size > 1 { (refused == 0) == has_refused_no_post() } else { refused == at }
+    invariant offer_once.calls.size == at + 1 and count_confirmed() == at - refused
+    invariant (refused == 0) == has_refused_none_alone()
 
-    if bundle.size > 1 {
-      number += 1
-      if give_bundle(edit line, neighbor, number, [letter]) { continue }
+    number += 1
+    if not offer_once(edit line, neighbor, number, [letter]) {
+      note_refused_alone(neighbor, letter.key)
+      refused += 1
     }
-
-    Log.line("kept {letter.key.describe()}, which {neighbor.name} refused")
-    refused += 1
-
-    // At the front it would use up the limit on every call.
-    if neighbor.message_limit() is not none { Mail.send_to_back(neighbor.name, letter.key) }
   }
 
-  Tally { confirmed: bundle.size - refused, refused }
+  refused
 }
 
-spec fn has_refused_no_post() -> Bool {
-  every give_bundle(_, _, _, offered) returned taken { taken or offered.size != 1 }
+fn note_refused_alone(neighbor: Neighbor, key: MailKey) {
+  Log.line("kept {key.describe()}, which {neighbor.name} refused")
+
+  // At the front it would use up the limit on every call.
+  if neighbor.message_limit() is not none { Mail.send_to_back(neighbor.name, key) }
 }
 
-fn give_bundle(edit line: Line, neighbor: Neighbor, number: Int, bundle: [Letter]) -> Bool {
+spec fn has_refused_none_alone() -> Bool {
+  every offer_once(_, _, _, offered) returned taken { taken or offered.size != 1 }
+}
+
+// Sends one bundle, and records what became of it. Returns true if it was confirmed, and false if
+// it was refused.
+fn offer_once(edit line: Line, neighbor: Neighbor, number: Int, bundle: [Letter]) -> Bool {
   // Mail leaves the queue only when the neighbor has confirmed this very bundle.
   claim before Mail.confirm(receiver, keys) {
     last Line.hear returned answer
@@ -329,7 +328,7 @@ fn give_bundle(edit line: Line, neighbor: Neighbor, number: Int, bundle: [Letter
     == if Line.hear returned :got(number) or Line.hear returned :refused { 0 } else { 1 }
 
   keys = bundle.map(letter => letter.key)
-  reply = send_bundle(edit line, neighbor, number, bundle) catch e {
+  reply = send_and_hear_reply(edit line, neighbor, number, bundle) catch e {
     Mail.note_drop(neighbor.name, keys)
     fail e
   }
@@ -345,7 +344,12 @@ fn give_bundle(edit line: Line, neighbor: Neighbor, number: Int, bundle: [Letter
 }
 
 // Returns the neighbor's GOT or REFUSED, and fails if it gives neither.
-fn send_bundle(edit line: Line, neighbor: Neighbor, number: Int, bundle: [Letter]) -> Phrase {
+fn send_and_hear_reply(
+  edit line: Line,
+  neighbor: Neighbor,
+  number: Int,
+  bundle: [Letter],
+) -> Phrase {
   text = bundles.text_of(bundle)
   line.set_grace(neighbor.transit_time(text.size))
   line.say(:bundle(number))
