@@ -68,11 +68,15 @@ pub type Mailroom {
   claim every method { keeps_text(old self, self) }
   claim every method except [confirm] { loses_no_private(old self, self) }
   claim every method except [confirm, set_routes] { moves_no_private(old self, self) }
-  claim every method except [accept, accept_private, keep, set_routes] {
+  claim every method except [accept_post, accept_private, try_to_return, keep, set_routes] {
     only_takes_out(old @parcels, @parcels)
   }
-  claim every method except [accept, accept_private, keep] { identical(@known, old @known) }
-  claim every method except [accept_private, keep] { identical(@unreturnable, old @unreturnable) }
+  claim every method except [accept_post, accept_private, try_to_return, keep, remember_private] {
+    identical(@known, old @known)
+  }
+  claim every method except [accept_private, try_to_return, keep, remember_private] {
+    identical(@unreturnable, old @unreturnable)
+  }
   claim every method except [set_neighbors] { identical(@neighbors, old @neighbors) }
   claim every method except [set_routes] { identical(@routes, old @routes) }
   claim every method except [subscribe, unsubscribe] {
@@ -257,7 +261,7 @@ pub fn Mailroom.unsubscribe(edit self, ended: Set<Subscription>) {
 }
 
 // Queues a new post. A second copy isn't queued, but may show that more boards have seen the first.
-pub fn Mailroom.accept(edit self, post: Post) {
+pub fn Mailroom.accept_post(edit self, post: Post) {
   // A new post waits for exactly the subscribed neighbors that haven't seen it.
   claim if not (old @known).has(post.key()) {
     every board: Name {
@@ -351,29 +355,28 @@ pub fn Mailroom.accept_private(edit self, message: Private, hub: Name) -> List<N
 
   claim has_taken_in(old self, self, message.key(), hub)
 
-  is_new = not @known.has(message.key())
-  if not is_new and not @has_come_back(message) { return [] }
-  if message.returned is none and @routes.way(message.to, message.seen_by) is :blocked(obstacle) {
-    // If a board has used the return's key, the return would be ignored as a later copy. A new
-    // message is then held, so that it isn't lost.
-    reply = message.as_return(hub, obstacle)
-    if not @known.has(reply.key()) {
-      notices = @keep(reply)
-      @known.add(message.key())
-      @unreturnable.add(message.key())
-      return [Notice.returned(message.key(), obstacle)] + notices
-    }
+  if not @known.has(message.key()) {
+    @try_to_return(message, hub) else @keep(message)
+  } else if @has_come_back(message) {
+    @try_to_return(message, hub) else []
+  } else {
+    []
   }
-
-  if is_new { @keep(message) } else { [] }
 }
 
-// A known message that's neither owed nor returned has been confirmed by a next hop.
-fn Mailroom.has_come_back(self, later: Private) -> Bool {
-  is_owed = @parcels.get(later.key()) is some(parcel) and parcel.is_owed()
-  not is_owed
-    and not @unreturnable.has(later.key())
-    and @routes.is_handed_back(later.to, later.seen_by)
+// Keeps a return in place of a message that can't go on. Returns none, and changes nothing, if the
+// message can go on or mustn't be returned.
+fn Mailroom.try_to_return(edit self, message: Private, hub: Name) -> List<Notice>? {
+  if message.returned is not none { return none }
+  :blocked(obstacle) = @routes.way(message.to, message.seen_by) else return none
+
+  // If a board has used the return's key, the return would be ignored as a later copy.
+  reply = message.as_return(hub, obstacle)
+  if @known.has(reply.key()) { return none }
+
+  notices = @keep(reply)
+  @remember_private(message.key(), may_return: false)
+  [Notice.returned(message.key(), obstacle)] + notices
 }
 
 // Queues a new private message for its next hop, or holds it.
@@ -389,10 +392,22 @@ fn Mailroom.keep(edit self, message: Private) -> List<Notice> {
 
   var parcel = Parcel { line: message.line(), queued_for: Set(), seen_by: message.seen_by }
   held_for = parcel.route(message.to, @routes)
-  @known.add(message.key())
-  if message.returned is not none { @unreturnable.add(message.key()) }
+  @remember_private(message.key(), may_return: message.returned is none)
   @parcels[message.key()] = parcel
   if held_for is some(obstacle) { [:held(message.key(), obstacle)] } else { [] }
+}
+
+fn Mailroom.remember_private(edit self, take key: MailKey, may_return: Bool) {
+  if not may_return { @unreturnable.add(key) }
+  @known.add(key)
+}
+
+// A known message that's neither owed nor returned has been confirmed by a next hop.
+fn Mailroom.has_come_back(self, later: Private) -> Bool {
+  is_owed = @parcels.get(later.key()) is some(parcel) and parcel.is_owed()
+  not is_owed
+    and not @unreturnable.has(later.key())
+    and @routes.is_handed_back(later.to, later.seen_by)
 }
 
 // Notes that `receiver` has these messages.

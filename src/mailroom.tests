@@ -24,8 +24,8 @@ test "a post is queued for the subscribers that haven't seen it" {
   room.subscribe(Set.of([Subscription { board: "barn", area: "amiga" }]))
   post = post_seen_by(["attic"])
   elsewhere = Post { ..post, area: "amiga" }
-  room.accept(post)
-  room.accept(elsewhere)
+  room.accept_post(post)
+  room.accept_post(elsewhere)
   expect room.recipients(post) == "barn cellar"
   expect room.recipients(elsewhere) == "barn"
 }
@@ -33,35 +33,35 @@ test "a post is queued for the subscribers that haven't seen it" {
 test "a second copy isn't queued, even long after the first was delivered" {
   var room = club()
   post = post_seen_by(["attic"])
-  room.accept(post)
+  room.accept_post(post)
   for board in boards { room.confirm(board, [post.key()]) }
   room.discard_delivered()
   expect room.parcels.is_empty()
 
-  room.accept(post_seen_by(["barn"]))
+  room.accept_post(post_seen_by(["barn"]))
   expect room.recipients(post) == ""
 }
 
 test "a second copy takes the first out of the queues of the boards that it has passed" {
   var room = club()
   post = post_seen_by(["attic"])
-  room.accept(post)
-  room.accept(post_seen_by(["barn"]))
+  room.accept_post(post)
+  room.accept_post(post_seen_by(["barn"]))
   expect room.recipients(post) == "cellar"
 }
 
 test "two boards may choose the same id" {
   var room = club()
-  room.accept(post_seen_by(boards))
+  room.accept_post(post_seen_by(boards))
   other = Post { ..post_seen_by([]), origin: "farther" }
-  room.accept(other)
+  room.accept_post(other)
   expect room.recipients(other) == "attic barn cellar"
 }
 
 test "unsubscribing cancels waiting mail, and subscribing again doesn't bring it back" {
   var room = club()
   post = post_seen_by([])
-  room.accept(post)
+  room.accept_post(post)
   room.unsubscribe(Set.of([Subscription { board: "barn", area: "c64" }]))
   room.subscribe(Set.of([Subscription { board: "barn", area: "c64" }]))
   expect room.recipients(post) == "attic cellar"
@@ -71,9 +71,9 @@ test "a board that's no longer a neighbor keeps its mail, and gets no more" {
   var room = club()
   early = post_seen_by([])
   late = Post { ..early, id: "2" }
-  room.accept(early)
+  room.accept_post(early)
   room.set_neighbors(Set.of(boards[..2]))
-  room.accept(late)
+  room.accept_post(late)
   expect room.recipients(early) == "attic barn cellar"
   expect room.recipients(late) == "attic barn"
 }
@@ -81,7 +81,7 @@ test "a board that's no longer a neighbor keeps its mail, and gets no more" {
 test "mail that's over a board's limit isn't a reason to call it" {
   var room = club()
   post = post_seen_by(["attic"])
-  room.accept(post)
+  room.accept_post(post)
   size = post.line().size
   expect room.has_mail_for("barn", size)
   expect not room.has_mail_for("barn", size - 1)
@@ -117,7 +117,7 @@ test "the queues match a plain list of deliveries" (steps: List<Step>) {
       }
       :arrive(area, number, seen) => {
         seen_by = seen.map(board => Name(board.name))
-        room.accept(Post { area: area.name, origin: "far", id: number.name, seen_by })
+        room.accept_post(Post { area: area.name, origin: "far", id: number.name, seen_by })
         for board in Board.all {
           if subscribed.has((board, area)) and not arrived.has((area, number)) {
             owed.push((board, area, number))

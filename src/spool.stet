@@ -143,20 +143,20 @@ fn State.accept_mail(
   claim has_accepted_mail(old self, self, sender, hub, messages)
 
   // Each message is accepted once, in order, as coming from this sender.
-  claim State.accept.calls.size == messages.size
-  claim before State.accept(_, from, to, message) {
-    from == sender and to == hub and messages.get(State.accept.calls.size) == message
+  claim State.accept_message.calls.size == messages.size
+  claim before State.accept_message(_, from, to, message) {
+    from == sender and to == hub and messages.get(State.accept_message.calls.size) == message
   }
 
   var notices = List<Notice>()
   for at, message in take messages {
-    invariant State.accept.calls.size == at
+    invariant State.accept_message.calls.size == at
 
     // The state is as it would be if the bundle ended here.
     invariant has_accepted_mail(old self, self, sender, hub, (old messages)[..at])
 
     spec before = self
-    notices.append(@accept(sender, hub, message))
+    notices.append(@accept_message(sender, hub, message))
     proof accepting_adds_up(
       old self,
       before,
@@ -171,11 +171,11 @@ fn State.accept_mail(
   notices
 }
 
-fn State.accept(edit self, sender: Name, hub: Name, take message: Message) -> List<Notice> {
+fn State.accept_message(edit self, sender: Name, hub: Name, take message: Message) -> List<Notice> {
   claim has_accepted_mail(old self, self, sender, hub, [message])
 
   // What's queued is what arrived, with nothing changed but the stamp in its seen-by list.
-  claim before Mailroom.accept(_, stamped) {
+  claim before Mailroom.accept_post(_, stamped) {
     message is :public(post)
       and stamped == Post { ..post, seen_by: stamped.seen_by }
       and every board: Name {
@@ -203,7 +203,7 @@ fn State.accept(edit self, sender: Name, hub: Name, take message: Message) -> Li
     :public(arrived) => {
       var post = arrived
       post.stamp(sender, hub)
-      @room.accept(post)
+      @room.accept_post(post)
     }
     :private(arrived) => {
       var private = arrived
