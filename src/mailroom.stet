@@ -37,8 +37,8 @@ fn Parcel.route(edit self, to: Name, routes: Routes) -> Obstacle? {
   none
 }
 
-// What the operator is told of: a private message that can't go on, or a later copy of any message.
-pub type Notice = returned(MailKey, Obstacle) | held(MailKey, Obstacle) | later_copy
+// What the operator is told of a private message that can't go on.
+pub type Notice = returned(MailKey, Obstacle) | held(MailKey, Obstacle)
 
 pub type Mailroom {
   pub readonly neighbors: Set<Name> = Set(),

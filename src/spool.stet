@@ -32,9 +32,12 @@ type Record =
 
 Record is Bytes { is_saved = true }
 
+// What there is to report of a record that has been applied.
+data Outcome { notices: List<Notice> = [], later_copies: Int = 0 }
+
 fn State.new() -> State { State { room: Mailroom.new(), listed: Set() } }
 
-fn State.apply(edit self, take record: Record) -> List<Notice> {
+fn State.apply(edit self, take record: Record) -> Outcome {
   claim has_applied(old self, self, record)
 
   // The messages that are accepted are the record's, with their text and in their order.
@@ -44,14 +47,14 @@ fn State.apply(edit self, take record: Record) -> List<Notice> {
 
   match take record {
     :snapshot(state) => self = state
-    :configured(roster) => return @configure(roster)
+    :configured(roster) => return Outcome { notices: @configure(roster) }
     :received(sender, hub, messages) => return @unpack(sender, hub, messages)
     :confirmed(receiver, keys) => @room.confirm(receiver, keys)
     :rescheduled(board, some(wait)) => @waits[board] = wait
     :rescheduled(board, none) => _ = @waits.swap_remove(board)
   }
 
-  []
+  Outcome {}
 }
 
 fn State.configure(edit self, take roster: Roster) -> List<Notice> {
@@ -94,7 +97,7 @@ fn State.removals(self, roster: Roster) -> Set<Subscription> {
   @listed.difference(roster.subscriptions).filter(removed => roster.neighbors.has(removed.board))
 }
 
-fn State.unpack(edit self, sender: Name, hub: Name, take messages: List<Message>) -> List<Notice> {
+fn State.unpack(edit self, sender: Name, hub: Name, take messages: List<Message>) -> Outcome {
   claim has_unpacked(old self, self, sender, hub, messages)
 
   // The requests can all go first, since a board's own posts are never queued for it.
@@ -134,12 +137,7 @@ fn State.follow_requests(edit self, sender: Name, messages: [Message]) {
   @room.subscribe(added)
 }
 
-fn State.accept_mail(
-  edit self,
-  sender: Name,
-  hub: Name,
-  take messages: List<Message>,
-) -> List<Notice> {
+fn State.accept_mail(edit self, sender: Name, hub: Name, take messages: List<Message>) -> Outcome {
   claim has_accepted_mail(old self, self, sender, hub, messages)
 
   // Each message is accepted once, in order, as coming from this sender.
@@ -148,15 +146,18 @@ fn State.accept_mail(
     from == sender and to == hub and messages.get(State.accept_message.calls.size) == message
   }
 
-  var notices = List<Notice>()
+  var outcome = Outcome {}
   for at, message in take messages {
     invariant State.accept_message.calls.size == at
 
     // The state is as it would be if the bundle ended here.
     invariant has_accepted_mail(old self, self, sender, hub, (old messages)[..at])
 
+    // This is asked as each message's turn comes, since its first copy may be in the same bundle.
+    if message.key() is some(key) and @room.known.has(key) { outcome.later_copies += 1 }
+
     spec before = self
-    notices.append(@accept_message(sender, hub, message))
+    outcome.notices.append(@accept_message(sender, hub, message))
     proof accepting_adds_up(
       old self,
       before,
@@ -168,7 +169,7 @@ fn State.accept_mail(
     )
   }
 
-  notices
+  outcome
 }
 
 fn State.accept_message(edit self, sender: Name, hub: Name, take message: Message) -> List<Notice> {
@@ -197,8 +198,6 @@ fn State.accept_message(edit self, sender: Name, hub: Name, take message: Messag
       }
   }
 
-  var notices = List<Notice>()
-  if message.key() is some(key) and @room.known.has(key) { notices.push(:later_copy) }
   match take message {
     :public(arrived) => {
       var post = arrived
@@ -208,12 +207,12 @@ fn State.accept_message(edit self, sender: Name, hub: Name, take message: Messag
     :private(arrived) => {
       var private = arrived
       private.stamp(sender, hub)
-      notices.append(@room.accept_private(private, hub))
+      return @room.accept_private(private, hub)
     }
     :subscribe(_) | :unsubscribe(_) => {}
   }
 
-  notices
+  []
 }
 
 fn State.replay(edit self, saved: [u8]) -> Bool {
@@ -306,14 +305,14 @@ pub fn Spool.receive(
   sender: Name,
   hub: Name,
   take messages: List<Message>,
-) -> ignorable Size fails error.Error {
+) -> ignorable Int fails error.Error {
   claim before Spool.commit(_, record) { record == :received(sender, hub, messages) }
   claim if succeeds { has_unpacked(old @state, @state, sender, hub, messages) }
   claim if fails {
     wal.BlockingLog.append failed _ and identical(@state, old @state)
   }
 
-  @commit(:received(sender, hub, messages)).count(notice => notice is :later_copy)
+  @commit(:received(sender, hub, messages))
 }
 
 pub fn Spool.confirm(edit self, receiver: Name, take keys: List<MailKey>) fails error.Error {
@@ -387,7 +386,8 @@ pub fn Spool.compact(edit self) {
   @log.checkpoint_if_due(put => put(bytes.encode(Record.snapshot(@state))))
 }
 
-fn Spool.commit(edit self, take record: Record) -> ignorable List<Notice> {
+// Saves a record, applies it and logs its notices. Returns how many later copies it had.
+fn Spool.commit(edit self, take record: Record) -> ignorable Int {
   claim before State.apply(_, _) { wal.BlockingLog.append returned _ }
   claim if succeeds { wal.BlockingLog.append returned _ }
 
@@ -400,14 +400,13 @@ fn Spool.commit(edit self, take record: Record) -> ignorable List<Notice> {
   }
 
   @log.append(bytes.encode(record))
-  notices = @state.apply(record)
-  for notice in notices {
+  outcome = @state.apply(record)
+  for notice in outcome.notices {
     match notice {
       :returned(key, obstacle) => Log.line("returned {key.describe()}: {obstacle.words}")
       :held(key, obstacle) => Log.line("holding {key.describe()}: {obstacle.words}")
-      :later_copy => {}  // These are counted in their bundle's line.
     }
   }
 
-  notices
+  outcome.later_copies
 }
