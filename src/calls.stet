@@ -175,7 +175,7 @@ fn serve_caller(edit line: Line, hub: Config, modem: Size) {
     save_wait(caller.name, none)
   }
 
-  Mail.compact()
+  Mail.tidy()
   Log.line("modem {modem + 1}: finished with {caller.name}")
 }
 
@@ -321,7 +321,7 @@ fn dial(hub: Config, take outgoing: Outgoing) {
 
   Redials.note_success(name, Clock.monotonic())
   save_wait(name, none)
-  Mail.compact()
+  Mail.tidy()
   Log.line("modem {modem + 1}: finished with {name}")
 }
 

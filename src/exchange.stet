@@ -4,9 +4,9 @@ import ./bundles { Letter }
 import ./config { Config, Neighbor }
 import ./line { Line, Phrase }
 import ./message { Message, MailKey }
-import ./spool { Spool }
+import ./post_office { PostOffice }
 
-pub shared port Mail = Spool {
+pub shared port Mail = PostOffice {
   receive,
   confirm,
   letters_for,
@@ -16,7 +16,7 @@ pub shared port Mail = Spool {
   has_mail_for,
   saved_wait,
   save_wait,
-  compact,
+  tidy,
 }
 
 // Why a bundle wasn't taken. Its sender is told, and keeps it.

@@ -8,6 +8,7 @@ import sockets
 import ./calls
 import ./config { Config }
 import ./exchange { Mail }
+import ./post_office { PostOffice }
 import ./spool { Spool, WouldCancelMail }
 import ./status
 
@@ -36,7 +37,7 @@ fn run(hub: Config, folder: Path, may_cancel_mail: Bool) {
 
   (host, port) = hub.address()
   listener = net.listen(host, port)
-  with Mail = Spool.open(folder, hub.roster(), may_cancel_mail) {
+  with Mail = PostOffice.new(Spool.open(folder, hub.roster(), may_cancel_mail)) {
     Log.line("waiting for calls on {hub.listen}")
 
     // Stopping just drops the open calls, which loses nothing.

@@ -6,12 +6,10 @@ import backoff
 import bytes { Bytes }
 import error
 import server/wal
-import ./bundles { Letter }
 import ./mailroom { Mailroom, Notice, Subscription }
 import ./message { Message, Name, Post, Private, MailKey, Request }
 import ./redial { Wait }
 import ./routes { Routes }
-import ./setbacks { Setbacks }
 
 // What the config says of the neighbors, their areas and their routes.
 pub data Roster {
@@ -229,8 +227,7 @@ fn State.replay(edit self, saved: [u8]) -> Bool {
 
 const log_name = "mail"
 
-// `setbacks` is outside the state, since it only lasts for one run.
-pub type Spool { log: wal.BlockingLog, state: State, setbacks: Map<Name, Setbacks> = Map() }
+pub type Spool { log: wal.BlockingLog, state: State }
   // Whatever method is added, the state changes only after the log has taken a record.
   claim every method except [compact] {
     wal.BlockingLog.append returned _ or identical(@state, old @state)
@@ -299,6 +296,8 @@ fn read_state(folder: Path) -> State {
   state
 }
 
+pub fn Spool.room(self) -> read Mailroom { @state.room }
+
 // Stores all of a bundle, or fails. Returns how many of its messages were later copies.
 pub fn Spool.receive(
   edit self,
@@ -324,46 +323,6 @@ pub fn Spool.confirm(edit self, receiver: Name, take keys: List<MailKey>) fails 
   @commit(:confirmed(receiver, keys))
 }
 
-// Returns the mail that's waiting for a board, from the front of its queue to the back.
-pub fn Spool.letters_for(self, board: Name) -> List<Letter> {
-  claim is_permutation(result, @state.room.queue(board))
-  claim @setbacks.get(board)?.has_moves() == true or result == @state.room.queue(board)
-
-  letters = @state.room.letters_for(board)
-  setbacks = @setbacks.get(board) else return letters
-  setbacks.arrange(letters, @state.room.known)
-}
-
-pub fn Spool.suspects_for(self, board: Name) -> Set<MailKey> {
-  @setbacks.get(board)?.suspects() else Set()
-}
-
-// Notes that a call ended at a bundle which the board neither confirmed nor refused.
-pub fn Spool.note_drop(edit self, board: Name, keys: [MailKey]) {
-  claim sets_back_only(old self, self, board)
-
-  @setbacks.get_or_insert(board, Setbacks.new()).note_drop(keys, @state.room.known)
-}
-
-pub fn Spool.send_to_back(edit self, board: Name, key: MailKey) {
-  claim sets_back_only(old self, self, board)
-
-  @setbacks.get_or_insert(board, Setbacks.new()).send_to_back(key, @state.room.known)
-}
-
-spec fn sets_back_only(before: Spool, after: Spool, board: Name) -> Bool {
-  every other: Name {
-    other == board or identical(after.setbacks.get(other), before.setbacks.get(other))
-  }
-}
-
-pub fn Spool.has_mail_for(self, board: Name, max_bytes: Size) -> Bool {
-  // It's true exactly when a call would have a bundle for the board.
-  claim result == not bundles.sendable(@letters_for(board), max_bytes).is_empty()
-
-  @state.room.has_mail_for(board, max_bytes)
-}
-
 pub fn Spool.saved_wait(self, board: Name) -> Wait? { @state.waits.get(board) }
 
 // Writes nothing if that's already the board's wait, as none usually is after a good call.
@@ -379,10 +338,6 @@ pub fn Spool.compact(edit self) {
   claim every board: Name { @state.room.queue(board) == (old @state).room.queue(board) }
 
   @state.room.discard_delivered()
-  for board, edit setbacks in @setbacks {
-    setbacks.retain(key => @state.room.is_queued(key, board))
-  }
-
   @log.checkpoint_if_due(put => put(bytes.encode(Record.snapshot(@state))))
 }
 

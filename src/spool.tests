@@ -427,13 +427,13 @@ test "a message that a relay hands back ends in one return, however the routes r
     spool.receive(sender, "hub", copies)
     Disk.restart(0)
     spool = Spool.open("spool", wiring.roster())
-    keys = spool.letters_for("attic").map(letter => letter.key)
+    keys = spool.room().letters_for("attic").map(letter => letter.key)
     spool.confirm("attic", keys)
     returns.extend(keys)
   }
 
   expect returns == [MailKey { address: :board("attic"), origin: "hub", id: "far 7" }]
-  expect spool.letters_for("barn").is_empty()
+  expect spool.room().letters_for("barn").is_empty()
 }
 
 // The last build that dropped every later copy wrote these records: a snapshot in which barn has
@@ -456,11 +456,11 @@ test "an earlier build's spool opens with no new returns, and its mail can then 
 
   wiring = Wiring { boards: [:attic, :barn], to_far: :barn, fallback: none }
   var upgraded = Spool.open("spool", wiring.roster())
-  expect upgraded.letters_for("attic").is_empty()
+  expect upgraded.room().letters_for("attic").is_empty()
   for id in 2..=3 {
     later = Private { to: "far", origin: "attic", id: "{id}", seen_by: [] }
     upgraded.receive("barn", "hub", [:private(later)])
   }
 
-  expect upgraded.letters_for("attic").map(letter => Text(letter.key.id)) == ["far 2"]
+  expect upgraded.room().letters_for("attic").map(letter => Text(letter.key.id)) == ["far 2"]
 }
