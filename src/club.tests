@@ -1,45 +1,86 @@
 // Helpers for scenes, which run the real main on a simulated machine and play its neighbors.
+import json { Json }
 import net
 import server/scenarios { close, listen_at, run_command, write_bytes_until }
 import ./main
 
-// Returns a neighbor's entry in the config. It takes c64, and two of `post`'s lines in a bundle.
-pub fn neighbor(name: Str, extra: Str = "") -> Text {
-  `{"name":"NAME","password":"NAME-word","max_bundle_bytes":300,"areas":["c64"]`.replace(
-    "NAME",
-    name,
-  )
-    + extra
-    + "}"
+// A config file and its neighbors. They aren't the program's own types, so that a test can write
+// values that those refuse, and a change to the file's format fails the tests.
+pub data Setup {
+  name: Text,
+  listen: Text,
+  modems: Int,
+  max_bundle_bytes: Int,
+  silence_seconds: Int? = none,
+  default_route: Text? = none,
+  neighbors: List<Entry>,
 }
 
-pub fn config_of(neighbors: [Text], name: Str = "hub") -> Text {
-  `{"name":"NAME","listen":"0.0.0.0:8090","modems":2,"max_bundle_bytes":1000,"neighbors":[LIST]}`
-    .replace("NAME", name)
-    .replace("LIST", neighbors.join(","))
+pub data Entry {
+  name: Text,
+  password: Text,
+  max_bundle_bytes: Int,
+  areas: List<Text>,
+  routes: List<Text> = [],
+  phone: Text? = none,
+  hours: List<Text> = [],
+  baud: Int? = none,
+  max_messages_per_call: Int? = none,
 }
 
-pub fn add_default_route(config: Str, board: Str) -> Text {
-  config.replace(`"neighbors"`, `"default_route":"BOARD","neighbors"`.replace("BOARD", board))
+pub Setup is Json
+pub Entry is Json { omits_defaults = true }
+
+// By default it takes c64, and two of `post`'s lines in a bundle.
+pub fn neighbor(
+  name: Str,
+  max_bundle_bytes: Int = 300,
+  areas: [Text] = ["c64"],
+  routes: [Text] = [],
+  baud: Int? = none,
+) -> Entry {
+  Entry { name, password: "{name}-word", max_bundle_bytes, areas, routes, baud }
 }
 
-// Adds a limit to a neighbor's entry in the config.
-pub fn limited(entry: Str, limit: Int) -> Text {
-  entry.replace("}", ",\"max_messages_per_call\":{limit}}")
+pub fn dialed(name: Str, port: Int, hours: Str = "00:00-24:00") -> Entry {
+  Entry { ..neighbor(name), phone: "127.0.0.1:{port}", hours: [hours] }
+}
+
+pub fn limited(entry: Entry, limit: Int?) -> Entry {
+  Entry { ..entry, max_messages_per_call: limit }
+}
+
+pub fn config_of(neighbors: [Entry], name: Str = "hub", max_bundle_bytes: Int = 1000) -> Setup {
+  Setup { name, listen: "0.0.0.0:8090", modems: 2, max_bundle_bytes, neighbors }
+}
+
+pub fn add_default_route(config: Setup, board: Str) -> Setup {
+  Setup { ..config, default_route: board }
 }
 
 // Returns a config in which attic, barn and den take bundles of 4096 bytes.
-pub fn roomy(barn: Text, den: Text = neighbor("den")) -> Text {
-  config_of([neighbor("attic"), barn, den]).replace(":300,", ":4096,").replace(":1000,", ":16384,")
+pub fn roomy(barn: Entry, den: Entry = neighbor("den")) -> Setup {
+  neighbors = [neighbor("attic"), barn, den].map(entry => Entry { ..entry, max_bundle_bytes: 4096 })
+  config_of(neighbors, max_bundle_bytes: 16384)
+}
+
+pub fn Setup.text(self) -> Text { json.encode(self) }
+
+// Returns the text of a config whose one neighbor has any JSON in a field, or an unknown field.
+pub fn config_with_field(field: Str, value: Str) -> Text {
+  var barn = json.decode<json.Tree>(json.encode(neighbor("barn")))
+  var config = json.decode<json.Tree>(config_of([]).text())
+  expect barn.put(field, json.decode<json.Tree>(value)) and config.push_at(["neighbors"], barn)
+  config.json()
 }
 
 pub fn status() -> Text { run_command("status --config hub.json --spool spool").stdout }
 
-pub fn with_hub(neighbors: [Text], scene: fn()) { with_config(config_of(neighbors), scene) }
+pub fn with_hub(neighbors: [Entry], scene: fn()) { with_config(config_of(neighbors), scene) }
 
-pub fn with_config(config: Str, scene: fn()) {
+pub fn with_config(config: Setup, scene: fn()) {
   settings: [Str] = ["run", "--config", "hub.json", "--spool", "spool"]
-  scenarios.run(main.main, settings: settings, files: [("hub.json", config)], scene)
+  scenarios.run(main.main, settings: settings, files: [("hub.json", config.text())], scene)
 }
 
 // Runs a hub whose three neighbors only call in.
@@ -145,10 +186,6 @@ pub fn answer_bundles(board: Str, answer: fn([Int]) -> Answer) -> List<List<Int>
 
   close(board)
   offers
-}
-
-pub fn dialed(name: Str, port: Int, hours: Str = "00:00-24:00") -> Text {
-  neighbor(name, ",\"phone\":\"127.0.0.1:{port}\",\"hours\":[\"{hours}\"]")
 }
 
 // Picks up at `port` with a greeting, and returns what the hub says. Returns none if the phone

@@ -7,8 +7,8 @@ import server/scenarios {
   set_disk_fault, start, wait, write_bytes_until, write_file,
 }
 import ./club {
-  answer_as, bundle, call_in, collect, config_of, deliver, dialed, neighbor, pick_up, post, relayed,
-  say, take_mail, with_hub,
+  Entry, answer_as, bundle, call_in, collect, config_of, deliver, dialed, neighbor, pick_up, post,
+  relayed, say, take_mail, with_hub,
 }
 
 with scenarios
@@ -214,8 +214,8 @@ fn expect_ring(earliest: Duration, latest: Duration, port: net.Port = 2401) {
   expect pick_up("barn's phone", port, "BUSY\n", latest - earliest + 7s) == ""
 }
 
-fn restart_with(neighbors: [Text]) {
-  write_file("hub.json", config_of([neighbor("attic")] + neighbors))
+fn restart_with(neighbors: [Entry]) {
+  write_file("hub.json", config_of([neighbor("attic")] + neighbors).text())
   start([])
 }
 
@@ -260,11 +260,11 @@ test "however the hub is restarted, a board is rung just when it would have been
         :nothing => {}
         :good_call => {
           _ = collect("barn")
-          restart_with([neighbor("barn", ",\"phone\":\"127.0.0.1:{port}\"")])
+          restart_with([Entry { ..dialed("barn", port), hours: [] }])
           deliver("attic", [post(at + 1)])
         }
         :new_phone => port += 1
-        :new_phone_and_back => restart_with([neighbor("barn", `,"phone":"127.0.0.1:2400"`)])
+        :new_phone_and_back => restart_with([Entry { ..dialed("barn", 2400), hours: [] }])
         :left_out_and_back => restart_with([])
       }
 
@@ -327,7 +327,7 @@ test "a wait that can't be saved holds for that run" {
 test "a start that's refused doesn't end a wait, even with a new phone" {
   with_busy_barn(() => {
     send_sigterm()
-    write_file("hub.json", config_of([dialed("barn", 2402).replace("c64", "c46")]))
+    write_file("hub.json", config_of([Entry { ..dialed("barn", 2402), areas: ["c46"] }]).text())
     expect run_command("run --config hub.json --spool spool").exit_code == 2
     restart_with([dialed("barn", 2401)])
     expect_ring(1m, 2m)

@@ -89,7 +89,7 @@ test "a bundle that the neighbor refuses is kept" {
 }
 
 test "a refused bundle is offered again post by post, and only the post that's refused is kept" {
-  with_hub([neighbor("attic"), neighbor("barn").replace(":300,", ":400,")], () => {
+  with_hub([neighbor("attic"), neighbor("barn", max_bundle_bytes: 400)], () => {
     deliver("attic", [post(1), post(2), post(3)])
     since = checkpoint()
     call_in("barn")
@@ -144,12 +144,8 @@ test "a GOT or a noise out of turn ends the call, and confirms nothing" {
   })
 }
 
-fn config_with_limit(max_bytes: Int) -> Text {
-  config_of([neighbor("attic"), neighbor("barn")]).replace(":1000,", ":{max_bytes},")
-}
-
 test "a hub with a tiny bundle limit lets a board in, and tells it the limit" {
-  with_config(config_with_limit(16), () => {
+  with_config(config_of([neighbor("attic"), neighbor("barn")], max_bundle_bytes: 16), () => {
     call_in("attic")
     expect say("attic", bundle(1, [post(1)])) == "REFUSED it's over 16 bytes\n"
   })
@@ -159,7 +155,11 @@ test "whatever the hub's bundle limit, a board can log in, refuse its mail and c
   with_club(() => {
     deliver("attic", [post(1)])
     send_sigterm()
-    write_file("hub.json", config_with_limit(each(1, 4, 20, 100, 1000)))
+    max_bundle_bytes = each(1, 4, 20, 100, 1000)
+    write_file(
+      "hub.json",
+      config_of([neighbor("attic"), neighbor("barn")], "hub", max_bundle_bytes).text(),
+    )
     start([])
 
     call_in("barn")

@@ -3,7 +3,7 @@ import net
 import tasks
 import server/scenarios { host, main_host, power_loss, send_sigterm, set_disk_fault, start, wait }
 import ./club {
-  add_default_route, as_return, bundle, call_in, collect, config_of, deliver, neighbor, post,
+  Entry, add_default_route, as_return, bundle, call_in, collect, config_of, deliver, neighbor, post,
   private, relayed, returned, say, with_club, with_config, with_hub,
 }
 
@@ -90,9 +90,8 @@ test "stopping the hub during a call loses nothing" {
 }
 
 // Returns the config entry for another hub in the ring. They all share one password.
-fn link_to(name: Str, machine: Str) -> Text {
-  neighbor(name, ",\"phone\":\"{machine}:8090\",\"hours\":[\"00:00-24:00\"]")
-    .replace("{name}-word", "ring")
+fn link_to(name: Str, machine: Str) -> Entry {
+  Entry { ..neighbor(name), password: "ring", phone: "{machine}:8090", hours: ["00:00-24:00"] }
 }
 
 test "a post doesn't circle a ring of hubs that all dial each other" {
@@ -102,7 +101,7 @@ test "a post doesn't circle a ring of hubs that all dial each other" {
       for (name, other) in [("east", "west"), ("west", "east")] {
         config =
           config_of([link_to("hub", "server"), link_to(other, other), neighbor("leaf")], name)
-        host(name).write_file("hub.json", config)
+        host(name).write_file("hub.json", config.text())
         host(name).start_service("run --config hub.json --spool spool")
       }
 
@@ -124,7 +123,7 @@ test "private mail crosses a ring of hubs, and comes back in place of circling i
     for (name, other, next) in [("east", "west", "west"), ("west", "east", "hub")] {
       links = [link_to("hub", "server"), link_to(other, other), neighbor("{name}-leaf")]
       config = config_of(links, name)
-      host(name).write_file("hub.json", add_default_route(config, next))
+      host(name).write_file("hub.json", add_default_route(config, next).text())
       host(name).start_service("run --config hub.json --spool spool")
     }
 
@@ -142,7 +141,7 @@ test "a message that's sent through two hubs, each the other's default route, is
   config = config_of([neighbor("attic"), link_to("east", "east")])
   with_config(add_default_route(config, "east"), () => {
     east = config_of([neighbor("attic"), link_to("hub", "server")], "east")
-    host("east").write_file("hub.json", add_default_route(east, "hub"))
+    host("east").write_file("hub.json", add_default_route(east, "hub").text())
     host("east").start_service("run --config hub.json --spool spool")
 
     deliver("attic", [private("moon", "7")])

@@ -29,7 +29,7 @@ test "a post that crashes a board is offered alone, and then goes behind the res
 }
 
 test "what's left of a dropped bundle goes alone, and newer mail and other boards' mail don't" {
-  with_config(roomy(neighbor("barn", `,"routes":["far"]`)), () => {
+  with_config(roomy(neighbor("barn", routes: ["far"])), () => {
     deliver("attic", [post(1), private("far", "2"), post(3)])
     for _ in 0..2 { expect crash_at_2() == [[1, 2, 3]] }
     deliver("attic", [post(4), post(5)])

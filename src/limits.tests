@@ -3,7 +3,7 @@ import net
 import tasks
 import server/scenarios { checkpoint, close, start, wait, write_bytes_until, write_file }
 import ./club {
-  answer_as, answer_bundles, bundle, call_in, collect, deliver, dialed, forwarded, limited,
+  Setup, answer_as, answer_bundles, bundle, call_in, collect, deliver, dialed, forwarded, limited,
   neighbor, pick_up, post, private, relayed, roomy, say, status, take_mail, with_config, with_hub,
 }
 
@@ -42,7 +42,7 @@ test "private mail counts toward a limit, but not what's too large or what the b
 test "a new limit applies to mail that's waiting, and a dropped call uses none of it" {
   with_config(roomy(neighbor("barn")), () => {
     deliver("attic", [post(1), post(2), post(3)])
-    write_file("hub.json", roomy(limited(neighbor("barn"), 2)))
+    write_file("hub.json", roomy(limited(neighbor("barn"), 2)).text())
     start([])
 
     call_in("barn")
@@ -55,7 +55,7 @@ test "a new limit applies to mail that's waiting, and a dropped call uses none o
 
 test "two boards with limits take turns on one modem, and neither has a wait" {
   config = roomy(limited(dialed("barn", 2401), 2), limited(dialed("den", 2402), 2))
-  with_config(config.replace(`"modems":2`, `"modems":1`), () => {
+  with_config(Setup { ..config, modems: 1 }, () => {
     phones = [("barn", net.Port(2401)), ("den", net.Port(2402))]
     since = checkpoint()
     deliver("attic", [post(1), post(2), post(3)])
@@ -132,7 +132,7 @@ test "a board with a limit gets the rest even if it hangs up after each refusal"
 }
 
 test "a limit of 1 gets mail past a board that hangs up straight after each refusal" {
-  with_config(roomy(limited(neighbor("barn", `,"routes":["far"]`), 1)), () => {
+  with_config(roomy(limited(neighbor("barn", routes: ["far"]), 1)), () => {
     deliver("attic", [post(1), post(2), post(3), post(4)])
     for id in 1..=3 {
       call_in("barn")

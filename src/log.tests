@@ -124,7 +124,7 @@ type Gap = same_bundle | next_bundle | delivery | restart
 
 test "every later copy is counted, and nothing else, whatever became of the first" {
   (first, gap, second) = (each(Item.all), each(Gap.all), each(Item.all))
-  with_config(roomy(neighbor("barn", `,"routes":["far"]`)), () => {
+  with_config(roomy(neighbor("barn", routes: ["far"])), () => {
     var lines: List<Text> = [first.line(false), second.line(true)]
     if gap is not :same_bundle { deliver("attic", [lines.remove(0)]) }
     if gap is :delivery { _ = collect("barn") }

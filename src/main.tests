@@ -2,8 +2,8 @@ import server/scenarios {
   CommandResult, checkpoint, run_command, send_sigterm, start, start_command, write_file,
 }
 import ./club {
-  add_default_route, collect, config_of, deliver, dialed, neighbor, post, relayed, with_club,
-  with_config, with_hub,
+  Entry, Setup, add_default_route, collect, config_of, config_with_field, limited, deliver, dialed,
+  neighbor, post, relayed, with_club, with_config, with_hub,
 }
 
 with scenarios
@@ -15,7 +15,7 @@ test "a hub that can't start says why" {
       stderr: "mailhub: \"none.json\" can't be read: no such file or folder\n",
     }
 
-    write_file("second.json", config_of([]).replace("8090", "2400"))
+    write_file("second.json", Setup { ..config_of([]), listen: "0.0.0.0:2400" }.text())
     expect run_command("run --config second.json --spool spool") == CommandResult {
       exit_code: 1,
       stderr: "mailhub: another process is using the journal: busy\n",
@@ -25,11 +25,11 @@ test "a hub that can't start says why" {
 
 test "a neighbor may have a baud, but not one of 0" {
   with_club(() => {
-    write_file("hub.json", config_of([neighbor("barn", `,"baud":2400`)]))
+    write_file("hub.json", config_of([neighbor("barn", baud: 2400)]).text())
     expect run_command("status --config hub.json --spool data")
       == CommandResult { exit_code: 1, stderr: "mailhub: there's no spool in data\n" }
 
-    write_file("hub.json", config_of([neighbor("barn", `,"baud":0`)]))
+    write_file("hub.json", config_of([neighbor("barn", baud: 0)]).text())
     refused = run_command("run --config hub.json --spool data")
     expect refused.exit_code == 2 and refused.stdout == "" and refused.stderr.contains("baud")
   })
@@ -37,7 +37,7 @@ test "a neighbor may have a baud, but not one of 0" {
 
 test "a neighbor may have a limit on the messages in a call" {
   with_club(() => {
-    write_file("hub.json", config_of([neighbor("barn", `,"max_messages_per_call":1`)]))
+    write_file("hub.json", config_of([limited(neighbor("barn"), 1)]).text())
     expect run_command("status --config hub.json --spool data")
       == CommandResult { exit_code: 1, stderr: "mailhub: there's no spool in data\n" }
   })
@@ -46,7 +46,7 @@ test "a neighbor may have a limit on the messages in a call" {
 test "a limit that isn't a whole number of at least 1 is a bad config, and the error names it" {
   limit = each("0", "-1", "2.5", "null", `"2"`, "true", "[2]")
   with_club(() => {
-    write_file("hub.json", config_of([neighbor("barn", `,"max_messages_per_call":` + limit)]))
+    write_file("hub.json", config_with_field("max_messages_per_call", limit))
     for command in ["run", "status"] {
       refused = run_command("{command} --config hub.json --spool data")
       expect refused.exit_code == 2 and refused.stdout == ""
@@ -57,16 +57,16 @@ test "a limit that isn't a whole number of at least 1 is a bad config, and the e
 
 test "a mistake in the config stops the command, and the error names the field" {
   (command, config, complaint) = each(
-    ("run", config_of([neighbor("barn", `,"baud":null`)]), "the baud of barn can't be null"),
+    ("run", config_with_field("baud", "null"), "the baud of barn can't be null"),
     (
       "run",
-      config_of([neighbor("barn", `,"max_messages_per_call":null`)]),
+      config_with_field("max_messages_per_call", "null"),
       "the max_messages_per_call of barn can't be null",
     ),
-    ("run", config_of([neighbor("barn", `,"hours":["23:30-02:00"]`)]), "phone"),
-    ("status", config_of([dialed("barn", 2401, "02:00-02:00")]), "hours"),
-    ("run", config_of([neighbor("barn", `,"max_message_per_call":3`)]), "max_message_per_call"),
-    ("run", config_of([neighbor("barn")]).replace(`"modems":2`, `"modems":0`), "modems"),
+    ("run", config_with_field("hours", `["23:30-02:00"]`), "phone"),
+    ("status", config_of([dialed("barn", 2401, "02:00-02:00")]).text(), "hours"),
+    ("run", config_with_field("max_message_per_call", "3"), "max_message_per_call"),
+    ("run", Setup { ..config_of([neighbor("barn")]), modems: 0 }.text(), "modems"),
   )
   with_club(() => {
     write_file("hub.json", config)
@@ -77,8 +77,8 @@ test "a mistake in the config stops the command, and the error names the field" 
 
 test "a config may have routes and a default route" {
   with_club(() => {
-    config = config_of([neighbor("attic"), neighbor("barn", `,"routes":["far","moon"]`)])
-    write_file("hub.json", add_default_route(config, "attic"))
+    config = config_of([neighbor("attic"), neighbor("barn", routes: ["far", "moon"])])
+    write_file("hub.json", add_default_route(config, "attic").text())
     expect run_command("status --config hub.json --spool data")
       == CommandResult { exit_code: 1, stderr: "mailhub: there's no spool in data\n" }
   })
@@ -86,8 +86,8 @@ test "a config may have routes and a default route" {
 
 test "a neighbor may have a route twice, beside a limit and a baud" {
   with_club(() => {
-    extra = `,"routes":["far","far"],"max_messages_per_call":3,"baud":2400`
-    write_file("hub.json", config_of([neighbor("barn", extra)]))
+    barn = limited(neighbor("barn", routes: ["far", "far"], baud: 2400), 3)
+    write_file("hub.json", config_of([barn]).text())
     expect run_command("status --config hub.json --spool data")
       == CommandResult { exit_code: 1, stderr: "mailhub: there's no spool in data\n" }
   })
@@ -95,7 +95,7 @@ test "a neighbor may have a route twice, beside a limit and a baud" {
 
 test "a password that isn't text is a bad config, and the error doesn't quote it" {
   with_club(() => {
-    write_file("hub.json", config_of([neighbor("barn").replace(`"barn-word"`, "6502")]))
+    write_file("hub.json", config_with_field("password", "6502"))
     refused = run_command("run --config hub.json --spool data")
     expect refused.exit_code == 2 and refused.stdout == ""
     expect refused.stderr.contains("password") and not refused.stderr.contains("6502")
@@ -103,15 +103,15 @@ test "a password that isn't text is a bad config, and the error doesn't quote it
 }
 
 test "a bad route stops the hub, and the error names the board" {
-  barn = neighbor("barn", `,"routes":["far","moon"]`)
+  barn = neighbor("barn", routes: ["far", "moon"])
   (config, board) = each(
-    (config_of([neighbor("attic", `,"routes":["moon"]`), barn]), "moon"),
-    (config_of([neighbor("attic"), barn.replace("moon", "attic")]), "attic"),
-    (config_of([barn.replace("moon", "barn")]), "barn"),
+    (config_of([neighbor("attic", routes: ["moon"]), barn]), "moon"),
+    (config_of([neighbor("attic"), Entry { ..barn, routes: ["far", "attic"] }]), "attic"),
+    (config_of([Entry { ..barn, routes: ["far", "barn"] }]), "barn"),
     (add_default_route(config_of([neighbor("attic"), neighbor("barn")]), "cellar"), "cellar"),
   )
   with_club(() => {
-    write_file("hub.json", config)
+    write_file("hub.json", config.text())
     refused = run_command("run --config hub.json --spool data")
     expect refused.exit_code == 2 and refused.stdout == "" and refused.stderr.contains(board)
   })
@@ -123,8 +123,8 @@ test "a hub that can't listen cancels no mail" {
     send_sigterm()
 
     // Another hub is running, and its config is given with this one's spool by mistake.
-    other = config_of([neighbor("barn")], "other").replace("8090", "2400").replace("c64", "pet")
-    write_file("other.json", other)
+    other = config_of([neighbor("barn", areas: ["pet"])], "other")
+    write_file("other.json", Setup { ..other, listen: "0.0.0.0:2400" }.text())
     scenarios.main_host().start_service("run --config other.json --spool other")
     failed = run_command("run --config other.json --spool spool")
     expect failed.exit_code == 1 and failed.stderr.contains("the address is already in use")
@@ -138,7 +138,7 @@ test "status lists the waiting mail while the hub runs" {
   with_club(() => {
     unsubscribe = `{"type":"unsubscribe","area":"c64"}` + "\n"
     deliver("attic", [post(1), post(2, body: "x".repeat(400)), unsubscribe])
-    write_file("hub.json", config_of([neighbor("attic"), neighbor("barn")]))
+    write_file("hub.json", config_of([neighbor("attic"), neighbor("barn")]).text())
     expect run_command("status --config hub.json --spool spool").stdout.lines() == [
       "attic: 0 waiting; no areas",
       "barn: 2 waiting (1 over its size limit, up to 518 bytes); areas: c64",
@@ -154,7 +154,7 @@ fn with_typo(scene: fn()) {
   with_hub([neighbor("attic"), neighbor("barn")], () => {
     deliver("attic", [post(1), post(2)])
     send_sigterm()
-    write_file("hub.json", config_of([neighbor("attic"), neighbor("barn").replace("c64", "c46")]))
+    write_file("hub.json", config_of([neighbor("attic"), neighbor("barn", areas: ["c46"])]).text())
     scene()
   })
 }
@@ -170,7 +170,7 @@ test "a start that would cancel waiting mail is refused, and the mail is kept" {
       ]
     }
 
-    write_file("hub.json", config_of([neighbor("attic"), neighbor("barn")]))
+    write_file("hub.json", config_of([neighbor("attic"), neighbor("barn")]).text())
     start([])
     expect collect("barn") == relayed(1) + relayed(2)
   })
@@ -191,7 +191,10 @@ test "--cancel-mail goes ahead and logs what it cancels, and the next start need
 
 test "a start that's refused applies none of its config" {
   with_typo(() => {
-    write_file("hub.json", config_of([neighbor("attic"), neighbor("barn")]).replace("c64", "c46"))
+    write_file(
+      "hub.json",
+      config_of(["attic", "barn"].map(name => neighbor(name, areas: ["c46"]))).text(),
+    )
     refused = run_command("run --config hub.json --spool spool")
     expect refused.exit_code == 2 and not refused.stderr.contains("attic")
     expect run_command("status --config hub.json --spool spool").stdout.lines()
@@ -203,7 +206,7 @@ test "removing an area with nothing waiting needs no option, but is logged" {
   with_club(() => {
     deliver("attic", [post(1)])
     since = checkpoint()
-    write_file("hub.json", config_of([neighbor("attic").replace("c64", "pet"), neighbor("barn")]))
+    write_file("hub.json", config_of([neighbor("attic", areas: ["pet"]), neighbor("barn")]).text())
     start([])
     expect since.log_lines().filter(line => line.contains("the config took"))
       == ["the config took attic out of c64, posts cancelled: 0"]
@@ -215,7 +218,7 @@ test "--cancel-mail isn't for status, and doesn't excuse a bad config" {
     status = run_command("status --cancel-mail --config hub.json --spool spool")
     expect status.exit_code == 2 and status.stdout == "" and status.stderr.contains("cancel-mail")
 
-    write_file("hub.json", config_of([neighbor("barn"), neighbor("barn")]))
+    write_file("hub.json", config_of([neighbor("barn"), neighbor("barn")]).text())
     twins = run_command("run --cancel-mail --config hub.json --spool spool")
     expect twins.exit_code == 2 and twins.stdout == "" and twins.stderr.contains("barn")
   })
@@ -229,11 +232,10 @@ type Edits = List<Edit> where it.size <= 3
 
 fn Edit.boards(self) -> List<(Text, List<Area>?)> { [("barn", @barn), ("cellar", @cellar)] }
 
-fn Edit.config(self) -> Text {
+fn Edit.config(self) -> Setup {
   config_of(
     [neighbor("attic")] + @boards().filter_map(((board, areas)) => {
-      listed = (try areas).map(area => "\"{area.name}\"").join(",")
-      some(neighbor(board).replace(`"c64"`, listed))
+      some(neighbor(board, areas: (try areas).map(area => Text(area.name))))
     })
   )
 }
@@ -255,7 +257,7 @@ test "whatever is edited, a start keeps all the mail, and is only refused to kee
         }
       }
 
-      write_file("hub.json", change.config())
+      write_file("hub.json", change.config().text())
       hub = start_command("run --config hub.json --spool spool")
       if hub.wait_for_exit(1s) is none { hub.signal(:term) }
       expect hub.wait_for_exit(5s) == if warnings.is_empty() { 0 } else { 2 }
@@ -263,7 +265,7 @@ test "whatever is edited, a start keeps all the mail, and is only refused to kee
       expect printed.filter(line => line.contains("would lose")).sorted() == warnings
     }
 
-    write_file("hub.json", full)
+    write_file("hub.json", full.text())
     start([])
     for board in ["barn", "cellar"] {
       expect collect(board) == relayed(1) + relayed(2) + relayed(3).replace("c64", "pet")

@@ -3,15 +3,20 @@ import server/scenarios {
   checkpoint, kill, listen_at, run_command, send_sigterm, start, write_file,
 }
 import ./club {
-  add_default_route, answer_as, as_return, bundle, call_in, collect, config_of, deliver, dialed,
-  forwarded, neighbor, post, private, relayed, returned, roomy, say, take_mail, with_config,
+  Entry, Setup, add_default_route, answer_as, as_return, bundle, call_in, collect, config_of,
+  deliver, dialed, forwarded, neighbor, post, private, relayed, returned, roomy, say, take_mail,
+  with_config,
 }
 
 with scenarios
 
 // Far is reached through barn. Each board has room for one private message in a bundle.
-fn club() -> Text {
-  config_of([neighbor("attic"), neighbor("barn", `,"routes":["far"]`), neighbor("den")])
+fn club() -> Setup {
+  config_of([neighbor("attic"), neighbor("barn", routes: ["far"]), neighbor("den")])
+}
+
+fn with_areas(config: Setup, areas: [Text]) -> Setup {
+  Setup { ..config, neighbors: config.neighbors.map(entry => Entry { ..entry, areas }) }
 }
 
 // Returns the lines of `status`, without the boards' areas.
@@ -20,9 +25,9 @@ fn status() -> Text {
   report.lines().map(line => line.cut(';').0).join("; ")
 }
 
-fn restart_with(config: Str) {
+fn restart_with(config: Setup) {
   send_sigterm()
-  write_file("hub.json", config)
+  write_file("hub.json", config.text())
   start([])
 }
 
@@ -94,7 +99,7 @@ test "a message that comes back isn't returned again by a hub with a new name" {
     deliver("barn", [forwarded("far", "7")])
     expect collect("attic") == returned("attic", "far 7", "loop")
 
-    restart_with(club().replace(`"hub"`, `"nexus"`))
+    restart_with(Setup { ..club(), name: "nexus" })
     expect say("again", "") == "CONNECT nexus\n"
     expect say("again", "HELLO barn barn-word\n") == "WELCOME\n"
     expect say("again", bundle(1, [forwarded("far", "7")])) == "GOT 1\n"
@@ -131,7 +136,7 @@ test "status ends with the held mail, sorted by name" {
 }
 
 test "status lists a former neighbor that has private mail and no areas" {
-  with_config(club().replace(`"c64"`, ""), () => {
+  with_config(with_areas(club(), []), () => {
     deliver("attic", [private("barn", "1")])
     restart_with(config_of([neighbor("attic")]))
     expect status() == "attic: 0 waiting; barn: 1 waiting, but it isn't in the config"
@@ -192,7 +197,7 @@ test "a message isn't lost to a board that has used the key of its return" {
 }
 
 test "a message that comes back is dropped if a board has used the key of its return" {
-  with_config(roomy(neighbor("barn", `,"routes":["far"]`)), () => {
+  with_config(roomy(neighbor("barn", routes: ["far"])), () => {
     deliver("attic", [private("far", "7")])
     expect collect("barn") == forwarded("far", "7")
     deliver("den", [private("attic", "far 7", origin: "hub")])
@@ -226,7 +231,7 @@ test "a start routes private mail again, unless it's waiting for its own board" 
 test "mail that's routed again keeps its place, and is held if its new hop has seen it" {
   with_config(club(), () => {
     deliver("attic", [post(1), private("far", "1"), private("far", "2", "den"), post(2)])
-    restart_with(config_of([neighbor("attic"), neighbor("den", `,"routes":["far"]`)]))
+    restart_with(config_of([neighbor("attic"), neighbor("den", routes: ["far"])]))
     expect collect("den") == relayed(1) + forwarded("far", "1") + relayed(2)
     expect collect("attic") == "" and status().ends_with("no route to far: 1 held")
 
@@ -239,8 +244,8 @@ test "--cancel-mail keeps private mail, and a start that's refused doesn't route
   with_config(club(), () => {
     deliver("attic", [post(1), private("barn", "1"), private("far", "1")])
     send_sigterm()
-    boards = [neighbor("attic"), neighbor("barn"), neighbor("den", `,"routes":["far"]`)]
-    write_file("hub.json", config_of(boards).replace("c64", "pet"))
+    boards = [neighbor("attic"), neighbor("barn"), neighbor("den", routes: ["far"])]
+    write_file("hub.json", with_areas(config_of(boards), ["pet"]).text())
     expect run_command("run --config hub.json --spool spool").exit_code == 2
     expect status() == "attic: 0 waiting; barn: 3 waiting; den: 1 waiting"
 

@@ -27,10 +27,6 @@ fn answer_to(drafts: [Draft], ids: [Int]) -> Answer {
   ids.map(id => drafts[id].answer).max_by(answer => Int(answer)) else :confirm
 }
 
-fn entry(board: Str, limit: Limit?) -> Text {
-  if limit is some(most) { limited(neighbor(board), most) } else { neighbor(board) }
-}
-
 // A plain list of the posts that are waiting for a board. `dropped` has an id once for each call
 // that ended at it.
 data Queue { limit: Limit?, waiting: List<Int> = [], dropped: List<Int> = [] }
@@ -103,16 +99,19 @@ test "boards that call at once each get what their own limit allows, whatever th
   den_limit: Limit?,
 ) {
   boards = [("barn", some(barn_limit)), ("den", den_limit)]
-  with_hub([neighbor("attic")] + boards.map(((board, limit)) => entry(board, limit)), () => {
-    for id, draft in drafts { deliver("attic", [draft.line(id)]) }
-    wait(1s)  // Both modems are needed, so any earlier call has to be over.
-    waiting = List.filled_by(drafts.size, id => Int(id))
-    left = simulate(only: [], () => tasks.map(boards, ((board, limit)) => {
-      expect_calls(board, drafts, Queue { limit, waiting })
-    }))
+  with_hub(
+    [neighbor("attic")] + boards.map(((board, limit)) => limited(neighbor(board), limit)),
+    () => {
+      for id, draft in drafts { deliver("attic", [draft.line(id)]) }
+      wait(1s)  // Both modems are needed, so any earlier call has to be over.
+      waiting = List.filled_by(drafts.size, id => Int(id))
+      left = simulate(only: [], () => tasks.map(boards, ((board, limit)) => {
+        expect_calls(board, drafts, Queue { limit, waiting })
+      }))
 
-    for at, (board, _) in boards { expect status().contains("{board}: {left[at]} waiting") }
-  })
+      for at, (board, _) in boards { expect status().contains("{board}: {left[at]} waiting") }
+    },
+  )
 }
 
 type Calls = Int where 1 <= it <= 4
@@ -123,7 +122,7 @@ test "a queue matches a plain list, as mail arrives between calls and restarts" 
   events: Events,
   limit: Limit?,
 ) {
-  with_hub([neighbor("attic"), entry("barn", limit)], () => {
+  with_hub([neighbor("attic"), limited(neighbor("barn"), limit)], () => {
     var drafts = List<Draft>(), queue = Queue { limit }
     for event in events {
       match event {
@@ -153,7 +152,7 @@ test "a post that a board refuses or hangs up on isn't lost, blocks no other and
   limit = each<Limit?>(none, 1, 2)
   drafts = answers.map(answer => Draft { length: :short, answer })
   ids = List.filled_by(drafts.size, id => Int(id))
-  with_hub([neighbor("attic"), entry("barn", limit)], () => {
+  with_hub([neighbor("attic"), limited(neighbor("barn"), limit)], () => {
     deliver("attic", ids.map(id => post(id)))
     var taken = List<Int>()
     for _ in 0..3 * ids.size {

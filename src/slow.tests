@@ -1,20 +1,21 @@
 // Scenes in which a board is slow to read a bundle, which may be larger than the line can buffer.
 import server/scenarios { checkpoint, close, send_sigterm, start, wait, write_bytes_until }
 import ./club {
-  bundle, call_in, collect, config_of, deliver, neighbor, post, relayed, say, with_config, with_hub,
+  Entry, Setup, bundle, call_in, collect, config_of, deliver, dialed, neighbor, post, relayed, say,
+  with_config, with_hub,
 }
 
 with scenarios
 
 const body_bytes = 200_000
+const large_limit = 1_000_000
 
 fn large_post(seen_by: Str) -> Text { post(1, seen_by, "x".repeat(body_bytes)) }
 
 // Runs a scene from the point where barn has asked for a large bundle, and has read none of it.
 fn with_stalled_barn(last_words: Str, scene: fn()) {
-  config = config_of([neighbor("attic"), neighbor("barn"), neighbor("cellar")])
-    .replace(`_bytes":1000,`, `_bytes":1000000,`)
-    .replace(`_bytes":300,`, `_bytes":1000000,`)
+  neighbors = ["attic", "barn", "cellar"].map(name => neighbor(name, max_bundle_bytes: large_limit))
+  config = config_of(neighbors, max_bundle_bytes: large_limit)
   with_config(config, () => {
     deliver("attic", [large_post("attic")])
     call_in("barn")
@@ -72,10 +73,8 @@ test "a bundle is kept if the board hangs up or the hub is stopped in the middle
 
 // Runs a scene from the point where barn has asked for its mail, which is one post of `bytes`.
 fn with_post_of(bytes: Int, silence_seconds: Int, baud: Int?, scene: fn()) {
-  speed = if baud is some(rate) { ",\"baud\":{rate}" } else { "" }
-  config = config_of([neighbor("attic"), neighbor("barn", speed)])
-    .replace(`_bytes":1000,`, "_bytes\":1000000,\"silence_seconds\":{silence_seconds},")
-    .replace(`_bytes":300,`, `_bytes":1000000,`)
+  neighbors = [neighbor("attic", large_limit), neighbor("barn", large_limit, baud: baud)]
+  config = Setup { ..config_of(neighbors, max_bundle_bytes: large_limit), silence_seconds }
   with_config(config, () => {
     deliver("attic", [post(1, body: "x".repeat(bytes - relayed(1).size))])
     call_in("barn")
@@ -140,7 +139,7 @@ test "the hub waits for the bundle's time on the line, then for the silence limi
 }
 
 test "each bundle has its own time, which ends when it's answered" {
-  barn = neighbor("barn", `,"baud":10,"phone":"127.0.0.1:2401","hours":["00:00-24:00"]`)
+  barn = Entry { ..dialed("barn", 2401), baud: 10 }
   with_hub([neighbor("attic"), barn], () => {
     scenarios.listen_at("barn", 2401)
     deliver("attic", [post(1), post(2)])
