@@ -1,7 +1,7 @@
 // Helpers for scenes, which run the real main on a simulated machine and play its neighbors.
 import json { Json }
 import net
-import server/scenarios { close, listen_at, run_command, write_bytes_until }
+import server/scenarios { close, listen_at, main_host, start, write_bytes_until, write_file }
 import ./main
 
 // A config file and its neighbors. They aren't the program's own types, so that a test can write
@@ -74,7 +74,23 @@ pub fn config_with_field(field: Str, value: Str) -> Text {
   config.json()
 }
 
-pub fn status() -> Text { run_command("status --config hub.json --spool spool").stdout }
+pub fn write_config(config: Setup) { write_file("hub.json", config.text()) }
+
+// Stops the hub first, if it's running.
+pub fn restart_with(config: Setup) {
+  write_config(config)
+  start([])
+}
+
+// Returns what `status` prints.
+pub fn status(machine: scenarios.TestHost = main_host()) -> Text {
+  machine.run_command("status --config hub.json --spool spool").stdout
+}
+
+// Returns the same on one line, without the boards' areas.
+pub fn backlog(machine: scenarios.TestHost = main_host()) -> Text {
+  status(machine).lines().map(line => line.cut(';').0).join("; ")
+}
 
 pub fn with_hub(neighbors: [Entry], scene: fn()) { with_config(config_of(neighbors), scene) }
 

@@ -4,11 +4,11 @@ import tasks
 import time
 import server/scenarios {
   checkpoint, close, kill, listen_at, move_clock, power_loss, run_command, send_sigterm,
-  set_disk_fault, start, wait, write_bytes_until, write_file,
+  set_disk_fault, start, wait,
 }
 import ./club {
   Entry, answer_as, bundle, call_in, collect, config_of, deliver, dialed, neighbor, pick_up, post,
-  relayed, say, take_mail, with_hub,
+  relayed, restart_with, say, take_mail, with_hub, write_config,
 }
 
 with scenarios
@@ -214,11 +214,6 @@ fn expect_ring(earliest: Duration, latest: Duration, port: net.Port = 2401) {
   expect pick_up("barn's phone", port, "BUSY\n", latest - earliest + 7s) == ""
 }
 
-fn restart_with(neighbors: [Entry]) {
-  write_file("hub.json", config_of([neighbor("attic")] + neighbors).text())
-  start([])
-}
-
 test "the wait and its doubling outlast a kill, until the board's phone is changed" {
   with_busy_barn(() => {
     kill()
@@ -227,7 +222,7 @@ test "the wait and its doubling outlast a kill, until the board's phone is chang
     expect_ring(2m, 4m)
 
     listen_at("barn's phone", 2402)
-    restart_with([dialed("barn", 2402)])
+    restart_with(config_of([neighbor("attic"), dialed("barn", 2402)]))
     expect_ring(0s, 0s, 2402)
     expect_ring(1m, 2m, 2402)
   })
@@ -260,12 +255,13 @@ test "however the hub is restarted, a board is rung just when it would have been
         :nothing => {}
         :good_call => {
           _ = collect("barn")
-          restart_with([Entry { ..dialed("barn", port), hours: [] }])
+          restart_with(config_of([neighbor("attic"), Entry { ..dialed("barn", port), hours: [] }]))
           deliver("attic", [post(at + 1)])
         }
         :new_phone => port += 1
-        :new_phone_and_back => restart_with([Entry { ..dialed("barn", 2400), hours: [] }])
-        :left_out_and_back => restart_with([])
+        :new_phone_and_back =>
+          restart_with(config_of([neighbor("attic"), Entry { ..dialed("barn", 2400), hours: [] }]))
+        :left_out_and_back => restart_with(config_of([neighbor("attic")]))
       }
 
       match outage.ending {
@@ -279,7 +275,7 @@ test "however the hub is restarted, a board is rung just when it would have been
       is_reset = outage.change is not :nothing | :left_out_and_back
       left = if is_reset { 0s } else { logged_wait(since) - down }
       listen_at("barn's phone", net.Port(port))
-      restart_with([dialed("barn", port)])
+      restart_with(config_of([neighbor("attic"), dialed("barn", port)]))
       expect_ring(left, left, net.Port(port))
 
       shortest = if is_reset { 1m } else { min(2 * shortest, 15m) }
@@ -327,9 +323,9 @@ test "a wait that can't be saved holds for that run" {
 test "a start that's refused doesn't end a wait, even with a new phone" {
   with_busy_barn(() => {
     send_sigterm()
-    write_file("hub.json", config_of([Entry { ..dialed("barn", 2402), areas: ["c46"] }]).text())
+    write_config(config_of([Entry { ..dialed("barn", 2402), areas: ["c46"] }]))
     expect run_command("run --config hub.json --spool spool").exit_code == 2
-    restart_with([dialed("barn", 2401)])
+    restart_with(config_of([neighbor("attic"), dialed("barn", 2401)]))
     expect_ring(1m, 2m)
   })
 }

@@ -1,7 +1,7 @@
-import server/scenarios { checkpoint, close, run_command, send_sigterm, start, write_file }
+import server/scenarios { checkpoint, close, send_sigterm }
 import ./club {
-  bundle, call_in, collect, config_of, deliver, neighbor, post, relayed, say, with_club,
-  with_config, with_hub,
+  bundle, call_in, collect, config_of, deliver, neighbor, post, relayed, restart_with, say, status,
+  with_club, with_config, with_hub,
 }
 
 with scenarios
@@ -100,8 +100,7 @@ test "a refused bundle is offered again post by post, and only the post that's r
     expect say("barn", "GOT 4\n") == "DONE\n"
     expect since.log_lines().filter(line => line.starts_with("kept the post"))
       == ["kept the post in c64 from attic with id 2, which barn refused"]
-    expect run_command("status --config hub.json --spool spool").stdout.lines()
-      == ["attic: 0 waiting; areas: c64", "barn: 1 waiting; areas: c64"]
+    expect status().lines() == ["attic: 0 waiting; areas: c64", "barn: 1 waiting; areas: c64"]
 
     call_in("barn")
     expect say("barn", "DONE\n") == bundle(1, [relayed(2)])
@@ -156,11 +155,7 @@ test "whatever the hub's bundle limit, a board can log in, refuse its mail and c
     deliver("attic", [post(1)])
     send_sigterm()
     max_bundle_bytes = each(1, 4, 20, 100, 1000)
-    write_file(
-      "hub.json",
-      config_of([neighbor("attic"), neighbor("barn")], "hub", max_bundle_bytes).text(),
-    )
-    start([])
+    restart_with(config_of([neighbor("attic"), neighbor("barn")], "hub", max_bundle_bytes))
 
     call_in("barn")
     expect say("barn", bundle(1, [])) == "GOT 1\n"

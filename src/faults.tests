@@ -1,10 +1,10 @@
 // Scenes in which the disk, the power and the lines fail.
 import net
 import tasks
-import server/scenarios { host, main_host, power_loss, send_sigterm, set_disk_fault, start, wait }
+import server/scenarios { host, power_loss, send_sigterm, set_disk_fault, start, wait }
 import ./club {
-  Entry, add_default_route, as_return, bundle, call_in, collect, config_of, deliver, neighbor, post,
-  private, relayed, returned, say, with_club, with_config, with_hub,
+  Entry, add_default_route, as_return, backlog, bundle, call_in, collect, config_of, deliver,
+  neighbor, post, private, relayed, returned, say, with_club, with_config, with_hub,
 }
 
 with scenarios
@@ -62,7 +62,7 @@ test "whatever fails while two boards send the same private mail, it's passed on
     expect collect("cellar") == private("cellar", "1", "attic barn hub")
     expect collect("attic") == returned("attic", "moon 2", "no route")
     deliver("barn", lines)
-    expect waiting_at(main_host()) == "attic: 0 barn: 0 cellar: 0"
+    expect backlog() == "attic: 0 waiting; barn: 0 waiting; cellar: 0 waiting"
   })
 }
 
@@ -109,9 +109,9 @@ test "a post doesn't circle a ring of hubs that all dial each other" {
       simulate(only: [], () => wait(8m))
 
       expect collect("barn") == relayed(1) and collect("attic") == ""
-      expect waiting_at(main_host()) == "attic: 0 barn: 0 east: 0 west: 0"
-      expect waiting_at(host("east")) == "hub: 0 west: 0 leaf: 1"
-      expect waiting_at(host("west")) == "hub: 0 east: 0 leaf: 1"
+      expect backlog() == "attic: 0 waiting; barn: 0 waiting; east: 0 waiting; west: 0 waiting"
+      expect backlog(host("east")) == "hub: 0 waiting; west: 0 waiting; leaf: 1 waiting"
+      expect backlog(host("west")) == "hub: 0 waiting; east: 0 waiting; leaf: 1 waiting"
     },
   )
 }
@@ -131,9 +131,9 @@ test "private mail crosses a ring of hubs, and comes back in place of circling i
     simulate(only: [], () => wait(8m))
 
     expect collect("attic") == as_return(private("attic", "moon 2", "west hub", "west"), "loop")
-    expect waiting_at(main_host()) == "attic: 0 east: 0 west: 0"
-    expect waiting_at(host("east")) == "hub: 0 west: 0 east-leaf: 0"
-    expect waiting_at(host("west")) == "hub: 0 east: 0 west-leaf: 1"
+    expect backlog() == "attic: 0 waiting; east: 0 waiting; west: 0 waiting"
+    expect backlog(host("east")) == "hub: 0 waiting; west: 0 waiting; east-leaf: 0 waiting"
+    expect backlog(host("west")) == "hub: 0 waiting; east: 0 waiting; west-leaf: 1 waiting"
   })
 }
 
@@ -152,17 +152,13 @@ test "a message that's sent through two hubs, each the other's default route, is
       _ = tasks.sleep(100ms)
     })
 
-    expect waiting_at(main_host()) == "attic: 0 east: 1"
-    expect waiting_at(host("east")) == "attic: 0 hub: 1"
+    expect backlog() == "attic: 0 waiting; east: 1 waiting"
+    expect backlog(host("east")) == "attic: 0 waiting; hub: 1 waiting"
     simulate(only: [], () => wait(8m))
 
     // Whichever hub dials first makes the return.
-    left = "{waiting_at(main_host())}; {waiting_at(host("east"))}"
-    expect left is "attic: 1 east: 0; attic: 0 hub: 0" | "attic: 0 east: 0; attic: 1 hub: 0"
+    left = (backlog(), backlog(host("east")))
+    expect left == ("attic: 1 waiting; east: 0 waiting", "attic: 0 waiting; hub: 0 waiting")
+      or left == ("attic: 0 waiting; east: 0 waiting", "attic: 1 waiting; hub: 0 waiting")
   })
-}
-
-fn waiting_at(machine: scenarios.TestHost) -> Text {
-  report = machine.run_command("status --config hub.json --spool spool").stdout
-  report.lines().map(line => line.cut_text(" waiting").0).join(" ")
 }

@@ -1,10 +1,10 @@
 // Scenes in which a board has a limit on the messages that it gets on one call.
 import net
-import tasks
-import server/scenarios { checkpoint, close, start, wait, write_bytes_until, write_file }
+import server/scenarios { checkpoint, close, start, write_bytes_until }
 import ./club {
   Setup, answer_as, answer_bundles, bundle, call_in, collect, deliver, dialed, forwarded, limited,
-  neighbor, pick_up, post, private, relayed, roomy, say, status, take_mail, with_config, with_hub,
+  neighbor, pick_up, post, private, relayed, restart_with, roomy, say, status, take_mail,
+  with_config, with_hub,
 }
 
 with scenarios
@@ -42,8 +42,7 @@ test "private mail counts toward a limit, but not what's too large or what the b
 test "a new limit applies to mail that's waiting, and a dropped call uses none of it" {
   with_config(roomy(neighbor("barn")), () => {
     deliver("attic", [post(1), post(2), post(3)])
-    write_file("hub.json", roomy(limited(neighbor("barn"), 2)).text())
-    start([])
+    restart_with(roomy(limited(neighbor("barn"), 2)))
 
     call_in("barn")
     expect say("barn", "DONE\n") == bundle(1, [relayed(1), relayed(2)])

@@ -2,8 +2,8 @@ import server/scenarios {
   CommandResult, checkpoint, run_command, send_sigterm, start, start_command, write_file,
 }
 import ./club {
-  Entry, Setup, add_default_route, collect, config_of, config_with_field, limited, deliver, dialed,
-  neighbor, post, relayed, with_club, with_config, with_hub,
+  Entry, Setup, add_default_route, collect, config_of, config_with_field, deliver, dialed, limited,
+  neighbor, post, relayed, restart_with, status, with_club, with_config, with_hub, write_config,
 }
 
 with scenarios
@@ -25,11 +25,11 @@ test "a hub that can't start says why" {
 
 test "a neighbor may have a baud, but not one of 0" {
   with_club(() => {
-    write_file("hub.json", config_of([neighbor("barn", baud: 2400)]).text())
+    write_config(config_of([neighbor("barn", baud: 2400)]))
     expect run_command("status --config hub.json --spool data")
       == CommandResult { exit_code: 1, stderr: "mailhub: there's no spool in data\n" }
 
-    write_file("hub.json", config_of([neighbor("barn", baud: 0)]).text())
+    write_config(config_of([neighbor("barn", baud: 0)]))
     refused = run_command("run --config hub.json --spool data")
     expect refused.exit_code == 2 and refused.stdout == "" and refused.stderr.contains("baud")
   })
@@ -37,7 +37,7 @@ test "a neighbor may have a baud, but not one of 0" {
 
 test "a neighbor may have a limit on the messages in a call" {
   with_club(() => {
-    write_file("hub.json", config_of([limited(neighbor("barn"), 1)]).text())
+    write_config(config_of([limited(neighbor("barn"), 1)]))
     expect run_command("status --config hub.json --spool data")
       == CommandResult { exit_code: 1, stderr: "mailhub: there's no spool in data\n" }
   })
@@ -78,7 +78,7 @@ test "a mistake in the config stops the command, and the error names the field" 
 test "a config may have routes and a default route" {
   with_club(() => {
     config = config_of([neighbor("attic"), neighbor("barn", routes: ["far", "moon"])])
-    write_file("hub.json", add_default_route(config, "attic").text())
+    write_config(add_default_route(config, "attic"))
     expect run_command("status --config hub.json --spool data")
       == CommandResult { exit_code: 1, stderr: "mailhub: there's no spool in data\n" }
   })
@@ -87,7 +87,7 @@ test "a config may have routes and a default route" {
 test "a neighbor may have a route twice, beside a limit and a baud" {
   with_club(() => {
     barn = limited(neighbor("barn", routes: ["far", "far"], baud: 2400), 3)
-    write_file("hub.json", config_of([barn]).text())
+    write_config(config_of([barn]))
     expect run_command("status --config hub.json --spool data")
       == CommandResult { exit_code: 1, stderr: "mailhub: there's no spool in data\n" }
   })
@@ -111,7 +111,7 @@ test "a bad route stops the hub, and the error names the board" {
     (add_default_route(config_of([neighbor("attic"), neighbor("barn")]), "cellar"), "cellar"),
   )
   with_club(() => {
-    write_file("hub.json", config.text())
+    write_config(config)
     refused = run_command("run --config hub.json --spool data")
     expect refused.exit_code == 2 and refused.stdout == "" and refused.stderr.contains(board)
   })
@@ -138,8 +138,8 @@ test "status lists the waiting mail while the hub runs" {
   with_club(() => {
     unsubscribe = `{"type":"unsubscribe","area":"c64"}` + "\n"
     deliver("attic", [post(1), post(2, body: "x".repeat(400)), unsubscribe])
-    write_file("hub.json", config_of([neighbor("attic"), neighbor("barn")]).text())
-    expect run_command("status --config hub.json --spool spool").stdout.lines() == [
+    write_config(config_of([neighbor("attic"), neighbor("barn")]))
+    expect status().lines() == [
       "attic: 0 waiting; no areas",
       "barn: 2 waiting (1 over its size limit, up to 518 bytes); areas: c64",
       "cellar: 2 waiting, but it isn't in the config",
@@ -154,7 +154,7 @@ fn with_typo(scene: fn()) {
   with_hub([neighbor("attic"), neighbor("barn")], () => {
     deliver("attic", [post(1), post(2)])
     send_sigterm()
-    write_file("hub.json", config_of([neighbor("attic"), neighbor("barn", areas: ["c46"])]).text())
+    write_config(config_of([neighbor("attic"), neighbor("barn", areas: ["c46"])]))
     scene()
   })
 }
@@ -170,8 +170,7 @@ test "a start that would cancel waiting mail is refused, and the mail is kept" {
       ]
     }
 
-    write_file("hub.json", config_of([neighbor("attic"), neighbor("barn")]).text())
-    start([])
+    restart_with(config_of([neighbor("attic"), neighbor("barn")]))
     expect collect("barn") == relayed(1) + relayed(2)
   })
 }
@@ -181,8 +180,7 @@ test "--cancel-mail goes ahead and logs what it cancels, and the next start need
     since = checkpoint()
     start(["run", "--cancel-mail", "--config", "hub.json", "--spool", "spool"])
     expect since.was_logged("the config took barn out of c64, posts cancelled: 2")
-    expect run_command("status --config hub.json --spool spool").stdout.lines()
-      == ["attic: 0 waiting; areas: c64", "barn: 0 waiting; areas: c46"]
+    expect status().lines() == ["attic: 0 waiting; areas: c64", "barn: 0 waiting; areas: c46"]
 
     start(["run", "--config", "hub.json", "--spool", "spool"])
     expect collect("barn") == ""
@@ -191,14 +189,10 @@ test "--cancel-mail goes ahead and logs what it cancels, and the next start need
 
 test "a start that's refused applies none of its config" {
   with_typo(() => {
-    write_file(
-      "hub.json",
-      config_of(["attic", "barn"].map(name => neighbor(name, areas: ["c46"]))).text(),
-    )
+    write_config(config_of(["attic", "barn"].map(name => neighbor(name, areas: ["c46"]))))
     refused = run_command("run --config hub.json --spool spool")
     expect refused.exit_code == 2 and not refused.stderr.contains("attic")
-    expect run_command("status --config hub.json --spool spool").stdout.lines()
-      == ["attic: 0 waiting; areas: c64", "barn: 2 waiting; areas: c64"]
+    expect status().lines() == ["attic: 0 waiting; areas: c64", "barn: 2 waiting; areas: c64"]
   })
 }
 
@@ -206,8 +200,7 @@ test "removing an area with nothing waiting needs no option, but is logged" {
   with_club(() => {
     deliver("attic", [post(1)])
     since = checkpoint()
-    write_file("hub.json", config_of([neighbor("attic", areas: ["pet"]), neighbor("barn")]).text())
-    start([])
+    restart_with(config_of([neighbor("attic", areas: ["pet"]), neighbor("barn")]))
     expect since.log_lines().filter(line => line.contains("the config took"))
       == ["the config took attic out of c64, posts cancelled: 0"]
   })
@@ -215,10 +208,12 @@ test "removing an area with nothing waiting needs no option, but is logged" {
 
 test "--cancel-mail isn't for status, and doesn't excuse a bad config" {
   with_club(() => {
-    status = run_command("status --cancel-mail --config hub.json --spool spool")
-    expect status.exit_code == 2 and status.stdout == "" and status.stderr.contains("cancel-mail")
+    refused = run_command("status --cancel-mail --config hub.json --spool spool")
+    expect refused.exit_code == 2
+      and refused.stdout == ""
+      and refused.stderr.contains("cancel-mail")
 
-    write_file("hub.json", config_of([neighbor("barn"), neighbor("barn")]).text())
+    write_config(config_of([neighbor("barn"), neighbor("barn")]))
     twins = run_command("run --cancel-mail --config hub.json --spool spool")
     expect twins.exit_code == 2 and twins.stdout == "" and twins.stderr.contains("barn")
   })
@@ -257,7 +252,7 @@ test "whatever is edited, a start keeps all the mail, and is only refused to kee
         }
       }
 
-      write_file("hub.json", change.config().text())
+      write_config(change.config())
       hub = start_command("run --config hub.json --spool spool")
       if hub.wait_for_exit(1s) is none { hub.signal(:term) }
       expect hub.wait_for_exit(5s) == if warnings.is_empty() { 0 } else { 2 }
@@ -265,8 +260,7 @@ test "whatever is edited, a start keeps all the mail, and is only refused to kee
       expect printed.filter(line => line.contains("would lose")).sorted() == warnings
     }
 
-    write_file("hub.json", full.text())
-    start([])
+    restart_with(full)
     for board in ["barn", "cellar"] {
       expect collect(board) == relayed(1) + relayed(2) + relayed(3).replace("c64", "pet")
     }

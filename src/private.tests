@@ -1,11 +1,9 @@
 // Scenes with private mail.
-import server/scenarios {
-  checkpoint, kill, listen_at, run_command, send_sigterm, start, write_file,
-}
+import server/scenarios { checkpoint, kill, listen_at, run_command, send_sigterm, start }
 import ./club {
-  Entry, Setup, add_default_route, answer_as, as_return, bundle, call_in, collect, config_of,
-  deliver, dialed, forwarded, neighbor, post, private, relayed, returned, roomy, say, take_mail,
-  with_config,
+  Entry, Setup, add_default_route, answer_as, as_return, backlog, bundle, call_in, collect,
+  config_of, deliver, dialed, forwarded, neighbor, post, private, relayed, restart_with, returned,
+  roomy, say, take_mail, with_config, write_config,
 }
 
 with scenarios
@@ -19,25 +17,13 @@ fn with_areas(config: Setup, areas: [Text]) -> Setup {
   Setup { ..config, neighbors: config.neighbors.map(entry => Entry { ..entry, areas }) }
 }
 
-// Returns the lines of `status`, without the boards' areas.
-fn status() -> Text {
-  report = run_command("status --config hub.json --spool spool").stdout
-  report.lines().map(line => line.cut(';').0).join("; ")
-}
-
-fn restart_with(config: Setup) {
-  send_sigterm()
-  write_file("hub.json", config.text())
-  start([])
-}
-
 test "a private message waits for its next hop alone, whatever the subscriptions" {
   with_config(club(), () => {
     for _ in 0..2 {
       deliver("attic", [post(1), private("barn", "1"), private("far", "1")])
     }
 
-    expect status() == "attic: 0 waiting; barn: 3 waiting; den: 1 waiting"
+    expect backlog() == "attic: 0 waiting; barn: 3 waiting; den: 1 waiting"
 
     call_in("barn")
     expect say("barn", bundle(1, [`{"type":"unsubscribe","area":"c64"}` + "\n"])) == "GOT 1\n"
@@ -60,7 +46,7 @@ test "a later copy doesn't replace the first, even if the next hop has seen it" 
     deliver("den", [private("far", "1", "barn").replace("Disk", "Tape")])
     expect collect("barn") == forwarded("far", "1")
     deliver("attic", [private("far", "1")])
-    expect status() == "attic: 0 waiting; barn: 0 waiting; den: 0 waiting"
+    expect backlog() == "attic: 0 waiting; barn: 0 waiting; den: 0 waiting"
   })
 }
 
@@ -77,7 +63,7 @@ test "a message that its next hop confirmed and hands back is returned, once" {
     start([])
     expect collect("attic") == returned("attic", "far 7", "loop")
     deliver("barn", passed_on)
-    expect status() == "attic: 0 waiting; barn: 0 waiting; den: 0 waiting"
+    expect backlog() == "attic: 0 waiting; barn: 0 waiting; den: 0 waiting"
   })
 }
 
@@ -88,7 +74,7 @@ test "a copy that the next hop sends while the first is still waiting isn't retu
     call_in("barn")
     expect say("barn", bundle(1, passed_on)) == "GOT 1\n"
     expect take_mail("barn", "DONE\n") == passed_on.join("")
-    expect status() == "attic: 0 waiting; barn: 0 waiting; den: 0 waiting"
+    expect backlog() == "attic: 0 waiting; barn: 0 waiting; den: 0 waiting"
   })
 }
 
@@ -103,7 +89,7 @@ test "a message that comes back isn't returned again by a hub with a new name" {
     expect say("again", "") == "CONNECT nexus\n"
     expect say("again", "HELLO barn barn-word\n") == "WELCOME\n"
     expect say("again", bundle(1, [forwarded("far", "7")])) == "GOT 1\n"
-    expect status() == "attic: 0 waiting; barn: 0 waiting; den: 0 waiting"
+    expect backlog() == "attic: 0 waiting; barn: 0 waiting; den: 0 waiting"
   })
 }
 
@@ -112,7 +98,7 @@ test "a return that comes back isn't returned, even if the copy doesn't say that
     deliver("attic", [as_return(private("far", "7"), "no route")])
     passed_on = collect("barn")
     deliver("barn", [each(passed_on, forwarded("far", "7"))])
-    expect status() == "attic: 0 waiting; barn: 0 waiting; den: 0 waiting"
+    expect backlog() == "attic: 0 waiting; barn: 0 waiting; den: 0 waiting"
   })
 }
 
@@ -121,7 +107,7 @@ test "a private message over its next hop's limit waits, and later mail goes pas
     deliver("attic", [private("far", "1").replace("Disk", "x".repeat(200)), private("far", "2")])
     expect collect("barn") == forwarded("far", "2")
     size = forwarded("far", "1").size - "Disk".size + 200
-    expect status().contains("barn: 1 waiting (1 over its size limit, up to {size} bytes)")
+    expect backlog().contains("barn: 1 waiting (1 over its size limit, up to {size} bytes)")
   })
 }
 
@@ -129,7 +115,7 @@ test "status ends with the held mail, sorted by name" {
   with_config(club(), () => {
     stuck = [private("moon", "1"), private("far", "1", "barn"), private("moon", "2")]
     deliver("attic", stuck.map(line => as_return(line, "loop")))
-    expect status()
+    expect backlog()
       == "attic: 0 waiting; barn: 0 waiting; den: 0 waiting; "
         + "no route to far: 1 held; no route to moon: 2 held"
   })
@@ -139,7 +125,7 @@ test "status lists a former neighbor that has private mail and no areas" {
   with_config(with_areas(club(), []), () => {
     deliver("attic", [private("barn", "1")])
     restart_with(config_of([neighbor("attic")]))
-    expect status() == "attic: 0 waiting; barn: 1 waiting, but it isn't in the config"
+    expect backlog() == "attic: 0 waiting; barn: 1 waiting, but it isn't in the config"
   })
 }
 
@@ -154,7 +140,7 @@ test "a message with no route is returned on the same call, and only once" {
     kill()
     start([])
     deliver("attic", [private("moon", "7")])
-    expect status() == "attic: 0 waiting; barn: 0 waiting; den: 0 waiting"
+    expect backlog() == "attic: 0 waiting; barn: 0 waiting; den: 0 waiting"
   })
 }
 
@@ -166,7 +152,8 @@ test "a message that would loop is returned, and a return that would is held" {
     expect take_mail("barn", "DONE\n") == forwarded("moon", "1") + returned("far", "moon 2", "loop")
 
     deliver("barn", [as_return(private("moon", "3", origin: "far"), "no route")])
-    expect status() == "attic: 0 waiting; barn: 0 waiting; den: 0 waiting; no route to moon: 1 held"
+    expect backlog()
+      == "attic: 0 waiting; barn: 0 waiting; den: 0 waiting; no route to moon: 1 held"
   })
 }
 
@@ -183,7 +170,7 @@ test "another hub's return is passed on, and the hub's own is held if it has no 
   with_config(club(), () => {
     deliver("attic", [as_return(private("far", "1"), "loop"), private("moon", "1", origin: "mars")])
     expect collect("barn") == as_return(forwarded("far", "1"), "loop")
-    expect status().ends_with("den: 0 waiting; no route to mars: 1 held")
+    expect backlog().ends_with("den: 0 waiting; no route to mars: 1 held")
   })
 }
 
@@ -192,7 +179,7 @@ test "a message isn't lost to a board that has used the key of its return" {
     deliver("den", [private("attic", "moon 7", origin: "hub")])
     expect collect("attic") == private("attic", "moon 7", "hub den", "hub")
     deliver("attic", [private("moon", "7")])
-    expect status().ends_with("den: 0 waiting; no route to moon: 1 held")
+    expect backlog().ends_with("den: 0 waiting; no route to moon: 1 held")
   })
 }
 
@@ -214,7 +201,7 @@ test "a start routes private mail again, unless it's waiting for its own board" 
   with_config(club(), () => {
     deliver("attic", [private("far", "1"), private("barn", "1")])
     restart_with(config_of([neighbor("attic"), neighbor("den")]))
-    expect status()
+    expect backlog()
       == "attic: 0 waiting; den: 0 waiting; "
         + "barn: 1 waiting, but it isn't in the config; no route to far: 1 held"
 
@@ -233,7 +220,7 @@ test "mail that's routed again keeps its place, and is held if its new hop has s
     deliver("attic", [post(1), private("far", "1"), private("far", "2", "den"), post(2)])
     restart_with(config_of([neighbor("attic"), neighbor("den", routes: ["far"])]))
     expect collect("den") == relayed(1) + forwarded("far", "1") + relayed(2)
-    expect collect("attic") == "" and status().ends_with("no route to far: 1 held")
+    expect collect("attic") == "" and backlog().ends_with("no route to far: 1 held")
 
     restart_with(club())
     expect collect("barn") == relayed(1) + private("far", "2", "den attic hub") + relayed(2)
@@ -245,9 +232,9 @@ test "--cancel-mail keeps private mail, and a start that's refused doesn't route
     deliver("attic", [post(1), private("barn", "1"), private("far", "1")])
     send_sigterm()
     boards = [neighbor("attic"), neighbor("barn"), neighbor("den", routes: ["far"])]
-    write_file("hub.json", with_areas(config_of(boards), ["pet"]).text())
+    write_config(with_areas(config_of(boards), ["pet"]))
     expect run_command("run --config hub.json --spool spool").exit_code == 2
-    expect status() == "attic: 0 waiting; barn: 3 waiting; den: 1 waiting"
+    expect backlog() == "attic: 0 waiting; barn: 3 waiting; den: 1 waiting"
 
     start(["run", "--cancel-mail", "--config", "hub.json", "--spool", "spool"])
     expect collect("barn") == forwarded("barn", "1") and collect("den") == forwarded("far", "1")
