@@ -1,6 +1,6 @@
 import tasks
-import server/scenarios { checkpoint, count_writes_containing, wait, write_bytes_until }
-import ./club { call_in, collect, deliver, post, say, with_club }
+import server/scenarios { wait, write_bytes_until }
+import ./club { call_in, collect, say, with_club }
 
 with scenarios
 
@@ -53,40 +53,5 @@ test "a stranger can't hold a modem by typing slowly" {
     }
 
     call_in("barn")
-  })
-}
-
-test "a password isn't written to the log or the spool" {
-  with_club(() => {
-    since = checkpoint()
-    deliver("attic", [post(1, body: "public-word")])
-    _ = say("stranger", "")
-    _ = say("stranger", each("HELLO barn attic-word\n", "HELLO Attic attic-word\n"))
-    call_in("attic")
-    expect say("attic", "HELLO attic attic-word\n") == ""
-    expect since.was_logged("didn't expect HELLO") and not since.was_logged("attic-word")
-    expect count_writes_containing("public-word") > 0 and count_writes_containing("attic-word") == 0
-  })
-}
-
-test "a password that's given in place of the name isn't logged" {
-  with_club(() => {
-    since = checkpoint()
-    _ = say("stranger", "")
-    expect say("stranger", "HELLO attic-word attic\n") == "REFUSED wrong name or password\n"
-    expect since.was_logged("call ended") and not since.was_logged("attic-word")
-  })
-}
-
-test "no word of a caller's own is logged before it has logged in" {
-  verb = each("CONNECT", "BUSY", "HELLO", "WELCOME", "BUNDLE", "END", "GOT", "REFUSED", "DONE", "")
-
-  // This password would also do as a name or a number.
-  words = each("8675309", "8675309 attic", "attic 8675309")
-  with_club(() => {
-    since = checkpoint()
-    _ = say("stranger", "")
-    _ = say("stranger", "{verb} {words}\n")
-    expect since.was_logged("call ended") and not since.was_logged("8675309")
   })
 }

@@ -64,6 +64,12 @@ pub fn roomy(barn: Entry, den: Entry = neighbor("den")) -> Setup {
   config_of(neighbors, max_bundle_bytes: 16384)
 }
 
+// Returns a config in which far is reached through barn. Each board has room for one private
+// message in a bundle.
+pub fn routed_club() -> Setup {
+  config_of([neighbor("attic"), neighbor("barn", routes: ["far"]), neighbor("den")])
+}
+
 pub fn Setup.text(self) -> Text { json.encode(self) }
 
 // Returns the text of a config whose one neighbor has any JSON in a field, or an unknown field.

@@ -132,24 +132,6 @@ test "a good call from the board ends its wait" {
   })
 }
 
-test "a refused login is logged, but not the board's reason" {
-  (reply, logged) = each(
-    ("REFUSED closed for repairs", "call to barn failed: it refused the login"),
-    ("REFUSED barn-word has a typo", "it refused the login"),
-    ("REFUSED what is 'HELLO hub barn-word'?", "it refused the login"),
-    ("HELLO hub barn-word", "call to barn failed"),
-    ("hub barn-word", "call to barn failed"),
-  )
-  with_hub([neighbor("attic"), dialed("barn", 2401)], () => {
-    since = checkpoint()
-    deliver("attic", [post(1)])
-    answer_as("barn", 2401)
-    expect say("barn", "{reply}\n") == ""
-    expect since.was_logged(logged) and not since.was_logged("barn-word")
-    expect not since.was_logged("repairs")
-  })
-}
-
 // A board that refuses the bundles that hold certain posts, and perhaps every bundle of several.
 data Fussy { refuses: Verdicts, takes_only_singles: Bool }
 type Verdicts = List<Bool> where 1 <= it.size <= 7

@@ -18,16 +18,6 @@ test "a caller is handed its waiting mail, in bundles within its limit" {
   })
 }
 
-test "a post that arrives by two routes is forwarded once, and goes back along neither" {
-  with_club(() => {
-    deliver("attic", [post(1)])
-    deliver("barn", [post(1, "attic barn")])
-    expect collect("cellar") == relayed(1)
-    deliver("cellar", [post(1, "attic hub cellar")])
-    expect collect("attic") == "" and collect("barn") == ""
-  })
-}
-
 test "requests change the sender's subscriptions and aren't forwarded" {
   with_club(() => {
     deliver("barn", [

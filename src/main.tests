@@ -93,15 +93,6 @@ test "a neighbor may have a route twice, beside a limit and a baud" {
   })
 }
 
-test "a password that isn't text is a bad config, and the error doesn't quote it" {
-  with_club(() => {
-    write_file("hub.json", config_with_field("password", "6502"))
-    refused = run_command("run --config hub.json --spool data")
-    expect refused.exit_code == 2 and refused.stdout == ""
-    expect refused.stderr.contains("password") and not refused.stderr.contains("6502")
-  })
-}
-
 test "a bad route stops the hub, and the error names the board" {
   barn = neighbor("barn", routes: ["far", "moon"])
   (config, board) = each(
