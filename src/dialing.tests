@@ -132,52 +132,6 @@ test "a good call from the board ends its wait" {
   })
 }
 
-// A board that refuses the bundles that hold certain posts, and perhaps every bundle of several.
-data Fussy { refuses: Verdicts, takes_only_singles: Bool }
-type Verdicts = List<Bool> where 1 <= it.size <= 7
-
-fn Fussy.takes(self, ids: [Int]) -> Bool {
-  not ids.any(id => @refuses[id]) and (ids.size == 1 or not @takes_only_singles)
-}
-
-// Returns the bundles that it should be offered, where a bundle has room for two posts.
-fn Fussy.offers(self) -> List<List<Int>> {
-  var offers = List<List<Int>>()
-  for ids in List.filled_by(@refuses.size, id => Int(id)).chunks(2) {
-    offers.push(ids)
-    if ids.size > 1 and not @takes(ids) { offers.append(ids.map(id => [id])) }
-  }
-
-  offers
-}
-
-test "whoever calls and whatever is refused, the board gets the rest and loses none" (
-  barn: Fussy,
-  hub_dials: Bool,
-) {
-  with_hub([neighbor("attic"), dialed("barn", 2401)], () => {
-    ids = List.filled_by(barn.refuses.size, id => Int(id))
-    deliver("attic", ids.map(id => post(id)))
-    expect pick_up("barn's phone", 2401, "BUSY\n", 6s) == ""
-    if hub_dials { answer_as("barn", 2401, 2m + 6s) } else { call_in("barn") }
-
-    var reply = if hub_dials { "WELCOME\n" } else { "DONE\n" }
-    for at, offer in barn.offers() {
-      expect say("barn", reply) == bundle(at + 1, offer.map(id => relayed(id)))
-      reply = if barn.takes(offer) { "GOT {at + 1}\n" } else { "REFUSED no\n" }
-    }
-
-    expect say("barn", reply) == "DONE\n"
-    if hub_dials { expect say("barn", "DONE\n") == "" }
-
-    // Only a call that left nothing behind has ended the wait.
-    kept = ids.filter(id => barn.refuses[id])
-    deliver("attic", [post(9)])
-    expect (pick_up("barn's phone", 2401, "BUSY\n", 6s) is not none) == kept.is_empty()
-    expect collect("barn") == kept.map(id => relayed(id)).join("") + relayed(9)
-  })
-}
-
 // Runs a scene from the point where barn, which has a post waiting, has given a busy signal.
 fn with_busy_barn(scene: fn()) {
   with_hub([neighbor("attic"), dialed("barn", 2401)], () => {

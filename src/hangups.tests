@@ -1,4 +1,4 @@
-// Scenes in which a board hangs up at a bundle.
+// Rule 8: a board hangs up at a bundle.
 import server/scenarios { close, kill, set_disk_fault, start, wait }
 import ./club {
   answer_as, answer_bundles, bundle, call_in, deliver, dialed, forwarded, neighbor, post, private,

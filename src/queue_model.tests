@@ -7,7 +7,7 @@ import ./club {
 
 with scenarios
 
-// A bundle has room for two short posts or one long one. A huge one is held for its size.
+// A bundle has room for two short posts or one long one. A huge one is too large for any.
 table Length | padding: Size {
   short      | 0
   long       | 100
