@@ -58,6 +58,11 @@ pub fn add_default_route(config: Setup, board: Str) -> Setup {
   Setup { ..config, default_route: board }
 }
 
+// Gives every neighbor these areas in place of its own.
+pub fn set_areas(config: Setup, areas: [Text]) -> Setup {
+  Setup { ..config, neighbors: config.neighbors.map(entry => Entry { ..entry, areas }) }
+}
+
 // Returns a config in which attic, barn and den take bundles of 4096 bytes.
 pub fn roomy(barn: Entry, den: Entry = neighbor("den")) -> Setup {
   neighbors = [neighbor("attic"), barn, den].map(entry => Entry { ..entry, max_bundle_bytes: 4096 })

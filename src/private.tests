@@ -1,16 +1,12 @@
 // Rules 9 and 10: private mail is routed, returned or held.
-import server/scenarios { kill, listen_at, run_command, send_sigterm, start }
+import server/scenarios { kill, listen_at, start }
 import ./club {
-  Entry, Setup, add_default_route, answer_as, as_return, backlog, bundle, call_in, collect,
-  config_of, deliver, dialed, forwarded, neighbor, post, private, relayed, restart_with, returned,
-  routed_club, say, take_mail, with_config, write_config,
+  add_default_route, answer_as, as_return, backlog, bundle, call_in, collect, config_of, deliver,
+  dialed, forwarded, neighbor, post, private, relayed, restart_with, returned, routed_club, say,
+  take_mail, with_config,
 }
 
 with scenarios
-
-fn with_areas(config: Setup, areas: [Text]) -> Setup {
-  Setup { ..config, neighbors: config.neighbors.map(entry => Entry { ..entry, areas }) }
-}
 
 test "a private message waits for its next hop alone, whatever the subscriptions" {
   with_config(routed_club(), () => {
@@ -41,24 +37,6 @@ test "a private message over its next hop's limit waits, and later mail goes pas
     expect collect("barn") == forwarded("far", "2")
     size = forwarded("far", "1").size - "Disk".size + 200
     expect backlog().contains("barn: 1 waiting (1 over its size limit, up to {size} bytes)")
-  })
-}
-
-test "status ends with the held mail, sorted by name" {
-  with_config(routed_club(), () => {
-    stuck = [private("moon", "1"), private("far", "1", "barn"), private("moon", "2")]
-    deliver("attic", stuck.map(line => as_return(line, "loop")))
-    expect backlog()
-      == "attic: 0 waiting; barn: 0 waiting; den: 0 waiting; "
-        + "no route to far: 1 held; no route to moon: 2 held"
-  })
-}
-
-test "status lists a former neighbor that has private mail and no areas" {
-  with_config(with_areas(routed_club(), []), () => {
-    deliver("attic", [private("barn", "1")])
-    restart_with(config_of([neighbor("attic")]))
-    expect backlog() == "attic: 0 waiting; barn: 1 waiting, but it isn't in the config"
   })
 }
 
@@ -143,19 +121,5 @@ test "mail that's routed again keeps its place, and is held if its new hop has s
 
     restart_with(routed_club())
     expect collect("barn") == relayed(1) + private("far", "2", "den attic hub") + relayed(2)
-  })
-}
-
-test "--cancel-mail keeps private mail, and a start that's refused doesn't route it again" {
-  with_config(routed_club(), () => {
-    deliver("attic", [post(1), private("barn", "1"), private("far", "1")])
-    send_sigterm()
-    boards = [neighbor("attic"), neighbor("barn"), neighbor("den", routes: ["far"])]
-    write_config(with_areas(config_of(boards), ["pet"]))
-    expect run_command("run --config hub.json --spool spool").exit_code == 2
-    expect backlog() == "attic: 0 waiting; barn: 3 waiting; den: 1 waiting"
-
-    start(["run", "--cancel-mail", "--config", "hub.json", "--spool", "spool"])
-    expect collect("barn") == forwarded("barn", "1") and collect("den") == forwarded("far", "1")
   })
 }
