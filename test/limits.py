@@ -3,13 +3,10 @@
 
 One of them refuses everything at first, and another hangs up at one post.
 """
-import json
-import subprocess
 from concurrent.futures import ThreadPoolExecutor
 
-from relay import BOARD_LIMIT, HUB_LIMIT, OPTIONS, PORT, PROGRAM, call_in, collect, deliver, post
+from club import IDS, call, collect, deliver, flatten, neighbor, post, running_hub
 
-IDS = list(range(HUB_LIMIT // (len(post(0)) + 1)))
 LIMITS = {"cellar": 5000, "den": len(IDS) - 1, "shed": 2**63 - 1}
 FUSSY_LIMIT = 20_000
 
@@ -21,52 +18,31 @@ def drain(board):
     assert collect(board) == []
 
 
-def call(board, answer):
-    """Returns the ids of each bundle. It hangs up if `answer` gives None."""
-    offers = []
-    with call_in(board) as line:
-        line.say("DONE")
-        while (header := line.hear()) != "DONE":
-            offers.append([int(json.loads(text)["id"]) for text in iter(line.hear, "END")])
-            if (reply := answer(offers[-1])) is None:
-                break
-            line.say(header.replace("BUNDLE", reply))
-    return offers
-
-
 def refuse_and_relent(board):
-    offers = call(board, lambda ids: "REFUSED")
+    offers = call(board, lambda number, ids: "REFUSED")
     assert [ids[0] for ids in offers if len(ids) == 1] == IDS[:FUSSY_LIMIT]
     assert set().union(*offers) == set(IDS[:FUSSY_LIMIT])
     assert collect(board) + collect(board) == IDS[FUSSY_LIMIT:] + IDS[:FUSSY_LIMIT]
 
 
 def crash_at_post_2(board):
-    calls = [call(board, lambda ids: None if 2 in ids else "GOT") for _ in range(4)]
-    assert calls[2] == [[0], [1], [2]]
-    assert [number for ids in calls[3] for number in ids] == IDS[3:] + [2]
-    assert collect(board) == [2]
+    calls = [call(board, lambda number, ids: None if IDS[2] in ids else "GOT") for _ in range(4)]
+    assert calls[2] == [[IDS[0]], [IDS[1]], [IDS[2]]]
+    assert flatten(calls[3]) == IDS[3:] + [IDS[2]]
+    assert collect(board) == [IDS[2]]
 
 
 def main():
-    entry = {"password": "secret", "max_bundle_bytes": BOARD_LIMIT, "areas": ["c64"]}
-    neighbors = [{"name": name, **entry} for name in ["attic", "porch"]] + [
-        {"name": name, "max_messages_per_call": limit, **entry}
+    neighbors = [neighbor(name, areas=["c64"]) for name in ["attic", "porch"]] + [
+        neighbor(name, areas=["c64"], max_messages_per_call=limit)
         for name, limit in {**LIMITS, "loft": FUSSY_LIMIT}.items()]
-    with open("hub.json", "w") as config:
-        json.dump({"name": "hub", "listen": f"127.0.0.1:{PORT}", "neighbors": neighbors}, config)
-    with open("hub.log", "w") as log, \
-            subprocess.Popen([PROGRAM, "run", *OPTIONS], stderr=log) as hub:
-        try:
-            assert deliver("attic", map(post, IDS)) == "GOT 1"
-            with ThreadPoolExecutor() as pool:
-                plays = [pool.submit(drain, board) for board in LIMITS]
-                plays.append(pool.submit(refuse_and_relent, "loft"))
-                plays.append(pool.submit(crash_at_post_2, "porch"))
-                for play in plays:
-                    play.result()
-        finally:
-            hub.kill()
+    with running_hub(neighbors), ThreadPoolExecutor() as pool:
+        assert deliver("attic", map(post, IDS)) == "GOT 1"
+        plays = [pool.submit(drain, board) for board in LIMITS]
+        plays.append(pool.submit(refuse_and_relent, "loft"))
+        plays.append(pool.submit(crash_at_post_2, "porch"))
+        for play in plays:
+            play.result()
 
 
 if __name__ == "__main__":

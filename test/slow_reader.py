@@ -8,11 +8,10 @@ A board with a baud is given time even when its buffers hide its progress, but o
 """
 import json
 import socket
-import subprocess
 import time
 from concurrent.futures import ThreadPoolExecutor
 
-from relay import OPTIONS, PORT, PROGRAM, Line, call_in, collect, deliver
+from club import PORT, Line, call_in, collect, deliver, neighbor, running_hub
 
 SILENCE_SECONDS = 4
 TRANSIT_SECONDS = 6
@@ -64,17 +63,13 @@ def stall(board):
 
 
 def main():
-    neighbors = [{"name": name, "password": "secret", "max_bundle_bytes": 16 << 20, "areas": [name]}
+    neighbors = [neighbor(name, max_bundle_bytes=16 << 20, areas=[name])
                  for name in ["attic", *BODY_BYTES]]
-    for neighbor in neighbors:
-        if neighbor["name"] in WITH_BAUD:
-            neighbor["baud"] = BODY_BYTES[neighbor["name"]] * 10 // TRANSIT_SECONDS
-    with open("hub.json", "w") as config:
-        json.dump({"name": "hub", "listen": f"127.0.0.1:{PORT}", "modems": 6,
-                   "silence_seconds": SILENCE_SECONDS, "neighbors": neighbors}, config)
+    for entry in neighbors:
+        if entry["name"] in WITH_BAUD:
+            entry["baud"] = BODY_BYTES[entry["name"]] * 10 // TRANSIT_SECONDS
 
-    hub = subprocess.Popen([PROGRAM, "run", *OPTIONS])
-    try:
+    with running_hub(neighbors, modems=6, silence_seconds=SILENCE_SECONDS):
         for area, size in BODY_BYTES.items():
             post = {"type": "public", "area": area, "origin": "attic", "id": "1", "seen_by": [],
                     "body": "x" * size}
@@ -82,8 +77,6 @@ def main():
         plays = {"barn": read_slowly, "cellar": read_slowly, "den": pause_and_confirm,
                  "loft": pause_and_confirm, "shed": stall}
         list(ThreadPoolExecutor(len(plays)).map(lambda board: plays[board](board), plays))
-    finally:
-        hub.kill()
 
 
 if __name__ == "__main__":
