@@ -146,3 +146,10 @@ def flatten(offers):
 def collect(board):
     """Makes a call that confirms all that it's offered, and returns the ids."""
     return flatten(call(board))
+
+
+def collect_within_limit(board, limit):
+    """Calls until the board has all of IDS, and expects each call to be as full as it may be."""
+    for first in range(0, len(IDS), limit):
+        assert collect(board) == IDS[first:first + limit]
+    assert collect(board) == []
